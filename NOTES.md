@@ -1,0 +1,19 @@
+# Notes
+
+## Open questions
+SPEC.md is silent on these. Each has the answer that the program gives today.
+
+- **How does a probe reach a peer?** The board knows no tunnel protocol, so it posts each probe and challenge to the collector, which passes it on and posts back what the peer says.
+- **When is a peer down?** After five probes or challenges have gone unanswered since it was last alive. Answering a probe doesn't clear that count, or a peer that answers probes while it drops traffic would never be reported.
+- **Is each return to down a new mail?** No. A peer that goes between down and half-open is still in the same outage, and there is one mail for it.
+- **Is a new peer alive?** Not yet. Its first keepalive adds it as half-open, so removing a peer and adding it again is no way around the challenge.
+- **What if the collector itself is away?** Its peers can't be told from silent ones, so they all go down, with a mail for each.
+- **Is the board a web page?** No. It's an event stream, which a page or a terminal can show.
+
+## What must always hold
+1. A peer that is suspect, half-open or down is never shown as alive until it has echoed a challenge that was issued after it left the alive state.
+2. An echo counts only if it matches the peer's most recent challenge, and nobody can work a token out from earlier ones.
+3. The wait between probes doubles after each unanswered probe, never passes the cap, and resets when the peer answers.
+4. A board gets each peer's state changes in the order that they happened, and is never left showing an old state.
+5. A peer that has stopped carrying traffic ends up down, even if it answers probes, and the on-call operator gets mail about it.
+6. Only a collector's key can report on a peer, and only an operator can see the board.
