@@ -1,27 +1,28 @@
-// Signing up, logging in and leaving.
+// Operators' accounts. Nobody joins by themselves: the admin comes from the settings, and adds and
+// removes the other operators.
+import json { Json }
 import server/account
-import server/http { Anyone, NoLimit, Request, Response, SignedIn }
+import server/http { Anyone, NoLimit, Request, Response, SignedIn, Staff }
 import server/members
 import server/verbs { Verbs }
 import ./state { database }
 
+pub const admin_role = 1
+
 pub fn add_routes(edit router: http.Router<Text>) {
   router.write("POST /logout", log_out)
+  router.read("GET /operators", list_operators)
+  router.write("DELETE /operators/:id", remove_operator)
 
   // These hash a password, so they get a longer time limit.
   router.with(members.slow, group => {
-    group.write("POST /join", join)
     group.write("POST /login", log_in)
-    group.write("DELETE /me", leave)
+    group.write("PUT /password", change_password)
+    group.write("POST /operators", add_operator)
   })
 }
 
-// server/members limits these two itself. Give any other route that lets anyone write a rate limit
-// (`stet doc http.Limit`).
-fn join(_: Anyone<NoLimit>, request: Request) -> Response {
-  members.sign_up_by_name(request, database)
-}
-
+// server/members limits the rate of logins itself.
 fn log_in(_: Anyone<NoLimit>, request: Request) -> Response {
   members.log_in_by_name(request, database)
 }
@@ -30,8 +31,37 @@ fn log_out(caller: SignedIn<Text>, request: Request) -> Response {
   members.log_out(request, caller, database)
 }
 
-// Ten minutes after logging in, a member has to send their password to do this.
-fn leave(caller: SignedIn<Text>, request: Request) -> Response {
-  password = account.password_if_sent(request)
-  members.delete_account(request, caller, password, database, password_grace: 600s)
+data PasswordChange is Json { password: account.Password, new_password: account.Password }
+
+fn change_password(caller: SignedIn<Text>, request: Request, change: PasswordChange) -> Response {
+  members.new_password(
+    request,
+    caller,
+    change.password,
+    change.new_password,
+    database,
+    (_, member) => member.to_response(),
+  )
+}
+
+data Operators is Json { operators: List<members.Member> }
+
+fn list_operators(_: Staff<Text>) -> Operators {
+  Operators { operators: database.members().list().items }
+}
+
+data NewOperator is Json { name: Text, password: Text }
+
+fn add_operator(admin: Staff<Text>, request: Request, new: NewOperator) -> Response {
+  hash = members.hash_password(new.password, database)
+  database.write(request, admin, (_, tx) => {
+    members.add_account(edit tx, new.name, hash, database).to_member().to_response(201)
+  })
+}
+
+fn remove_operator(admin: Staff<Text>, request: Request, id: Str) -> Response {
+  database.write(request, admin, (_, tx) => {
+    members.remove_account(edit tx, id, members.as_staff(admin), database)
+    http.empty(204)
+  })
 }
