@@ -4,7 +4,13 @@ import server/http { Request, Response, SignedIn }
 import server/verbs { Verbs }
 import ./state { Peer, PeerName, database }
 
-pub fn add_routes(edit router: http.Router<Text>) { router.write("POST /keepalives", keepalive) }
+// These take a collector's key and refuse an operator's session. A collector doesn't send a
+// keepalive twice, so a busy server has to finish one and not drop it.
+const for_collectors = http.Options { caller_kinds: ["team_key"], slow: :finish }
+
+pub fn add_routes(edit router: http.Router<Text>) {
+  router.with(for_collectors, group => group.write("POST /keepalives", keepalive))
+}
 
 data Report is Json { peer: PeerName }
 

@@ -11,10 +11,12 @@ import server/members
 import server/saved_state
 import ./accounts
 import ./collector
+import ./collector_keys
 import ./state { database }
 
 fn add_routes(edit router: http.Router<Text>) {
   accounts.add_routes(edit router)
+  collector_keys.add_routes(edit router)
   collector.add_routes(edit router)
   router.health("/healthz", () => true)
 }

@@ -5,7 +5,8 @@ with scenarios
 
 test "a keepalive adds its peer, which survives a crash" {
   with_server(() => {
-    expect logged_in("admin").post("/keepalives", `{"peer":"oslo"}`).status() == 204
+    collector = scenes.new_collector(logged_in("admin"))
+    expect collector.post("/keepalives", `{"peer":"oslo"}`).status() == 204
 
     kill()
     start([])

@@ -17,3 +17,8 @@ pub fn add_operator(admin: TestClient, name: Str) -> Text {
   body = json.object().put("name", name).put("password", "{name} password").finish()
   admin.post("/operators", body).text_at("id")
 }
+
+pub fn new_collector(admin: TestClient) -> TestClient {
+  key = admin.post("/keys", `{"label":"hub","password":"admin password"}`).text_at("key")
+  as_user("collector").with_header("authorization", "Bearer {key}")
+}
