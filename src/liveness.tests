@@ -1,0 +1,100 @@
+// One peer under the default policy, with a clock and a record of what it was sent.
+type Run { peer: Peer, now: Moment, tokens: Token = 1, sent: List<Message> = [], alerts: Int = 0 }
+
+fn Run.on(edit self, event: Event) {
+  @tokens += 1
+  taken = step(@peer, event, @now, Policy {}, @tokens)
+  if taken.message is some(message) { @sent.push(message) }
+  if taken.alerts { @alerts += 1 }
+  @peer = taken.peer
+}
+
+// Goes to the peer's deadline, and returns how long that took.
+fn Run.time_out(edit self) -> ignorable Duration {
+  waited = @peer.due - @now
+  @now = @peer.due
+  @on(:timeout)
+  waited
+}
+
+fn Run.challenge(self) -> Token {
+  some(:challenge(token)) = @sent.last() else panic("no challenge was sent")
+  token
+}
+
+fn alive_peer() -> Run {
+  var run = Run { peer: first_heard(Moment.epoch(), Policy {}, 1).peer, now: Moment.epoch() }
+  run.on(:echo(1))
+  expect run.peer.phase == :alive
+  run
+}
+
+test "probes back off to the cap, and the fifth miss is down" {
+  var run = alive_peer()
+  for seconds in [30, 5, 10, 20, 40] {
+    expect run.time_out() == seconds * 1s
+    expect run.peer.phase == :suspect and run.alerts == 0
+  }
+
+  for seconds in [80, 160, 300, 300] {
+    expect run.time_out() == seconds * 1s
+    expect run.peer.phase == :down and run.alerts == 1
+  }
+
+  expect run.sent == List.filled(9, Message.probe)
+}
+
+test "an answer resets the wait, but only an echo revives" {
+  var run = alive_peer()
+  for _ in 0..each(3, 9) { run.time_out() }
+  run.on(each(:keepalive, :probe_answer))
+  first = run.challenge()
+  expect run.peer.phase == :half_open(first)
+  for seconds in [5, 5, 10] { expect run.time_out() == seconds * 1s }
+
+  run.on(:probe_answer)
+  run.on(:echo(first))
+  expect run.peer.phase is :half_open(_)
+  run.on(:echo(run.challenge()))
+  expect run.peer.phase == :alive and run.peer.misses == 0
+}
+
+test "keepalives keep a peer alive, and answers to probes don't" {
+  var run = alive_peer()
+  run.now += 20s
+  run.on(:keepalive)
+  run.now += 20s
+  run.on(:probe_answer)
+  run.on(:timeout)
+  expect run.peer.phase == :alive
+  expect run.time_out() == 10s
+}
+
+test "a challenge ends at its deadline, however many keepalives come" {
+  var run = alive_peer()
+  run.time_out()
+  for _ in 0..5 {
+    run.on(:keepalive)
+    run.now += 1s
+  }
+
+  expect run.sent.size == 2
+  run.on(:echo(run.challenge()))
+  expect run.peer.phase is :half_open(_)
+}
+
+test "a peer that answers every probe and no challenge is reported, once for each outage" {
+  var run = alive_peer()
+  for outage in 1..=2 {
+    run.time_out()
+    for misses in 1..=20 {
+      run.on(:probe_answer)
+      run.time_out()
+      expect run.peer.phase == if misses < 5 { :suspect } else { :down }
+    }
+
+    expect run.alerts == outage
+    run.on(:probe_answer)
+    run.on(:echo(run.challenge()))
+  }
+}
