@@ -11,7 +11,7 @@ test "only a collector's key reports, and only until it's revoked" {
   with_server(() => {
     admin = logged_in("admin")
     collector = new_collector(admin)
-    expect keepalive_status(collector) == 204
+    expect keepalive_status(collector) == 200
     expect keepalive_status(admin) == 401
     expect keepalive_status(anonymous()) == 401
 
@@ -37,6 +37,6 @@ test "a key outlasts the admin's password" {
     collector = new_collector(admin)
     change = `{"password":"admin password","new_password":"quite another"}`
     expect admin.put("/password", change).status() == 200
-    expect keepalive_status(collector) == 204
+    expect keepalive_status(collector) == 200
   })
 }

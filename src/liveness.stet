@@ -6,6 +6,7 @@
 //     suspect, down     a keepalive or an answer   half-open, and it's challenged
 //     half-open         the echo of its challenge  alive
 //     any but alive     the end of its wait        suspect or down, and it's probed
+import json { Json }
 import server/store
 
 pub data Policy {
@@ -20,6 +21,10 @@ pub type Token = u64
 // Only a half-open peer has a challenge, so none can be left over from before it was last alive.
 pub type Phase = alive | suspect | half_open(Token) | down
 
+// A phase as the board shows it, which is without its token.
+pub type Status = alive | suspect | half_open | down
+pub Status is Json { half_open as "half-open" }
+
 // Other modules can't build or edit a Peer, so each one has come from `first_heard` or `step`.
 pub type Peer {
   pub readonly phase: Phase,
@@ -31,6 +36,15 @@ pub type Peer {
 }
 
 pub Peer is store.Row
+
+pub fn Peer.status(self) -> Status {
+  match @phase {
+    :alive => :alive
+    :suspect => :suspect
+    :half_open(_) => :half_open
+    :down => :down
+  }
+}
 
 pub type Event = keepalive | probe_answer | echo(Token) | timeout
 pub type Message = probe | challenge(Token)

@@ -10,14 +10,20 @@ import server/http
 import server/members
 import server/saved_state
 import ./accounts
+import ./board
 import ./collector
 import ./collector_keys
+import ./liveness
+import ./peers
 import ./state { database }
+import ./tokens
 
 fn add_routes(edit router: http.Router<Text>) {
   accounts.add_routes(edit router)
   collector_keys.add_routes(edit router)
   collector.add_routes(edit router)
+  board.add_routes(edit router)
+  router.background(() => peers.run_timers())
   router.health("/healthz", () => true)
 }
 
@@ -35,20 +41,24 @@ fn main() {
     logged_params: ["id"],
   }
 
+  tracking = peers.Tracking { policy: liveness.Policy {}, secret: tokens.Secret.random() }
+
   // Check the settings first, since opening the data may upgrade it, and that can't be undone.
   http_config.validate(host)
   with saved_state.Store = database.open() {
     members.add_admin_from_env("ADMIN_NAME", "ADMIN_PASSWORD", database, accounts.admin_role)
     cores.each(config.core_count(port), _ => {
-      http.serve(
-        host,
-        port,
-        http_config,
-        sign_in,
-        http.coded_errors,
-        add_routes,
-        store: database.upkeep(),
-      )
+      with settings.Given = settings.give(tracking) {
+        http.serve(
+          host,
+          port,
+          http_config,
+          sign_in,
+          http.coded_errors,
+          add_routes,
+          store: database.upkeep(),
+        )
+      }
     })
   }
 }

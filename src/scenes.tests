@@ -1,6 +1,6 @@
 // Helpers for the tests that run the real server on a simulated network, disk and clock.
 import json
-import server/scenarios { TestClient, anonymous, as_user }
+import server/scenarios { Reply, TestClient, anonymous, as_user }
 import ./main
 
 pub fn with_server(scene: fn()) {
@@ -22,3 +22,23 @@ pub fn new_collector(admin: TestClient) -> TestClient {
   key = admin.post("/keys", `{"label":"hub","password":"admin password"}`).text_at("key")
   as_user("collector").with_header("authorization", "Bearer {key}")
 }
+
+// A running board, with an operator and a collector.
+pub data Site { admin: TestClient, collector: TestClient }
+
+pub fn with_site(scene: fn(Site)) {
+  with_server(() => {
+    admin = logged_in("admin")
+    scene(Site { admin, collector: new_collector(admin) })
+  })
+}
+
+pub fn Site.keepalive(self, peer: Str) -> ignorable Reply {
+  @collector.post("/keepalives", json.object().put("peer", peer).finish())
+}
+
+pub fn Site.answer_probe(self, peer: Str) -> ignorable Reply {
+  @collector.post("/probe-answers", json.object().put("peer", peer).finish())
+}
+
+pub fn Site.status(self, peer: Str) -> Text { @admin.get("/peers/{peer}").text_at("status") }

@@ -1,6 +1,7 @@
 // The stored data, and the rules that every change to it has to follow.
 import server/saved_state
 import server/store
+import ./liveness { Peer }
 
 // A name goes into paths, mail and the log, so it's kept to characters that are harmless there.
 pub type PeerName = Text
@@ -13,9 +14,19 @@ fn is_peer_name(name: Str) -> Bool {
     and name.bytes.all(byte => byte.is_letter() or byte.is_digit() or byte is '.' | '_' | ':' | '-')
 }
 
-pub data Peer { last_heard: Moment }
+pub data PeerIndexes { due: store.Due }
 
-pub type State { pub peers: store.Table<Text, Peer> = store.Table() }
+pub PeerIndexes is store.Indexes<Text, Peer> {
+  fn add_keys(edit self, _name: Text, peer: Peer) { @due.add(peer.due) }
+}
+
+pub type State {
+  pub peers: store.Table<Text, Peer, store.InMemory, PeerIndexes> = store.Table(),
+
+  // One count for all the peers, so that one that's removed and added again gets new tokens.
+  pub challenges_issued: u64 = 0,
+}
+
 pub State is store.Tables
 
 pub const database = saved_state.Database<State>.new()

@@ -1,0 +1,36 @@
+// What operators see.
+import error
+import json { Json }
+import server/http { Request, SignedIn }
+import server/verbs { Verbs }
+import ./liveness { Peer, Status }
+import ./state { database }
+
+pub fn add_routes(edit router: http.Router<Text>) {
+  router.read("GET /peers", list)
+  router.read("GET /peers/:name", show)
+}
+
+// This leaves out the challenge's token, which only goes to the collector.
+data PeerView is Json { peer: Text, status: Status, last_heard: Moment, due: Moment, misses: Int }
+data PeerList is Json { peers: List<PeerView> }
+
+fn peer_view(name: Str, peer: Peer) -> PeerView {
+  PeerView {
+    peer: name,
+    status: peer.status(),
+    last_heard: peer.last_heard,
+    due: peer.due,
+    misses: peer.misses,
+  }
+}
+
+fn list(_: SignedIn<Text>, request: Request) -> PeerList {
+  database.read(request, state => {
+    PeerList { peers: state.peers.all().to_list().map(((name, peer)) => peer_view(name, peer)) }
+  })
+}
+
+fn show(_: SignedIn<Text>, name: Str) -> PeerView {
+  peer_view(name, error.found(database.state().peers.get(name)))
+}

@@ -1,0 +1,34 @@
+// Runs the state machine on the stored peers.
+import error
+import settings
+import server/jobs
+import server/saved_state { Tx }
+import ./liveness { Event, Peer, Policy }
+import ./state { State, database }
+import ./tokens
+
+// What main gives to every change.
+pub data Tracking { policy: Policy, secret: tokens.Secret }
+
+// Returns the peer as the event leaves it. Only a keepalive adds a peer that isn't known.
+pub fn apply(edit state: State, edit tx: Tx, name: Str, event: Event) -> Peer {
+  tracking = settings.Given<Tracking>.get()
+  fresh = tracking.secret.token(name, state.challenges_issued)
+  step = match state.peers.get(name) {
+    some(peer) => liveness.step(peer, event, tx.now, tracking.policy, fresh)
+    none if event is :keepalive => liveness.first_heard(tx.now, tracking.policy, fresh)
+    none => fail error.not_found("there's no such peer")
+  }
+
+  state.peers.put(name, step.peer)
+  if step.message is some(:challenge(_)) { state.challenges_issued += 1 }
+  step.peer
+}
+
+pub fn run_timers() {
+  jobs.when_due(database, state => state.peers.times(it => it.due), time_out)
+}
+
+fn time_out(edit state: State, edit tx: Tx, name: Str) {
+  _ = apply(edit state, edit tx, name, :timeout)
+}

@@ -1,0 +1,46 @@
+import server/scenarios { anonymous, kill, start, wait }
+import ./scenes { with_site }
+
+with scenarios
+
+test "a keepalive adds its peer as half-open, which survives a crash" {
+  with_site(site => {
+    expect site.keepalive("oslo").text_at("status") == "half-open"
+
+    kill()
+    start([])
+    listed = site.admin.get("/peers")
+    expect listed.int_at("peers.size") == 1 and listed.text_at("peers.0.status") == "half-open"
+  })
+}
+
+test "a peer that stays silent goes down, and an answer makes it half-open" {
+  with_site(site => {
+    site.keepalive("oslo")
+    wait(6s)
+    expect site.status("oslo") == "suspect"
+    wait(73s)
+    expect site.status("oslo") == "suspect"
+    wait(2s)
+    expect site.status("oslo") == "down"
+    expect site.answer_probe("oslo").text_at("status") == "half-open"
+  })
+}
+
+test "a report about a bad or unknown name adds no peer" {
+  with_site(site => {
+    expect site.keepalive("a b").status() == 400
+    expect site.answer_probe("oslo").status() == 404
+    expect site.admin.get("/peers/oslo").status() == 404
+    expect site.admin.get("/peers").int_at("peers.size") == 0
+  })
+}
+
+test "only an operator sees the peers" {
+  with_site(site => {
+    site.keepalive("oslo")
+    for outsider in [site.collector, anonymous()] {
+      for path in ["/peers", "/peers/oslo"] { expect outsider.get(path).status() == 401 }
+    }
+  })
+}
