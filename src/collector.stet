@@ -1,10 +1,12 @@
 // The routes by which a collector reports what it has heard from the peers.
+import error
 import json { Json }
 import server/http { Request, Response, SignedIn }
 import server/verbs { Verbs }
 import ./liveness { Event, Status }
 import ./peers
 import ./state { PeerName, database }
+import ./tokens
 
 // These take a collector's key and refuse an operator's session. A collector doesn't send a
 // keepalive twice, so a busy server has to finish one and not drop it.
@@ -14,10 +16,12 @@ pub fn add_routes(edit router: http.Router<Text>) {
   router.with(for_collectors, group => {
     group.write("POST /keepalives", keepalive)
     group.write("POST /probe-answers", probe_answer)
+    group.write("POST /echoes", echo)
   })
 }
 
 data Report is Json { peer: PeerName }
+data Echo is Json { peer: PeerName, token: Text }
 data Receipt is Json { peer: Text, status: Status }
 
 fn keepalive(caller: SignedIn<Text>, request: Request, report: Report) -> Response {
@@ -26,6 +30,11 @@ fn keepalive(caller: SignedIn<Text>, request: Request, report: Report) -> Respon
 
 fn probe_answer(caller: SignedIn<Text>, request: Request, report: Report) -> Response {
   record(caller, request, report.peer, :probe_answer)
+}
+
+fn echo(caller: SignedIn<Text>, request: Request, report: Echo) -> Response {
+  token = error.check_field("token", tokens.from_text(report.token), "must be 16 hex digits")
+  record(caller, request, report.peer, :echo(token))
 }
 
 fn record(caller: SignedIn<Text>, request: Request, name: Str, event: Event) -> Response {

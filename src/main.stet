@@ -1,9 +1,11 @@
 // A board that tracks which tunnel peers are really reachable. NOTES.md lists what must always
 // hold.
 
+import client
 import cores
 import settings
 import system
+import web
 import server/auth
 import server/config
 import server/http
@@ -14,16 +16,18 @@ import ./board
 import ./collector
 import ./collector_keys
 import ./liveness
+import ./outbox
 import ./peers
 import ./state { database }
 import ./tokens
 
-fn add_routes(edit router: http.Router<Text>) {
+fn add_routes(edit router: http.Router<Text>, to_collector: web.Client) {
   accounts.add_routes(edit router)
   collector_keys.add_routes(edit router)
   collector.add_routes(edit router)
   board.add_routes(edit router)
   router.background(() => peers.run_timers())
+  router.background(() => outbox.run(to_collector))
   router.health("/healthz", () => true)
 }
 
@@ -43,19 +47,21 @@ fn main() {
 
   tracking = peers.Tracking { policy: liveness.Policy {}, secret: tokens.Secret.random() }
 
+  to_collector = web.from_env(url: "COLLECTOR_URL", bearer: "COLLECTOR_TOKEN")
+
   // Check the settings first, since opening the data may upgrade it, and that can't be undone.
   http_config.validate(host)
   with saved_state.Store = database.open() {
     members.add_admin_from_env("ADMIN_NAME", "ADMIN_PASSWORD", database, accounts.admin_role)
     cores.each(config.core_count(port), _ => {
-      with settings.Given = settings.give(tracking) {
+      with settings.Given = settings.give(tracking), Http = client.new_pool() {
         http.serve(
           host,
           port,
           http_config,
           sign_in,
           http.coded_errors,
-          add_routes,
+          router => add_routes(edit router, to_collector),
           store: database.upkeep(),
         )
       }

@@ -4,6 +4,7 @@ import settings
 import server/jobs
 import server/saved_state { Tx }
 import ./liveness { Event, Peer, Policy }
+import ./outbox
 import ./state { State, database }
 import ./tokens
 
@@ -15,13 +16,20 @@ pub fn apply(edit state: State, edit tx: Tx, name: Str, event: Event) -> Peer {
   tracking = settings.Given<Tracking>.get()
   fresh = tracking.secret.token(name, state.challenges_issued)
   step = match state.peers.get(name) {
-    some(peer) => liveness.step(peer, event, tx.now, tracking.policy, fresh)
+    some(peer) => {
+      if event is :echo(token) and not peer.accepts(token, tx.now) {
+        fail error.conflict("that isn't the peer's open challenge", code: "wrong_token")
+      }
+
+      liveness.step(peer, event, tx.now, tracking.policy, fresh)
+    }
     none if event is :keepalive => liveness.first_heard(tx.now, tracking.policy, fresh)
     none => fail error.not_found("there's no such peer")
   }
 
   state.peers.put(name, step.peer)
   if step.message is some(:challenge(_)) { state.challenges_issued += 1 }
+  if step.message is some(message) { outbox.add(edit tx, name, message) }
   step.peer
 }
 

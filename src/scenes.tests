@@ -1,10 +1,22 @@
 // Helpers for the tests that run the real server on a simulated network, disk and clock.
 import json
-import server/scenarios { Reply, TestClient, anonymous, as_user }
+import server/scenarios {
+  Reply, TestClient, Checkpoint, anonymous, as_user, becomes_true, checkpoint, last_as_reply,
+  peer_address,
+}
 import ./main
 
 pub fn with_server(scene: fn()) {
-  scenarios.run(main.main, settings: ["ADMIN_NAME=admin", "ADMIN_PASSWORD=admin password"], scene)
+  scenarios.run(
+    main.main,
+    settings: [
+      "ADMIN_NAME=admin",
+      "ADMIN_PASSWORD=admin password",
+      "COLLECTOR_URL={peer_address("collector")}/send",
+      "COLLECTOR_TOKEN=board-to-collector",
+    ],
+    scene,
+  )
 }
 
 pub fn logged_in(name: Str) -> TestClient {
@@ -24,12 +36,12 @@ pub fn new_collector(admin: TestClient) -> TestClient {
 }
 
 // A running board, with an operator and a collector.
-pub data Site { admin: TestClient, collector: TestClient }
+pub data Site { admin: TestClient, collector: TestClient, since: Checkpoint }
 
 pub fn with_site(scene: fn(Site)) {
   with_server(() => {
     admin = logged_in("admin")
-    scene(Site { admin, collector: new_collector(admin) })
+    scene(Site { admin, collector: new_collector(admin), since: checkpoint() })
   })
 }
 
@@ -42,3 +54,26 @@ pub fn Site.answer_probe(self, peer: Str) -> ignorable Reply {
 }
 
 pub fn Site.status(self, peer: Str) -> Text { @admin.get("/peers/{peer}").text_at("status") }
+
+pub fn Site.echo(self, peer: Str, token: Str) -> ignorable Reply {
+  @collector.post("/echoes", json.object().put("peer", peer).put("token", token).finish())
+}
+
+// The requests of one kind that the collector has been sent for a peer, oldest first.
+pub fn Site.sent(self, peer: Str, kind: Str) -> List<Reply> {
+  @since.outgoing_calls("POST /send").map(call => last_as_reply([call])).filter(sent => {
+    sent.text_at("peer") == peer and sent.text_at("kind") == kind
+  })
+}
+
+// Sends a keepalive for a peer that's new, suspect or down, and returns its challenge's token.
+pub fn Site.get_challenged(self, peer: Str) -> Text {
+  earlier = @sent(peer, "challenge").size
+  @keepalive(peer)
+  expect becomes_true(1s, () => @sent(peer, "challenge").size > earlier)
+  @sent(peer, "challenge")[earlier].text_at("token")
+}
+
+pub fn Site.bring_alive(self, peer: Str) {
+  expect @echo(peer, @get_challenged(peer)).text_at("status") == "alive"
+}

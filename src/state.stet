@@ -33,6 +33,7 @@ pub const database = saved_state.Database<State>.new()
 
 pub State is saved_state.Stored {
   keeps_members = true
+  keeps_jobs = true
 
   fn rules(_before: State, _after: State, edit _tx: saved_state.Tx) {}
 }

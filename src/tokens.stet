@@ -1,4 +1,5 @@
 // Challenge tokens.
+import codec
 import siphash
 import ./liveness { Token }
 
@@ -16,4 +17,12 @@ pub fn Secret.random() -> Secret {
 // The counter has a fixed width, so no two pairs of a peer and a counter are the same message.
 pub fn Secret.token(self, peer: Str, counter: u64) -> Token {
   siphash.siphash(@key, concat([counter.be_bytes(), peer]))
+}
+
+pub fn to_text(token: Token) -> Text { codec.hex(token.be_bytes()) }
+
+// Returns none unless the text is 16 hex digits.
+pub fn from_text(text: Str) -> Token? {
+  if text.size != 16 { return none }
+  (try codec.from_hex(text)).be64(0)
 }

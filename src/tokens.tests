@@ -15,3 +15,11 @@ test "a token is the SipHash of the counter and then the peer" {
   peer = "\u{8}\u{9}\u{a}\u{b}\u{c}\u{d}\u{e}"
   expect secret.token(peer, 0x0001_0203_0405_0607) == 0xa129_ca61_49be_45e5
 }
+
+test "a token reads back from its text" (token: Token) { expect from_text(to_text(token)) == token }
+
+test "only 16 hex digits are a token" {
+  expect from_text("00000000000000ff") == 255
+  expect from_text(each("", "ff", "00000000000000ff00", "00000000000000fg", "+00000000000000f"))
+    is none
+}

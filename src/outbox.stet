@@ -1,0 +1,32 @@
+// Sends probes and challenges to the collector, which passes them on to the peers.
+import json { Json }
+import web
+import server/jobs
+import server/saved_state { Tx }
+import ./liveness { Message }
+import ./state { database }
+import ./tokens
+
+// Each job is a request's body, and its owner is the peer.
+data Messages {}
+Messages is jobs.Queue { name = "messages" }
+
+data Body is Json { peer: Text, kind: Text, token: Text? = none }
+
+// This replaces any message that's still waiting for that peer, since only the latest is of use.
+pub fn add(edit tx: Tx, peer: Str, message: Message) {
+  body = match message {
+    :probe => Body { peer, kind: "probe" }
+    :challenge(token) => Body { peer, kind: "challenge", token: tokens.to_text(token) }
+  }
+
+  Messages {}.remove_for(edit tx, peer)
+  Messages {}.add(edit tx, peer, json.encode(body))
+}
+
+// The pace is exact so that a message which the collector refuses doesn't delay other peers' past
+// their deadlines. A job is never given up, because the peer's next message replaces it.
+pub fn run(collector: web.Client) {
+  options = jobs.Options { waits: [1s, 2s, 5s, 30s], give_up: :not_ever, max_concurrent: 64 }
+  Messages {}.run_calls(database, :exact, job => { _ = jobs.post(collector, job) }, options)
+}
