@@ -9,9 +9,11 @@ import web
 import server/auth
 import server/config
 import server/http
+import server/mail
 import server/members
 import server/saved_state
 import ./accounts
+import ./alerts
 import ./board
 import ./collector
 import ./collector_keys
@@ -21,18 +23,29 @@ import ./peers
 import ./state { database }
 import ./tokens
 
-fn add_routes(edit router: http.Router<Text>, to_collector: web.Client) {
+// The services that the board calls.
+type Outside { collector: web.Client, relay: mail.Relay, addresses: alerts.Addresses }
+
+fn add_routes(edit router: http.Router<Text>, outside: Outside) {
+  from outside
+
   accounts.add_routes(edit router)
   collector_keys.add_routes(edit router)
   collector.add_routes(edit router)
   board.add_routes(edit router)
   router.background(() => peers.run_timers())
-  router.background(() => outbox.run(to_collector))
+  router.background(() => outbox.run(outside.collector))
+  router.background(() => alerts.run(outside.relay, outside.addresses))
   router.health("/healthz", () => true)
 }
 
 fn sign_in(request: http.SignInRequest) -> auth.SignIn<Text> {
   members.identify_caller(request, database.members())
+}
+
+fn relay_from_settings() -> mail.Relay {
+  relay = mail.relay("SMTP")
+  if settings.has("SMTP_LOGIN") { relay.with_login_from_env("SMTP_LOGIN") } else { relay }
 }
 
 fn main() {
@@ -47,7 +60,11 @@ fn main() {
 
   tracking = peers.Tracking { policy: liveness.Policy {}, secret: tokens.Secret.random() }
 
-  to_collector = web.from_env(url: "COLLECTOR_URL", bearer: "COLLECTOR_TOKEN")
+  outside = Outside {
+    collector: web.from_env(url: "COLLECTOR_URL", bearer: "COLLECTOR_TOKEN"),
+    relay: relay_from_settings(),
+    addresses: alerts.Addresses.from_settings(),
+  }
 
   // Check the settings first, since opening the data may upgrade it, and that can't be undone.
   http_config.validate(host)
@@ -61,7 +78,7 @@ fn main() {
           http_config,
           sign_in,
           http.coded_errors,
-          router => add_routes(edit router, to_collector),
+          router => add_routes(edit router, outside),
           store: database.upkeep(),
         )
       }

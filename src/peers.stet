@@ -3,6 +3,7 @@ import error
 import settings
 import server/jobs
 import server/saved_state { Tx }
+import ./alerts
 import ./liveness { Event, Peer, Policy }
 import ./outbox
 import ./state { State, database }
@@ -30,6 +31,7 @@ pub fn apply(edit state: State, edit tx: Tx, name: Str, event: Event) -> Peer {
   state.peers.put(name, step.peer)
   if step.message is some(:challenge(_)) { state.challenges_issued += 1 }
   if step.message is some(message) { outbox.add(edit tx, name, message) }
+  if step.alerts { alerts.add(edit tx, name, step.peer) }
   step.peer
 }
 

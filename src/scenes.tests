@@ -2,7 +2,7 @@
 import json
 import server/scenarios {
   Reply, TestClient, Checkpoint, anonymous, as_user, becomes_true, checkpoint, last_as_reply,
-  peer_address,
+  mail_relay_address, peer_address,
 }
 import ./main
 
@@ -14,6 +14,9 @@ pub fn with_server(scene: fn()) {
       "ADMIN_PASSWORD=admin password",
       "COLLECTOR_URL={peer_address("collector")}/send",
       "COLLECTOR_TOKEN=board-to-collector",
+      "SMTP={mail_relay_address("smtp")}",
+      "MAIL_FROM=board@example.com",
+      "ON_CALL=pager@example.com",
     ],
     scene,
   )
@@ -76,4 +79,9 @@ pub fn Site.get_challenged(self, peer: Str) -> Text {
 
 pub fn Site.bring_alive(self, peer: Str) {
   expect @echo(peer, @get_challenged(peer)).text_at("status") == "alive"
+}
+
+// The mail that the on-call operator has been sent, oldest first.
+pub fn Site.mails(self) -> List<Reply> {
+  @since.outgoing_calls("MAIL pager@example.com").map(call => last_as_reply([call]))
 }

@@ -1,0 +1,48 @@
+import server/scenarios { becomes_true, power_loss, set_peer, start, wait }
+import ./scenes { with_site }
+
+with scenarios
+
+test "the on-call operator gets one mail for each outage" {
+  with_site(site => {
+    for earlier in 0..2 {
+      site.bring_alive("oslo")
+      wait(184s)
+      expect site.mails().size == earlier
+      wait(2s)
+      expect site.mails().size == earlier + 1
+      wait(3m)
+      expect site.mails().size == earlier + 1
+    }
+
+    expect site.mails()[0].header("subject") == "Peer oslo is down"
+    expect site.mails()[0].contains("declared down at 2027-03-01T09:03:")
+    expect site.mails()[0].contains("Last heard from: 2027-03-01T09:00:")
+  })
+}
+
+test "a peer that answers probes but drops its challenges is reported, once" {
+  with_site(site => {
+    site.bring_alive("oslo")
+    wait(31s)
+    for _ in 0..100 {
+      expect site.answer_probe("oslo").text_at("status") == "half-open"
+      wait(1s)
+    }
+
+    expect site.mails().size == 1
+  })
+}
+
+test "the mail outlasts a relay that's away or refuses it, and a power failure" {
+  with_site(site => {
+    set_peer("smtp", each(:down, :status(550)))
+    site.keepalive("oslo")
+    wait(3m)
+    power_loss()
+    start([])
+    tries = site.mails().size
+    set_peer("smtp", :ok)
+    expect becomes_true(6m, () => site.mails().size == tries + 1)
+  })
+}
