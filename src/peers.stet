@@ -4,6 +4,7 @@ import settings
 import server/jobs
 import server/saved_state { Tx }
 import ./alerts
+import ./history { Change }
 import ./liveness { Event, Peer, Policy }
 import ./outbox
 import ./state { State, database }
@@ -16,7 +17,8 @@ pub data Tracking { policy: Policy, secret: tokens.Secret }
 pub fn apply(edit state: State, edit tx: Tx, name: Str, event: Event) -> Peer {
   tracking = settings.Given<Tracking>.get()
   fresh = tracking.secret.token(name, state.challenges_issued)
-  step = match state.peers.get(name) {
+  before = state.peers.get(name)
+  step = match before {
     some(peer) => {
       if event is :echo(token) and not peer.accepts(token, tx.now) {
         fail error.conflict("that isn't the peer's open challenge", code: "wrong_token")
@@ -29,6 +31,8 @@ pub fn apply(edit state: State, edit tx: Tx, name: Str, event: Event) -> Peer {
   }
 
   state.peers.put(name, step.peer)
+  status = step.peer.status()
+  if before?.status() != status { state.history.add(Change { peer: name, status, at: tx.now }) }
   if step.message is some(:challenge(_)) { state.challenges_issued += 1 }
   if step.message is some(message) { outbox.add(edit tx, name, message) }
   if step.alerts { alerts.add(edit tx, name, step.peer) }

@@ -44,3 +44,14 @@ test "only an operator sees the peers" {
     }
   })
 }
+
+test "only a change of status goes into the history" {
+  with_site(site => {
+    site.bring_alive("oslo")
+    site.keepalive("oslo")
+    wait(5m)
+
+    // Half-open, alive, suspect and down.
+    expect scenarios.stored_rows("history.changes").size == 4
+  })
+}

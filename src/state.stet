@@ -1,6 +1,7 @@
 // The stored data, and the rules that every change to it has to follow.
 import server/saved_state
 import server/store
+import ./history { History }
 import ./liveness { Peer }
 
 // A name goes into paths, mail and the log, so it's kept to characters that are harmless there.
@@ -22,6 +23,7 @@ pub PeerIndexes is store.Indexes<Text, Peer> {
 
 pub type State {
   pub peers: store.Table<Text, Peer, store.InMemory, PeerIndexes> = store.Table(),
+  pub history: History = History(),
 
   // One count for all the peers, so that one that's removed and added again gets new tokens.
   pub challenges_issued: u64 = 0,

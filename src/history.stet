@@ -1,0 +1,33 @@
+// The latest changes of every peer's status, numbered in the order that they happened. Boards read
+// these and not the peers' rows, where they would miss a status that didn't last.
+import server/store
+import ./liveness { Status }
+
+pub data Change { peer: Text, status: Status, at: Moment }
+
+pub const kept_changes = 100_000
+
+pub type History {
+  pub readonly changes: store.Table<Int, Change> = store.Table(),
+  pub readonly latest: Int = 0,  // The number of the latest change. The first is 1.
+}
+
+pub History is store.Tables
+
+pub fn History.new() -> History { History {} }
+
+pub fn History.add(edit self, take change: Change) {
+  @latest += 1
+  @changes.insert(@latest, change)
+  @changes.remove(@latest - kept_changes)
+}
+
+// Returns the changes that come straight after number `seen`, up to `limit` of them. Returns none
+// if the history doesn't have them, so that a reader never skips one without knowing.
+pub fn History.after(self, seen: Int, limit: Size) -> List<Change>? {
+  if not 0 <= seen <= @latest { return none }
+  var found = List<Change>()
+  for done in 0..min(limit, @latest - seen) { found.push(try @changes.get(seen + 1 + done)) }
+
+  found
+}
