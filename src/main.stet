@@ -17,6 +17,7 @@ import ./alerts
 import ./board
 import ./collector
 import ./collector_keys
+import ./feed
 import ./liveness
 import ./outbox
 import ./peers
@@ -33,6 +34,7 @@ fn add_routes(edit router: http.Router<Text>, outside: Outside) {
   collector_keys.add_routes(edit router)
   collector.add_routes(edit router)
   board.add_routes(edit router)
+  feed.add_routes(edit router)
   router.background(() => peers.run_timers())
   router.background(() => outbox.run(outside.collector))
   router.background(() => alerts.run(outside.relay, outside.addresses))

@@ -1,0 +1,99 @@
+import tasks
+import server/scenarios { OpenStream, Reply, anonymous, kill, start, wait }
+import ./scenes { logged_in, with_site }
+
+fn words(change: Reply) -> Text { "{change.text_at("peer")} {change.text_at("status")}" }
+
+fn changes_on(board: OpenStream) -> List<Text> { board.read_for(1s).map(change => words(change)) }
+
+test "a board begins with every peer, and then gets each change" with scenarios {
+  with_site(site => {
+    site.bring_alive("oslo")
+    board = site.admin.stream("/board")
+    snapshot = board.next(1s)
+    expect snapshot.header("event") == "snapshot"
+    expect snapshot.body == `{"peers":[{"peer":"oslo","status":"alive"}]}`
+
+    wait(190s)
+    site.bring_alive("oslo")
+    expect changes_on(board) == ["oslo suspect", "oslo down", "oslo half-open", "oslo alive"]
+  })
+}
+
+test "a board that reconnects gets what it missed, even after a restart" with scenarios {
+  with_site(site => {
+    token = site.get_challenged("oslo")
+    id = site.admin.stream("/board").next(1s).header("id")
+    site.echo("oslo", token)
+    kill()
+    start([])
+    site.keepalive("lima")
+    board = site.admin.with_header("last-event-id", id).stream("/board")
+    expect changes_on(board) == ["oslo alive", "lima half-open"]
+  })
+}
+
+test "a board whose last event isn't in the history starts afresh" with scenarios {
+  with_site(site => {
+    site.bring_alive("oslo")
+    for id in ["0", "1", "1-1000", "99-1000", "-1", "9223372036854775807-0", "nonsense"] {
+      board = site.admin.with_header("last-event-id", id).stream("/board")
+      expect board.next(1s).header("event") == "snapshot"
+    }
+  })
+}
+
+test "only an operator has a board, and it closes when they're removed" with scenarios {
+  with_site(site => {
+    for outsider in [site.collector, anonymous()] { expect outsider.get("/board").status() == 401 }
+
+    id = scenes.add_operator(site.admin, "ann")
+    board = logged_in("ann").stream("/board")
+    expect board.next(1s).body == `{"peers":[]}`
+    expect site.admin.delete("/operators/{id}").status() == 204
+    site.keepalive("oslo")
+    expect board.next(1s).is_closed()
+  })
+}
+
+test "every board sees the same order when peers change at the same time" with scenarios {
+  with_site(site => {
+    boards = [site.admin.stream("/board"), site.admin.stream("/board")]
+    for board in boards { expect board.next(1s).header("event") == "snapshot" }
+
+    simulate(only: [], () => { _ = tasks.map_index(3, at => site.bring_alive("p{at}")) })
+    shown = changes_on(boards[0])
+    expect changes_on(boards[1]) == shown
+    for at in 0..3 {
+      expect shown.filter(line => line.starts_with("p{at}")) == ["p{at} half-open", "p{at} alive"]
+    }
+  })
+}
+
+fn state_with_changes(count: Int) -> State {
+  var state = State {}
+  for number in 1..=count {
+    state.history.add(Change { peer: "p{number}", status: :down, at: Moment.epoch() })
+  }
+
+  state
+}
+
+test "a backlog is sent in batches, with nothing skipped" {
+  state = state_with_changes(250)
+  var seen: Int? = 10, events = List<sse.Event>()
+  for next in [updates.Next.more, :more, :wait, :wait] {
+    expect next_events(state, edit seen, edit events) == next
+  }
+
+  expect events.size == 240
+  for at, event in events {
+    expect event.id == "{11 + at}-0" and event.data.contains(`"p` + "{11 + at}" + `"`)
+  }
+}
+
+test "an open board that falls behind the history gets a new snapshot" {
+  var seen: Int? = 1, events = List<sse.Event>()
+  expect next_events(state_with_changes(100_002), edit seen, edit events) == :wait
+  expect events.size == 1 and events[0].name == "snapshot" and seen == 100_002
+}
