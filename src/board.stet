@@ -1,14 +1,16 @@
-// What operators see.
+// The routes by which operators look at peers, and retire them.
 import error
 import json { Json }
-import server/http { Request, SignedIn }
+import server/http { Request, Response, SignedIn }
 import server/verbs { Verbs }
 import ./liveness { Peer, Status }
+import ./peers
 import ./state { database }
 
 pub fn add_routes(edit router: http.Router<Text>) {
   router.read("GET /peers", list)
   router.read("GET /peers/:name", show)
+  router.write("DELETE /peers/:name", remove)
 }
 
 // This leaves out the challenge's token, which only goes to the collector.
@@ -33,4 +35,11 @@ fn list(_: SignedIn<Text>, request: Request) -> PeerList {
 
 fn show(_: SignedIn<Text>, name: Str) -> PeerView {
   peer_view(name, error.found(database.state().peers.get(name)))
+}
+
+fn remove(caller: SignedIn<Text>, request: Request, name: Str) -> Response {
+  database.write(request, caller, (state, tx) => {
+    peers.remove(edit state, edit tx, name)
+    http.empty(204)
+  })
 }

@@ -41,11 +41,12 @@ fn next_events(state: State, edit seen: Int?, edit events: List<sse.Event>) -> u
   :wait
 }
 
-data ChangeView is Json { peer: Text, status: Status, at: Moment }
+data ChangeView is Json { peer: Text, status: Status?, at: Moment }
 
 fn change_event(number: Int, change: Change) -> sse.Event {
   shown = ChangeView { peer: change.peer, status: change.status, at: change.at }
-  sse.Event { name: "change", id: event_id(number, change), data: json.encode(shown) }
+  name = if change.status is none { "removed" } else { "change" }
+  sse.Event { name, id: event_id(number, change), data: json.encode(shown) }
 }
 
 data PeerStatus is Json { peer: Text, status: Status }

@@ -3,7 +3,8 @@
 import server/store
 import ./liveness { Status }
 
-pub data Change { peer: Text, status: Status, at: Moment }
+// The status is none if the peer was removed.
+pub data Change { peer: Text, status: Status?, at: Moment }
 
 pub const kept_changes = 100_000
 

@@ -57,7 +57,7 @@ fn main() {
   http_config = http.Config {
     max_body: 65_536,
     staff_role: accounts.admin_role,
-    logged_params: ["id"],
+    logged_params: ["id", "name"],
   }
 
   tracking = peers.Tracking { policy: liveness.Policy {}, secret: tokens.Secret.random() }

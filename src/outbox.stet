@@ -20,9 +20,11 @@ pub fn add(edit tx: Tx, peer: Str, message: Message) {
     :challenge(token) => Body { peer, kind: "challenge", token: tokens.to_text(token) }
   }
 
-  Messages {}.remove_for(edit tx, peer)
+  cancel(edit tx, peer)
   Messages {}.add(edit tx, peer, json.encode(body))
 }
+
+pub fn cancel(edit tx: Tx, peer: Str) { Messages {}.remove_for(edit tx, peer) }
 
 // The pace is exact so that a message which the collector refuses doesn't delay other peers' past
 // their deadlines. A job is never given up, because the peer's next message replaces it.

@@ -27,7 +27,7 @@ pub fn apply(edit state: State, edit tx: Tx, name: Str, event: Event) -> Peer {
       liveness.step(peer, event, tx.now, tracking.policy, fresh)
     }
     none if event is :keepalive => liveness.first_heard(tx.now, tracking.policy, fresh)
-    none => fail error.not_found("there's no such peer")
+    none => fail no_such_peer()
   }
 
   state.peers.put(name, step.peer)
@@ -38,6 +38,16 @@ pub fn apply(edit state: State, edit tx: Tx, name: Str, event: Event) -> Peer {
   if step.alerts { alerts.add(edit tx, name, step.peer) }
   step.peer
 }
+
+// Mail that's waiting is still sent, since the peer did go down.
+pub fn remove(edit state: State, edit tx: Tx, name: Str) {
+  if not state.peers.has(name) { fail no_such_peer() }
+  state.peers.remove(name)
+  state.history.add(Change { peer: name, status: none, at: tx.now })
+  outbox.cancel(edit tx, name)
+}
+
+fn no_such_peer() -> error.Error { error.not_found("there's no such peer") }
 
 pub fn run_timers() {
   jobs.when_due(database, state => state.peers.times(it => it.due), time_out)

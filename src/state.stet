@@ -15,6 +15,9 @@ fn is_peer_name(name: Str) -> Bool {
     and name.bytes.all(byte => byte.is_letter() or byte.is_digit() or byte is '.' | '_' | ':' | '-')
 }
 
+// This bounds what a faulty collector can store, and the size of a snapshot of the board.
+const max_peers = 20_000
+
 pub data PeerIndexes { due: store.Due }
 
 pub PeerIndexes is store.Indexes<Text, Peer> {
@@ -37,5 +40,11 @@ pub State is saved_state.Stored {
   keeps_members = true
   keeps_jobs = true
 
-  fn rules(_before: State, _after: State, edit _tx: saved_state.Tx) {}
+  fn rules(_before: State, after: State, edit tx: saved_state.Tx) {
+    tx.guard_rule(
+      "the board has at most 20,000 peers",
+      after.peers.size() <= max_peers,
+      message: "The board has no room for another peer.",
+    )
+  }
 }
