@@ -18,9 +18,9 @@ import ./board
 import ./collector
 import ./collector_keys
 import ./feed
-import ./liveness
 import ./outbox
 import ./peers
+import ./policy
 import ./state { database }
 import ./tokens
 
@@ -60,7 +60,7 @@ fn main() {
     logged_params: ["id", "name"],
   }
 
-  tracking = peers.Tracking { policy: liveness.Policy {}, secret: tokens.Secret.random() }
+  tracking = peers.Tracking { policy: policy.from_settings(), secret: tokens.Secret.random() }
 
   outside = Outside {
     collector: web.from_env(url: "COLLECTOR_URL", bearer: "COLLECTOR_TOKEN"),
