@@ -34,10 +34,16 @@ pub type Peer {
   pub readonly misses: Int = 0,         // Unanswered probes and challenges since it was last alive.
   pub readonly was_down: Bool = false,  // Whether it has been down since it was last alive.
 }
+  claim if @phase is :alive { @misses == 0 and not @was_down }
+  claim if @phase is :down { @was_down }
+  claim if @phase is :suspect { not @was_down }
 
 pub Peer is store.Row
 
 pub fn Peer.status(self) -> Status {
+  claim (result is :alive) == (@phase is :alive) and (result is :down) == (@phase is :down)
+  claim (result is :suspect) == (@phase is :suspect)
+
   match @phase {
     :alive => :alive
     :suspect => :suspect
@@ -54,6 +60,11 @@ pub data Step { peer: Peer, message: Message? = none, alerts: Bool = false }
 
 // A peer that the board hasn't heard of has to answer a challenge like any other.
 pub fn first_heard(now: Moment, policy: Policy, fresh: Token) -> Step {
+  claim result.peer.phase == :half_open(fresh) and result.message == :challenge(fresh)
+  claim result.peer.due == now + policy.first_wait
+    and not result.peer.was_down
+    and not result.alerts
+
   wait = policy.first_wait
   peer = Peer { phase: :half_open(fresh), last_heard: now, due: now + wait, wait }
   Step { peer, message: :challenge(fresh) }
@@ -61,10 +72,61 @@ pub fn first_heard(now: Moment, policy: Policy, fresh: Token) -> Step {
 
 // `fresh` is the token to use if this event leads to a challenge.
 pub fn step(peer: Peer, event: Event, now: Moment, policy: Policy, fresh: Token) -> Step {
+  spec next = result.peer
+  spec timed_out = event is :timeout and peer.due <= now
+  spec answered = event is :keepalive | :probe_answer and peer.phase is :suspect | :down
+  spec echoed = event is :echo(token) and peer.phase == :half_open(token) and now < peer.due
+
+  // Only the echo of its open challenge revives a peer, and only silence makes it suspect.
+  // Apart from timeouts and answers, nothing else changes its phase or puts off its deadline.
+  claim (next.phase is :alive) == if peer.phase is :alive { not timed_out } else { echoed }
+  claim if peer.phase is :alive and timed_out { next.phase is :suspect }
+  claim if echoed or (peer.phase is :alive and event is :keepalive) {
+    next.due == now + policy.silence
+  } else if not timed_out and not answered {
+    next.due == peer.due and next.wait == peer.wait and next.phase == peer.phase
+  }
+
+  // A peer is probed at each timeout and challenged when it answers, and nothing else is sent.
+  claim (result.message == :probe) == timed_out
+  claim (result.message is some(:challenge(_))) == answered
+  claim if answered {
+    result.message == :challenge(fresh) and next.phase == :half_open(fresh)
+  }
+
+  // The wait doubles after an unanswered probe, up to the cap, and resets at an answer.
+  claim if result.message is not none {
+    next.due == now + next.wait and next.wait <= policy.max_wait
+  }
+
+  claim if timed_out and peer.phase is :suspect | :down {
+    next.wait == min(peer.wait + peer.wait, policy.max_wait)
+  } else if timed_out or answered {
+    next.wait == policy.first_wait
+  }
+
+  // Short of an echo, a failing peer can't shed a miss, so answering probes won't save it from
+  // going down.
+  claim if peer.phase is not :alive and not echoed {
+    next.misses == peer.misses + (if timed_out { 1 } else { 0 })
+  }
+
+  claim if peer.phase is not :alive and timed_out {
+    if peer.was_down or next.misses >= policy.max_misses {
+      next.phase is :down
+    } else {
+      next.phase is :suspect
+    }
+  }
+
+  // The first time in an outage that the peer is down, and only then, there's an alert.
+  claim result.alerts == (next.phase is :down and not peer.was_down)
+  claim if next.phase is not :alive { next.was_down == (peer.was_down or result.alerts) }
+
   heard = Peer { ..peer, last_heard: now }
   match (event, peer.phase) {
     (:timeout, _) if now < peer.due => Step { peer }
-    (:timeout, :alive) => probe(peer, :suspect, now, policy.first_wait)
+    (:timeout, :alive) => suspect(peer.last_heard, now, policy.first_wait)
     (:timeout, :half_open(_)) => miss(peer, now, policy, policy.first_wait)
     (:timeout, :suspect | :down) => miss(peer, now, policy, min(peer.wait * 2, policy.max_wait))
 
@@ -99,16 +161,50 @@ fn challenge(peer: Peer, now: Moment, policy: Policy, token: Token) -> Step {
   }
 }
 
-// The wait runs from now and not from the last deadline, so that a board that has been stopped
-// doesn't count misses for probes that it never sent.
-fn probe(peer: Peer, phase: Phase, now: Moment, wait: Duration) -> Step {
-  Step { peer: Peer { ..peer, phase, due: now + wait, wait }, message: :probe }
+// Here and in `miss`, the wait runs from now and not from the last deadline, so that a board that
+// has been stopped doesn't count misses for probes that it never sent.
+fn suspect(last_heard: Moment, now: Moment, wait: Duration) -> Step {
+  Step { peer: Peer { phase: :suspect, last_heard, due: now + wait, wait }, message: :probe }
 }
 
-fn miss(peer: Peer, now: Moment, policy: Policy, next_wait: Duration) -> Step {
+fn miss(peer: Peer, now: Moment, policy: Policy, wait: Duration) -> Step {
   misses = peer.misses + 1
   is_down = peer.was_down or misses >= policy.max_misses
-  missed = Peer { ..peer, misses, was_down: is_down }
-  probed = probe(missed, if is_down { :down } else { :suspect }, now, next_wait)
-  Step { ..probed, alerts: is_down and not peer.was_down }
+  phase: Phase = if is_down { :down } else { :suspect }
+  Step {
+    peer: Peer { ..peer, phase, due: now + wait, wait, misses, was_down: is_down },
+    message: :probe,
+    alerts: is_down and not peer.was_down,
+  }
+}
+
+// This judges a revival by what was sent and heard. `sent` is the last challenge that the peer has
+// been sent since it was last alive. `first_heard` makes the `require` true, and the second claim
+// keeps it true, so the first holds at every step of a peer's life.
+pub proof fn revival_takes_the_latest_challenge(
+  peer: Peer,
+  sent: Token?,
+  event: Event,
+  now: Moment,
+  policy: Policy,
+  fresh: Token,
+) {
+  require holds_only(peer, sent)
+  claim if peer.phase is not :alive and step(peer, event, now, policy, fresh).peer.phase is :alive {
+    event is :echo(token) and sent == token
+  }
+
+  claim {
+    taken = step(peer, event, now, policy, fresh)
+    holds_only(taken.peer, sent_after(taken, sent))
+  }
+}
+
+spec fn holds_only(peer: Peer, sent: Token?) -> Bool {
+  if peer.phase is :half_open(token) { sent == token }
+}
+
+spec fn sent_after(taken: Step, sent: Token?) -> Token? {
+  if taken.peer.phase is :alive { return none }
+  if taken.message is some(:challenge(token)) { token } else { sent }
 }
