@@ -26,6 +26,11 @@ pub fn History.add(edit self, take change: Change) {
 // Returns the changes that come straight after number `seen`, up to `limit` of them. Returns none
 // if the history doesn't have them, so that a reader never skips one without knowing.
 pub fn History.after(self, seen: Int, limit: Size) -> List<Change>? {
+  claim if result is some(changes) {
+    changes.size == min(limit, @latest - seen)
+      and every at in 0..changes.size { @changes.row(seen + 1 + at) == changes[at] }
+  }
+
   if not 0 <= seen <= @latest { return none }
   var found = List<Change>()
   for done in 0..min(limit, @latest - seen) { found.push(try @changes.get(seen + 1 + done)) }

@@ -1,7 +1,7 @@
 // The stored data, and the rules that every change to it has to follow.
 import server/saved_state
 import server/store
-import ./history { History }
+import ./history { Change, History }
 import ./liveness { Peer }
 
 // A name goes into paths, mail and the log, so it's kept to characters that are harmless there.
@@ -40,10 +40,58 @@ pub State is saved_state.Stored {
   keeps_members = true
   keeps_jobs = true
 
-  fn rules(_before: State, after: State, edit tx: saved_state.Tx) {
+  // These run after every change, whichever route or timer made it.
+  fn rules(before: State, after: State, edit tx: saved_state.Tx) {
+    State { peers, history, challenges_issued } = after
+
+    revived_in_time = peers.all_changes(before.peers, (_, was, is_now) => {
+      is_now?.status() != :alive
+        or (was is some(peer)
+          and (peer.phase is :alive or (peer.phase is :half_open(_) and tx.now < peer.due)))
+    })
+
+    kept_revived_in_time =
+      tx.keeps_rule("a peer comes alive only from an open challenge", revived_in_time)
+    proved require kept_revived_in_time
+
+    counted = peers.all_changes(before.peers, (_, was, is_now) => {
+      is_now?.status() != :half_open
+        or was?.phase == is_now?.phase
+        or challenges_issued > before.challenges_issued
+    })
+
+    kept_counted = tx.keeps_rule(
+      "each challenge uses up a count",
+      counted and challenges_issued >= before.challenges_issued,
+    )
+    proved require kept_counted
+
+    recorded = peers.all_changes(before.peers, (name, was, is_now) => {
+      was?.status() == is_now?.status()
+        or (history.latest > before.history.latest
+          and history.changes.get(history.latest)
+            == Change { peer: name, status: is_now?.status(), at: tx.now })
+    })
+
+    kept_recorded = tx.keeps_rule("each change of status goes at the end of the history", recorded)
+    proved require kept_recorded
+
+    // A row may leave the history, but it's never edited or put in among the others.
+    truthful = history.changes.all_changes(before.history.changes, (number, was, is_now) => {
+      change = is_now else return true
+      was is none
+        and number == history.latest
+        and number == before.history.latest + 1
+        and peers.get(change.peer)?.status() == change.status
+        and before.peers.get(change.peer)?.status() != change.status
+    })
+
+    kept_truthful = tx.keeps_rule("the history gains only what has just happened", truthful)
+    proved require kept_truthful
+
     tx.guard_rule(
       "the board has at most 20,000 peers",
-      after.peers.size() <= max_peers,
+      peers.size() <= max_peers,
       message: "The board has no room for another peer.",
     )
   }

@@ -11,10 +11,55 @@ fn broken_by(before: State, change: fn(edit State)) -> Text? {
   tx.broken_rule.map(broken => "{broken.text()}")
 }
 
+fn challenged(at: Moment = Moment.epoch()) -> Peer {
+  liveness.first_heard(at, liveness.Policy {}, 7).peer
+}
+
+fn after_event(event: liveness.Event, at: Moment) -> Peer {
+  liveness.step(challenged(), event, at, liveness.Policy {}, 8).peer
+}
+
+fn save(edit state: State, name: Str, peer: Peer) {
+  state.peers.put(name, peer)
+  state.history.add(Change { peer: name, status: peer.status(), at: Moment.epoch() })
+}
+
 fn add_peer(edit state: State, name: Str) {
-  state.peers.put(name, liveness.first_heard(Moment.epoch(), liveness.Policy {}, 7).peer)
-  state.history.add(history.Change { peer: name, status: :half_open, at: Moment.epoch() })
+  save(edit state, name, challenged())
   state.challenges_issued += 1
+}
+
+fn state_with(peer: Peer) -> State {
+  var state = State {}
+  save(edit state, "oslo", peer)
+  state
+}
+
+test "a peer comes alive only from an open challenge" {
+  alive = after_event(:echo(7), Moment.epoch())
+  expect broken_by(state_with(challenged()), state => save(edit state, "oslo", alive)) is none
+
+  suspect = after_event(:timeout, Moment.epoch() + 5s)
+  lapsed = challenged(Moment.epoch() - 5s)
+  for before in [State {}, state_with(suspect), state_with(lapsed)] {
+    expect broken_by(before, state => save(edit state, "oslo", alive))
+      == "a peer comes alive only from an open challenge"
+  }
+}
+
+test "each challenge uses up a count" {
+  expect broken_by(State {}, state => save(edit state, "oslo", challenged()))
+    == "each challenge uses up a count"
+}
+
+test "the history and the peers change together" {
+  before = state_with(challenged())
+  expect broken_by(before, state => state.peers.remove("oslo"))
+    == "each change of status goes at the end of the history"
+
+  made_up = Change { peer: "oslo", status: each(:down, :half_open), at: Moment.epoch() }
+  expect broken_by(before, state => state.history.add(made_up))
+    == "the history gains only what has just happened"
 }
 
 test "the board has at most 20,000 peers" {
