@@ -1,0 +1,65 @@
+// Tests of the whole server under faults, and under requests that nobody thought of.
+import tasks
+import server/access_test { Customer }
+import server/request_search
+import server/scenarios { becomes_true, checkpoint, start, wait }
+import ./scenes { Site, logged_in, with_server, with_site }
+
+with scenarios
+
+test "whatever fails, a peer that goes down is reported, and the board gets each change once" {
+  set_time_limit(5m)
+  with_site(site => {
+    start(["SILENCE=2s", "FIRST_WAIT=1s", "MAX_MISSES=2"])
+    site.bring_alive("oslo")
+    id = site.admin.stream("/board").next(1s).header("id")
+    simulate(() => wait(6s))
+
+    expect becomes_true(20m, () => not site.mails().is_empty())
+    first = site.mails()[0].header("message-id")
+    expect site.mails().all(sent => sent.header("message-id") == first)
+
+    board = site.admin.with_header("last-event-id", id).stream("/board")
+    expect board.read_for(1s).map(change => change.text_at("status")) == ["suspect", "down"]
+  })
+}
+
+test "whatever fails, an acknowledged echo is kept, and a wrong one revives nobody" {
+  set_time_limit(5m)
+  with_site(site => {
+    start(["SILENCE=1h", "FIRST_WAIT=1h", "MAX_WAIT=1h"])
+    token = site.get_challenged("oslo")
+    _ = site.get_challenged("lima")
+    replies = simulate(() => tasks.map(["oslo", "lima"], peer => site.echo(peer, token)))
+
+    if replies[0].end is :status(200) { expect site.status("oslo") == "alive" }
+    site.echo("oslo", token)
+    expect site.status("oslo") == "alive" and site.status("lima") == "half-open"
+  })
+}
+
+// All the operators share one board, so what has to be kept apart is the roles.
+fn set_up(name: Str) -> Customer {
+  admin = logged_in("admin")
+  _ = scenes.add_operator(admin, name)
+  operator = logged_in(name)
+  site = Site { admin, collector: scenes.new_collector(admin), since: checkpoint() }
+  site.bring_alive("{name}-peer")
+  site.answer_probe("{name}-peer")
+  Customer {
+    people: [admin, operator, site.collector],
+    refused: [
+      (operator, "/* except /peers/* /board /login /logout /password /healthz"),
+      (site.collector, "/* except /keepalives /probe-answers /echoes /login /healthz"),
+    ],
+  }
+}
+
+test "each role is refused the routes that aren't its own" {
+  set_time_limit(5m)
+  access_test.run(with_server, set_up, [:shared("/*")])
+}
+
+test "no sequence of requests breaks a rule" (seed: request_search.Seed) {
+  request_search.run(with_server, seed, set_up)
+}
