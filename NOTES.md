@@ -14,6 +14,20 @@ SPEC.md is silent on these. Each has the answer that the program gives today.
 1. A peer that is suspect, half-open or down is never shown as alive until it has echoed a challenge that was issued after it left the alive state.
 2. An echo counts only if it matches the peer's most recent challenge, and nobody can work a token out from earlier ones.
 3. The wait between probes doubles after each unanswered probe, never passes the cap, and resets when the peer answers.
-4. A board gets each peer's state changes in the order that they happened, and is never left showing an old state.
+4. A board gets each peer's state changes in the order that they happened, and one that falls behind is brought up to date.
 5. A peer that has stopped carrying traffic ends up down, even if it answers probes, and the on-call operator gets mail about it.
 6. Only a collector's key can report on a peer, and only an operator can see the board.
+
+## Other rules
+- A peer's name is 1 to 64 ASCII letters, digits and `. _ : -`, and begins with a letter or a digit. Case matters.
+- The board holds 20,000 peers. A keepalive for one more gets 409.
+- Only a keepalive adds a peer, so one that has never been heard from isn't shown, and a removed one comes back with its next keepalive.
+- A keepalive from a suspect or down peer counts as an answer. A probe's answer doesn't count as a keepalive for an alive peer.
+- A half-open peer keeps its challenge and its deadline, whatever else it sends. If the deadline passes, that's a miss, and it's probed again.
+- A peer's new probe or challenge replaces one that the collector hasn't yet accepted.
+- A wait runs from when the board issued the message. So a board that was stopped counts at most one miss for that time, and peers whose silence ran out meanwhile become suspect.
+- Mail is tried until the relay takes it, even if the peer has since recovered or been removed. A crash can make it arrive twice.
+- The history keeps the last 100,000 changes, for all the peers together.
+- While the disk is full or failing, no change can be saved, so the board goes on showing the last statuses that were.
+- Any operator may remove a peer. A collector's key works until it's revoked, and may report on any peer.
+- `SILENCE`, `FIRST_WAIT` and `MAX_WAIT` may each be from 1 ms to 365 days. A new value applies from each peer's next deadline.

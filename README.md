@@ -1,3 +1,74 @@
 # Tunnel Peer Liveness Board
 
-An HTTP service that tracks which tunnel peers are really reachable. SPEC.md describes it.
+An HTTP service that tracks which tunnel peers are really reachable. A collector posts each keepalive that it receives. The board probes a peer that falls silent, challenges it when it answers, streams each change to operators, and mails the on-call operator when a peer goes down.
+
+| Status | Means |
+|-|-|
+| `alive` | It echoed its challenge, and its keepalives are still coming |
+| `suspect` | It fell silent or missed a challenge, and is being probed |
+| `half-open` | It has been heard from, and has a challenge to echo |
+| `down` | It has missed too many probes and challenges. It's still probed |
+
+## Running it
+Build it with `stet build`, and start it:
+
+    ADMIN_NAME=admin ADMIN_PASSWORD='a long password' \
+    COLLECTOR_URL=http://127.0.0.1:9000/send COLLECTOR_TOKEN=change-me \
+    SMTP=log MAIL_FROM=board@example.com ON_CALL=pager@example.com tmp/main
+
+In another terminal, log in, make a key for the collector, post a keepalive, and watch the board:
+
+    TOKEN=$(curl -s 127.0.0.1:8080/login --json '{"name":"admin","password":"a long password"}' \
+      | sed 's/.*"token":"\([^"]*\)".*/\1/')
+    KEY=$(curl -s 127.0.0.1:8080/keys -H "Authorization: Bearer $TOKEN" \
+      --json '{"label":"hub","password":"a long password"}' | sed 's/.*"key":"\([^"]*\)".*/\1/')
+    curl 127.0.0.1:8080/keepalives -H "Authorization: Bearer $KEY" --json '{"peer":"oslo"}'
+    curl -N 127.0.0.1:8080/board -H "Authorization: Bearer $TOKEN"
+
+No collector is listening here, so oslo never gets its challenge. It's suspect after 5 seconds and down after 80, and the mail is printed in the log.
+
+| Setting | Default | What it is |
+|-|-|-|
+| `COLLECTOR_URL`, `COLLECTOR_TOKEN` | required | Where probes and challenges are posted, and the bearer token that goes with them. It has to be https, unless it's on this machine |
+| `SMTP`, `SMTP_LOGIN` | required, none | The mail relay as HOST:PORT, or `log`. Its login is user:password@HOST |
+| `MAIL_FROM`, `ON_CALL` | required | The sender, and the on-call operator's address, such as a rota's alias |
+| `ADMIN_NAME`, `ADMIN_PASSWORD` | none | The admin, who is added the first time that name is given |
+| `SILENCE` | `30s` | How long an alive peer may go without a keepalive |
+| `FIRST_WAIT`, `MAX_WAIT` | `5s`, `5m` | The first wait between probes, and the cap. A challenge has `FIRST_WAIT` to be echoed |
+| `MAX_MISSES` | `5` | How many unanswered probes and challenges make a peer down |
+| `HOST`, `PORT`, `HOSTS`, `DATA` | `127.0.0.1`, `8080`, none, `data` | Where it listens, the names that it answers to, and its data folder |
+
+## Routes
+Bodies are JSON, and a session's token or a key is sent as a bearer token.
+
+| Who | Route | Body |
+|-|-|-|
+| Collector | `POST /keepalives`, `POST /probe-answers` | `peer` |
+| Collector | `POST /echoes` | `peer`, `token`. A wrong, used or late token gets 409 |
+| Operator | `GET /board`, `GET /peers`, `GET /peers/:name`, `DELETE /peers/:name` | |
+| Operator | `POST /logout`, `PUT /password` | `password`, `new_password` for the second |
+| Admin | `GET /operators`, `POST /operators`, `DELETE /operators/:id` | `name`, `password` to add one |
+| Admin | `GET /keys`, `POST /keys`, `DELETE /keys/:id` | `label` and the admin's `password` to add one |
+| Anyone | `POST /login`, `GET /healthz` | `name`, `password` for the first |
+
+**The collector** is posted `{"peer":"oslo","kind":"probe"}` or `{"peer":"oslo","kind":"challenge","token":"…"}`, and should reply with a 2xx at once. It has to send a challenge through the tunnel as traffic, or the echo shows nothing. A message that arrives twice has the same `idempotency-key` header.
+
+**The board** is a stream of server-sent events. A `snapshot` lists every peer's `status`, and replaces whatever the client was showing. Then each `change` has a `peer`, its `status` and the time it changed `at`, and `removed` says that a peer has gone. A client that reconnects with `Last-Event-ID` gets what it missed, or a new snapshot if that's no longer kept.
+
+## What's proved
+Of one peer's state machine, for any events at any times:
+- A peer comes alive only by echoing the last challenge that it was sent, which was sent since it was last alive. That echo always revives it if it comes in time.
+- The wait doubles after each unanswered probe, never passes the cap, and resets when the peer answers.
+- Nothing but that echo clears a miss. A peer is down once it has too many, and an alert is raised the first time in each outage.
+
+Of the stored data, whichever route or timer changes it. These are also checked at every change:
+- A peer becomes alive only from half-open, before its challenge's deadline.
+- Every change of status is added at the end of the history, and nothing else is.
+
+A read of the history is also proved to give consecutive changes, in order.
+
+## What's only tested
+- That the routes give the state machine the right token and time, that the timers run, and that probes, challenges and mail go out, through outages, crashes and a full disk.
+- That the stream turns the history into the right events, and resumes or starts afresh when it should.
+- Who may call each route, and that a token goes only to the collector. That tokens can't be guessed rests on SipHash.
+- That the built server holds 20,000 peers and has them all after a kill.
