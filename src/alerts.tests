@@ -46,3 +46,12 @@ test "the mail outlasts a relay that's away or refuses it, and a power failure" 
     expect becomes_true(6m, () => site.mails().size == tries + 1)
   })
 }
+
+test "mail goes through a relay that needs a login" {
+  with_site(site => {
+    start(["SMTP_LOGIN=board:secret@{scenarios.mail_relay_address("smtp").cut_last(':').0}"])
+    site.keepalive("oslo")
+    wait(82s)
+    expect site.mails().size == 1
+  })
+}

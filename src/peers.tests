@@ -55,3 +55,20 @@ test "only a change of status goes into the history" {
     expect scenarios.stored_rows("history.changes").size == 4
   })
 }
+
+test "a board that was stopped for a day counts one miss, and reports nobody" {
+  with_site(site => {
+    site.bring_alive("oslo")
+    site.keepalive("lima")
+    kill()
+    wait(24h)
+    start([])
+    wait(1s)
+    for (peer, misses) in [("oslo", 0), ("lima", 1)] {
+      expect site.status(peer) == "suspect" and site.sent(peer, "probe").size == 1
+      expect site.admin.get("/peers/{peer}").int_at("misses") == misses
+    }
+
+    expect site.mails().is_empty()
+  })
+}
