@@ -27,6 +27,7 @@ SPEC.md is silent on these. Each has the answer that the program gives today.
 - A peer's new probe or challenge replaces one that the collector hasn't yet accepted.
 - A wait runs from when the board issued the message. So a board that was stopped counts at most one miss for that time, and peers whose silence ran out meanwhile become suspect.
 - Mail is tried until the relay takes it, even if the peer has since recovered or been removed. A crash can make it arrive twice.
+- An operator may have 100 boards open, and one more gets 429. A quiet board is sent a comment line every 15 seconds.
 - The history keeps the last 100,000 changes, for all the peers together.
 - While the disk is full or failing, no change can be saved, so the board goes on showing the last statuses that were.
 - Any operator may remove a peer. A collector's key works until it's revoked, and may report on any peer.

@@ -1,59 +1,74 @@
 // The live board: a stream that begins with every peer's status, and goes on with each change.
+import error
 import json { Json }
-import sse
 import server/http { Request, SignedIn }
-import server/rules
-import server/updates
+import server/slots
 import server/verbs { Verbs }
 import ./history { Change, History }
 import ./liveness { Status }
 import ./state { State, database }
 
 const batch_size = 100
+const heartbeat = 15s
+const boards_per_operator = slots.Limit { name: "boards", max_per_key: 100 }
 
 pub fn add_routes(edit router: http.Router<Text>) { router.stream("GET /board", watch) }
 
 fn watch(caller: SignedIn<Text>, edit out: http.Stream, request: Request) {
   seen = resume_after(database.state().history, request.header("last-event-id") else "")
-  updates.stream(
-    request,
-    rules.caller(caller),
-    updates.Options {},
-    edit out,
-    seen,
-    () => (database.state(), database.members()),
-    next_events,
-  )
+  served = slots.try_run(boards_per_operator, caller.id, () => {
+    out.send_with(http.events(), to => follow(edit to, seen))
+  })
+
+  if served is none {
+    fail error.new(429, "you have too many boards open", code: "too_many")
+  }
 }
+
+// Goes on until the client leaves or is signed out, or the server shuts down.
+fn follow(edit to: http.BodyWriter, take seen: Int?) {
+  to.end_at_shutdown()
+  loop {
+    // The session is checked after the read, so nobody is sent what was saved once it had ended.
+    events = next_events(database.state(), edit seen)
+    if to.still_signed_in() is not :yes { return }
+    for event in events { to.add(event.encode()) }
+
+    news = database.watch(state => seen != state.history.latest)
+    if not to.wait_until(news.key, heartbeat, () => news.is_due()) { to.add(": ping\n\n") }
+  }
+}
+
+// A server-sent event. No field has a line break, since the data is compact JSON.
+data Event { name: Text, id: Text, data: Text }
+
+fn Event.encode(self) -> Text { "id: {@id}\nevent: {@name}\ndata: {@data}\n\n" }
 
 // `seen` is the number of the last change that this board knows of. A board that's new, or further
 // behind than the history goes, gets a snapshot.
-fn next_events(state: State, edit seen: Int?, edit events: List<sse.Event>) -> updates.Next {
+fn next_events(state: State, edit seen: Int?) -> List<Event> {
   if seen is some(last) and state.history.after(last, batch_size) is some(changes) {
-    for at, change in changes { events.push(change_event(last + 1 + at, change)) }
-
     seen = last + changes.size
-    return if seen == state.history.latest { :wait } else { :more }
+    return List.filled_by(changes.size, at => change_event(last + 1 + at, changes[at]))
   }
 
-  events.push(snapshot_event(state))
   seen = state.history.latest
-  :wait
+  [snapshot_event(state)]
 }
 
 data ChangeView is Json { peer: Text, status: Status?, at: Moment }
 
-fn change_event(number: Int, change: Change) -> sse.Event {
+fn change_event(number: Int, change: Change) -> Event {
   shown = ChangeView { peer: change.peer, status: change.status, at: change.at }
   name = if change.status is none { "removed" } else { "change" }
-  sse.Event { name, id: event_id(number, change), data: json.encode(shown) }
+  Event { name, id: event_id(number, change), data: json.encode(shown) }
 }
 
 data PeerStatus is Json { peer: Text, status: Status }
 data Snapshot is Json { peers: List<PeerStatus> }
 
 // It's one event, made from one State, so that no change falls between its parts.
-fn snapshot_event(state: State) -> sse.Event {
+fn snapshot_event(state: State) -> Event {
   var peers = List<PeerStatus>()
   for row in state.peers.all() {
     peers.push(PeerStatus { peer: row.key(), status: row.value().status() })
@@ -61,7 +76,7 @@ fn snapshot_event(state: State) -> sse.Event {
 
   latest = state.history.latest
   id = state.history.changes.get(latest).map(change => event_id(latest, change)) else "0"
-  sse.Event { name: "snapshot", id, data: json.encode(Snapshot { peers }) }
+  Event { name: "snapshot", id, data: json.encode(Snapshot { peers }) }
 }
 
 // An id has the change's time as well as its number, since numbers are used again once a backup

@@ -70,6 +70,33 @@ test "every board sees the same order when peers change at the same time" with s
   })
 }
 
+test "an open board gets a long backlog at once, and stays open while it's quiet" with scenarios {
+  with_site(site => {
+    start(["FIRST_WAIT=5m"])
+    site.keepalive("first")
+    id = site.admin.stream("/board").next(1s).header("id")
+    for number in 0..250 { site.keepalive("p{number}") }
+
+    board = site.admin.with_header("last-event-id", id).stream("/board")
+    expect changes_on(board) == List.filled_by(250, number => "p{number} half-open")
+    wait(2m)
+    site.keepalive("last")
+    expect changes_on(board) == ["last half-open"]
+  })
+}
+
+test "an operator has at most 100 boards, and they don't hold up a shutdown" with scenarios {
+  with_site(site => {
+    boards = List.filled_by(100, _ => site.admin.stream("/board"))
+    for board in boards { expect board.next(1s).header("event") == "snapshot" }
+
+    expect site.admin.get("/board").status() == 429
+    before = scenarios.checkpoint().at
+    scenarios.send_sigterm()
+    expect scenarios.checkpoint().at - before < 3_000
+  })
+}
+
 fn state_with_changes(count: Int) -> State {
   var state = State {}
   for number in 1..=count {
@@ -81,9 +108,11 @@ fn state_with_changes(count: Int) -> State {
 
 test "a backlog is sent in batches, with nothing skipped" {
   state = state_with_changes(250)
-  var seen: Int? = 10, events = List<sse.Event>()
-  for next in [updates.Next.more, :more, :wait, :wait] {
-    expect next_events(state, edit seen, edit events) == next
+  var seen: Int? = 10, events = List<Event>()
+  for size in [100, 100, 40, 0] {
+    batch = next_events(state, edit seen)
+    expect batch.size == size
+    events.append(batch)
   }
 
   expect events.size == 240
@@ -93,7 +122,7 @@ test "a backlog is sent in batches, with nothing skipped" {
 }
 
 test "an open board that falls behind the history gets a new snapshot" {
-  var seen: Int? = 1, events = List<sse.Event>()
-  expect next_events(state_with_changes(100_002), edit seen, edit events) == :wait
+  var seen: Int? = 1
+  events = next_events(state_with_changes(100_002), edit seen)
   expect events.size == 1 and events[0].name == "snapshot" and seen == 100_002
 }
