@@ -61,9 +61,9 @@ pub data Step { peer: Peer, message: Message? = none, alerts: Bool = false }
 // A peer that the board hasn't heard of has to answer a challenge like any other.
 pub fn first_heard(now: Moment, policy: Policy, fresh: Token) -> Step {
   claim result.peer.phase == :half_open(fresh) and result.message == :challenge(fresh)
-  claim result.peer.due == now + policy.first_wait
-    and not result.peer.was_down
-    and not result.alerts
+  claim result.peer.wait == policy.first_wait and result.peer.due == now + policy.first_wait
+  claim result.peer.misses == 0 and not result.peer.was_down and not result.alerts
+  claim result.peer.last_heard == now
 
   wait = policy.first_wait
   peer = Peer { phase: :half_open(fresh), last_heard: now, due: now + wait, wait }
@@ -105,9 +105,11 @@ pub fn step(peer: Peer, event: Event, now: Moment, policy: Policy, fresh: Token)
     next.wait == policy.first_wait
   }
 
-  // Short of an echo, a failing peer can't shed a miss, so answering probes won't save it from
-  // going down.
-  claim if peer.phase is not :alive and not echoed {
+  // An outage starts with no misses, since the silence itself isn't one. Short of an echo, a
+  // failing peer can't shed a miss, so answering probes won't save it from going down.
+  claim if peer.phase is :alive or echoed {
+    next.misses == 0
+  } else {
     next.misses == peer.misses + (if timed_out { 1 } else { 0 })
   }
 
@@ -122,6 +124,10 @@ pub fn step(peer: Peer, event: Event, now: Moment, policy: Policy, fresh: Token)
   // The first time in an outage that the peer is down, and only then, there's an alert.
   claim result.alerts == (next.phase is :down and not peer.was_down)
   claim if next.phase is not :alive { next.was_down == (peer.was_down or result.alerts) }
+
+  // Neither a timeout nor a wrong echo counts as hearing from the peer.
+  claim next.last_heard
+    == if event is :keepalive | :probe_answer or echoed { now } else { peer.last_heard }
 
   heard = Peer { ..peer, last_heard: now }
   match (event, peer.phase) {
@@ -207,4 +213,30 @@ spec fn holds_only(peer: Peer, sent: Token?) -> Bool {
 spec fn sent_after(taken: Step, sent: Token?) -> Token? {
   if taken.peer.phase is :alive { return none }
   if taken.message is some(:challenge(token)) { token } else { sent }
+}
+
+// No mix of events keeps a failing peer from being reported. Until it's revived or reported, each
+// deadline that passes or is put off uses up one of a fixed number of chances.
+pub proof fn a_failing_peer_runs_out_of_chances(
+  peer: Peer,
+  event: Event,
+  now: Moment,
+  policy: Policy,
+  fresh: Token,
+) {
+  require peer.phase is not :alive and not peer.was_down
+  claim {
+    taken = step(peer, event, now, policy, fresh)
+    uses_one = taken.peer.due != peer.due or (event is :timeout and peer.due <= now)
+    left = chances(taken.peer, policy)
+    taken.peer.phase is :alive
+      or taken.alerts
+      or (not taken.peer.was_down
+        and 0 < left <= chances(peer, policy) - if uses_one { 1 } else { 0 })
+  }
+}
+
+// There's a probe and a challenge for each miss that the peer has left.
+spec fn chances(peer: Peer, policy: Policy) -> Int {
+  2 * max(policy.max_misses - peer.misses, 1) - if peer.phase is :half_open(_) { 1 } else { 0 }
 }
