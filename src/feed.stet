@@ -47,6 +47,24 @@ fn Event.encode(self) -> Text { "id: {@id}\nevent: {@name}\ndata: {@data}\n\n" }
 // `seen` is the number of the last change that this board knows of. A board that's new, or further
 // behind than the history goes, gets a snapshot.
 fn next_events(state: State, edit seen: Int?) -> List<Event> {
+  spec history = state.history
+
+  // A board gets the changes that follow its last one, in order, or else a snapshot.
+  claim if old seen is some(last)
+      and seen == last + result.size
+      and are_changes(result, history, last) {
+    result.size > 0 or last == history.latest
+  } else {
+    result == [snapshot_event(state)] and seen == history.latest
+  }
+
+  // It's never a snapshot for a board that's at most 100,000 changes behind.
+  claim if old seen is some(last)
+      and history.is_complete()
+      and max(history.latest - 100_000, 0) <= last <= history.latest {
+    seen == last + result.size and are_changes(result, history, last)
+  }
+
   if seen is some(last) and state.history.after(last, batch_size) is some(changes) {
     seen = last + changes.size
     return List.filled_by(changes.size, at => change_event(last + 1 + at, changes[at]))
@@ -54,6 +72,13 @@ fn next_events(state: State, edit seen: Int?) -> List<Event> {
 
   seen = state.history.latest
   [snapshot_event(state)]
+}
+
+spec fn are_changes(events: [Event], history: History, last: Int) -> Bool {
+  every at in 0..events.size {
+    history.changes.row(last + 1 + at) is some(change)
+      and events[at] == change_event(last + 1 + at, change)
+  }
 }
 
 data ChangeView is Json { peer: Text, status: Status?, at: Moment }

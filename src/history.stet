@@ -17,6 +17,14 @@ pub History is store.Tables
 
 pub fn History.new() -> History { History {} }
 
+// Whether it has each of the last 100,000 changes. The number is the one that NOTES.md gives, and
+// not `kept_changes`, so that a slip in that is caught.
+pub spec fn History.is_complete(self) -> Bool {
+  0 <= @latest and every number: Int {
+    if max(@latest - 100_000, 0) < number <= @latest { @changes.row(number) is not none }
+  }
+}
+
 pub fn History.add(edit self, take change: Change) {
   @latest += 1
   @changes.insert(@latest, change)
@@ -30,6 +38,8 @@ pub fn History.after(self, seen: Int, limit: Size) -> List<Change>? {
     changes.size == min(limit, @latest - seen)
       and every at in 0..changes.size { @changes.row(seen + 1 + at) == changes[at] }
   }
+
+  claim if @is_complete() and max(@latest - 100_000, 0) <= seen <= @latest { result is not none }
 
   if not 0 <= seen <= @latest { return none }
   var found = List<Change>()

@@ -89,6 +89,18 @@ pub State is saved_state.Stored {
     kept_truthful = tx.keeps_rule("the history gains only what has just happened", truthful)
     proved require kept_truthful
 
+    retained = history.changes.all_changes(before.history.changes, (number, _, is_now) => {
+      is_now is not none or number <= history.latest - 100_000
+    })
+
+    kept_retained = tx.keeps_rule("the history keeps the last 100,000 changes", retained)
+    proved require kept_retained
+
+    // The rules above look at one change. This adds them up, for `History.after` to rely on.
+    if not tx.skips_proof {
+      proved require if before.history.is_complete() { history.is_complete() }
+    }
+
     tx.guard_rule(
       "the board has at most 20,000 peers",
       peers.size() <= max_peers,
@@ -96,3 +108,5 @@ pub State is saved_state.Stored {
     )
   }
 }
+
+pub proof fn a_new_history_is_complete() { claim State {}.history.is_complete() }

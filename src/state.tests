@@ -62,6 +62,15 @@ test "the history and the peers change together" {
     == "the history gains only what has just happened"
 }
 
+test "the history loses a change only when 100,000 have come after it" {
+  var before = state_with(challenged())
+  expect broken_by(before, state => state.history = History())
+    == "the history keeps the last 100,000 changes"
+
+  for _ in 1..100_000 { save(edit before, "oslo", challenged()) }
+  expect broken_by(before, state => add_peer(edit state, "lima")) is none
+}
+
 test "the board has at most 20,000 peers" {
   var before = State {}
   for number in 1..20_000 { add_peer(edit before, "p{number}") }
