@@ -23,6 +23,7 @@ import ./peers
 import ./policy
 import ./state { database }
 import ./tokens
+import ./tracking { Tracking }
 
 // The services that the board calls.
 type Outside { collector: web.Client, relay: mail.Relay, addresses: alerts.Addresses }
@@ -60,7 +61,7 @@ fn main() {
     logged_params: ["id", "name"],
   }
 
-  tracking = peers.Tracking { policy: policy.from_settings(), secret: tokens.Secret.random() }
+  given = Tracking { policy: policy.from_settings(), secret: tokens.Secret.random() }
 
   outside = Outside {
     collector: web.from_env(url: "COLLECTOR_URL", bearer: "COLLECTOR_TOKEN"),
@@ -70,10 +71,10 @@ fn main() {
 
   // Check the settings first, since opening the data may upgrade it, and that can't be undone.
   http_config.validate(host)
-  with saved_state.Store = database.open() {
+  with saved_state.Store = database.open(), settings.Given = settings.give(given) {
     members.add_admin_from_env("ADMIN_NAME", "ADMIN_PASSWORD", database, accounts.admin_role)
     cores.each(config.core_count(port), _ => {
-      with settings.Given = settings.give(tracking), Http = client.new_pool() {
+      with Http = client.new_pool() {
         http.serve(
           host,
           port,

@@ -1,22 +1,18 @@
 // Runs the state machine on the stored peers.
 import error
-import settings
 import server/jobs
 import server/saved_state { Tx }
 import ./alerts
 import ./history { Change }
-import ./liveness { Event, Peer, Policy }
+import ./liveness { Event, Peer }
 import ./outbox
 import ./state { State, database }
-import ./tokens
-
-// What main gives to every change.
-pub data Tracking { policy: Policy, secret: tokens.Secret }
+import ./tracking
 
 // Returns the peer as the event leaves it. Only a keepalive adds a peer that isn't known.
 pub fn apply(edit state: State, edit tx: Tx, name: Str, event: Event) -> Peer {
-  tracking = settings.Given<Tracking>.get()
-  fresh = tracking.secret.token(name, state.challenges_issued)
+  given = tracking.get()
+  fresh = given.secret.token(name, state.challenges_issued)
   before = state.peers.get(name)
   step = match before {
     some(peer) => {
@@ -24,9 +20,9 @@ pub fn apply(edit state: State, edit tx: Tx, name: Str, event: Event) -> Peer {
         fail error.conflict("that isn't the peer's open challenge", code: "wrong_token")
       }
 
-      liveness.step(peer, event, tx.now, tracking.policy, fresh)
+      liveness.step(peer, event, tx.now, given.policy, fresh)
     }
-    none if event is :keepalive => liveness.first_heard(tx.now, tracking.policy, fresh)
+    none if event is :keepalive => liveness.first_heard(tx.now, given.policy, fresh)
     none => fail no_such_peer()
   }
 

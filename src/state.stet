@@ -3,6 +3,8 @@ import server/saved_state
 import server/store
 import ./history { Change, History }
 import ./liveness { Peer }
+import ./peer_rules
+import ./tracking
 
 // A name goes into paths, mail and the log, so it's kept to characters that are harmless there.
 pub type PeerName = Text
@@ -43,6 +45,7 @@ pub State is saved_state.Stored {
   // These run after every change, whichever route or timer made it.
   fn rules(before: State, after: State, edit tx: saved_state.Tx) {
     State { peers, history, challenges_issued } = after
+    policy = tracking.get().policy
 
     revived_in_time = peers.all_changes(before.peers, (_, was, is_now) => {
       is_now?.status() != :alive
@@ -53,6 +56,20 @@ pub State is saved_state.Stored {
     kept_revived_in_time =
       tx.keeps_rule("a peer comes alive only from an open challenge", revived_in_time)
     proved require kept_revived_in_time
+
+    backs_off = peers.all_changes(before.peers, (_, was, is_now) => {
+      peer_rules.backs_off(was, is_now else return true, tx.now, policy)
+    })
+
+    kept_backs_off = tx.keeps_rule("a deadline moves only as the backoff says", backs_off)
+    proved require kept_backs_off
+
+    counts_misses = peers.all_changes(before.peers, (_, was, is_now) => {
+      peer_rules.counts_misses(was, is_now else return true, tx.now, policy)
+    })
+
+    kept_counts_misses = tx.keeps_rule("each miss counts until the peer is alive", counts_misses)
+    proved require kept_counts_misses
 
     counted = peers.all_changes(before.peers, (_, was, is_now) => {
       is_now?.status() != :half_open

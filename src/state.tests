@@ -1,3 +1,10 @@
+import settings
+import ./liveness { Event, Policy }
+import ./tokens
+import ./tracking { Tracking }
+
+with settings.Given = settings.give(Tracking { policy: Policy {}, secret: tokens.Secret.random() })
+
 test "a peer's name is short and plain" {
   expect PeerName.of(each("a", "7", "oslo-1.eu_west", "fd00::1", "a".repeat(64))) is not none
   expect PeerName.of(each("", "..", "-a", "a b", "a/b", "a\r\nb", "å", "a".repeat(65))) is none
@@ -11,12 +18,10 @@ fn broken_by(before: State, change: fn(edit State)) -> Text? {
   tx.broken_rule.map(broken => "{broken.text()}")
 }
 
-fn challenged(at: Moment = Moment.epoch()) -> Peer {
-  liveness.first_heard(at, liveness.Policy {}, 7).peer
-}
+fn challenged(at: Moment = Moment.epoch()) -> Peer { liveness.first_heard(at, Policy {}, 7).peer }
 
-fn after_event(event: liveness.Event, at: Moment) -> Peer {
-  liveness.step(challenged(), event, at, liveness.Policy {}, 8).peer
+fn after_event(event: Event, at: Moment) -> Peer {
+  liveness.step(challenged(), event, at, Policy {}, 8).peer
 }
 
 fn save(edit state: State, name: Str, peer: Peer) {
@@ -45,6 +50,16 @@ test "a peer comes alive only from an open challenge" {
     expect broken_by(before, state => save(edit state, "oslo", alive))
       == "a peer comes alive only from an open challenge"
   }
+}
+
+test "a failing peer can't be started afresh, or have its deadline put off" {
+  lapsed = challenged(Moment.epoch() - 5s)
+  expect broken_by(state_with(lapsed), state => state.peers.put("oslo", challenged()))
+    == "a deadline moves only as the backoff says"
+
+  suspect = after_event(:timeout, Moment.epoch() + 5s)
+  expect broken_by(state_with(suspect), state => add_peer(edit state, "oslo"))
+    == "each miss counts until the peer is alive"
 }
 
 test "each challenge uses up a count" {

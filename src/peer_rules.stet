@@ -1,0 +1,49 @@
+// How one change may take a stored peer from `was` to `peer`. State.rules applies these to every
+// row. They don't call the state machine, so that a slip there can't change them too.
+import ./liveness { Peer, Policy }
+
+// Whether the change gives the peer a new probe or challenge to answer.
+pub fn starts_wait(was: Peer?, peer: Peer) -> Bool {
+  peer.phase is not :alive and not is_same_wait(was, peer)
+}
+
+fn is_same_wait(was: Peer?, peer: Peer) -> Bool {
+  was is some(earlier)
+    and (earlier.phase, earlier.due, earlier.wait, earlier.misses)
+      == (peer.phase, peer.due, peer.wait, peer.misses)
+}
+
+pub fn backs_off(was: Peer?, peer: Peer, now: Moment, policy: Policy) -> Bool {
+  if is_same_wait(was, peer) { return true }
+  if peer.phase is :alive { return peer.due == now + policy.silence }
+  peer.wait == next_wait(was, peer, now, policy) and peer.due == now + peer.wait
+}
+
+// Returns none if no wait may start now.
+fn next_wait(was: Peer?, peer: Peer, now: Moment, policy: Policy) -> Duration? {
+  if peer.phase is :half_open(_) {
+    return if was?.phase is none | some(:suspect | :down) { policy.first_wait } else { none }
+  }
+
+  earlier = try was
+  if now < earlier.due { return none }
+  match earlier.phase {
+    :alive | :half_open(_) => policy.first_wait
+    :suspect | :down => min(earlier.wait + earlier.wait, policy.max_wait)
+  }
+}
+
+pub fn counts_misses(was: Peer?, peer: Peer, now: Moment, policy: Policy) -> Bool {
+  if peer.phase is :alive { return true }
+  earlier = was else return peer.misses == 0 and not peer.was_down
+
+  is_miss =
+    earlier.phase is not :alive and peer.phase is :suspect | :down and starts_wait(was, peer)
+  if not is_miss {
+    return peer.misses == earlier.misses and peer.was_down == earlier.was_down
+  }
+
+  earlier.due <= now
+    and peer.misses == earlier.misses.checked_add(1)
+    and peer.was_down == (earlier.was_down or peer.misses >= policy.max_misses)
+}

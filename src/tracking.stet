@@ -1,0 +1,8 @@
+// What main gives to every change, and to the rules that judge it.
+import settings
+import ./liveness { Policy }
+import ./tokens
+
+pub data Tracking { policy: Policy, secret: tokens.Secret }
+
+pub fn get() -> Frozen<Tracking> { settings.Given<Tracking>.get() }
