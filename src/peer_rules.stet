@@ -47,3 +47,9 @@ pub fn counts_misses(was: Peer?, peer: Peer, now: Moment, policy: Policy) -> Boo
     and peer.misses == earlier.misses.checked_add(1)
     and peer.was_down == (earlier.was_down or peer.misses >= policy.max_misses)
 }
+
+// Whether the change takes anyone's word that the peer has been heard from. A timeout doesn't.
+pub fn needs_report(was: Peer?, peer: Peer) -> Bool {
+  was?.last_heard != peer.last_heard
+    or (peer.phase is :alive | :half_open(_) and not is_same_wait(was, peer))
+}

@@ -3,6 +3,7 @@ import error
 import server/jobs
 import server/saved_state { Tx }
 import ./alerts
+import ./callers
 import ./history { Change }
 import ./liveness { Event, Peer }
 import ./outbox
@@ -11,6 +12,7 @@ import ./tracking
 
 // Returns the peer as the event leaves it. Only a keepalive adds a peer that isn't known.
 pub fn apply(edit state: State, edit tx: Tx, name: Str, event: Event) -> Peer {
+  if event is not :timeout and not callers.is_collector(tx) { fail error.forbidden() }
   given = tracking.get()
   fresh = given.secret.token(name, state.challenges_issued)
   before = state.peers.get(name)
@@ -37,6 +39,7 @@ pub fn apply(edit state: State, edit tx: Tx, name: Str, event: Event) -> Peer {
 
 // Mail that's waiting is still sent, since the peer did go down.
 pub fn remove(edit state: State, edit tx: Tx, name: Str) {
+  if not callers.is_operator(tx) { fail error.forbidden() }
   if not state.peers.has(name) { fail no_such_peer() }
   state.peers.remove(name)
   state.history.add(Change { peer: name, status: none, at: tx.now })

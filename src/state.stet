@@ -1,6 +1,7 @@
 // The stored data, and the rules that every change to it has to follow.
 import server/saved_state
 import server/store
+import ./callers
 import ./history { Change, History }
 import ./liveness { Peer }
 import ./peer_rules
@@ -56,6 +57,17 @@ pub State is saved_state.Stored {
     kept_revived_in_time =
       tx.keeps_rule("a peer comes alive only from an open challenge", revived_in_time)
     proved require kept_revived_in_time
+
+    by_right_caller = peers.all_changes(before.peers, (_, was, is_now) => {
+      peer = is_now else return was is none or callers.is_operator(tx)
+      callers.is_collector(tx) or not peer_rules.needs_report(was, peer)
+    })
+
+    kept_by_right_caller = tx.keeps_rule(
+      "only a collector reports on a peer, and only an operator removes one",
+      by_right_caller,
+    )
+    proved require kept_by_right_caller
 
     backs_off = peers.all_changes(before.peers, (_, was, is_now) => {
       peer_rules.backs_off(was, is_now else return true, tx.now, policy)

@@ -11,8 +11,8 @@ test "a peer's name is short and plain" {
 }
 
 // Returns the rule that a change from `before` would break.
-fn broken_by(before: State, change: fn(edit State)) -> Text? {
-  var after = copy before, tx = saved_state.fake_tx("", Moment.epoch())
+fn broken_by(before: State, change: fn(edit State), by: Str = "key:hub") -> Text? {
+  var after = copy before, tx = saved_state.fake_tx(by, Moment.epoch())
   change(edit after)
   saved_state.run_rules(before, after, edit tx)
   tx.broken_rule.map(broken => "{broken.text()}")
@@ -52,6 +52,33 @@ test "a peer comes alive only from an open challenge" {
   }
 }
 
+const wrong_caller = "only a collector reports on a peer, and only an operator removes one"
+
+test "neither a timer nor an operator can add, revive or hear from a peer" {
+  by = each("", "ann")
+  expect broken_by(State {}, state => add_peer(edit state, "oslo"), by) == wrong_caller
+
+  for heard in [
+    after_event(:echo(7), Moment.epoch()),
+    after_event(:keepalive, Moment.epoch() + 1s),
+  ] {
+    expect broken_by(state_with(challenged()), state => save(edit state, "oslo", heard), by)
+      == wrong_caller
+  }
+}
+
+fn remove_peer(edit state: State, name: Str) {
+  state.peers.remove(name)
+  state.history.add(Change { peer: name, status: none, at: Moment.epoch() })
+}
+
+test "only an operator removes a peer" {
+  before = state_with(challenged())
+  expect broken_by(before, state => remove_peer(edit state, "oslo"), by: "ann") is none
+  expect broken_by(before, state => remove_peer(edit state, "oslo"), by: each("", "key:hub"))
+    == wrong_caller
+}
+
 test "a failing peer can't be started afresh, or have its deadline put off" {
   lapsed = challenged(Moment.epoch() - 5s)
   expect broken_by(state_with(lapsed), state => state.peers.put("oslo", challenged()))
@@ -69,7 +96,7 @@ test "each challenge uses up a count" {
 
 test "the history and the peers change together" {
   before = state_with(challenged())
-  expect broken_by(before, state => state.peers.remove("oslo"))
+  expect broken_by(before, state => state.peers.remove("oslo"), by: "ann")
     == "each change of status goes at the end of the history"
 
   made_up = Change { peer: "oslo", status: each(:down, :half_open), at: Moment.epoch() }
