@@ -3,7 +3,8 @@ import error
 import json { Json }
 import server/http { Request, Response, SignedIn }
 import server/verbs { Verbs }
-import ./liveness { Event, Status }
+import ./echoes { Echoes }
+import ./liveness { Event, Peer, Status }
 import ./peers
 import ./state { PeerName, database }
 import ./tokens
@@ -33,13 +34,28 @@ fn probe_answer(caller: SignedIn<Text>, request: Request, report: Report) -> Res
 }
 
 fn echo(caller: SignedIn<Text>, request: Request, report: Echo) -> Response {
+  // What's noted is what the collector sent, and never a token that the board has looked up.
+  claim before Echoes.note(_, name, noted) {
+    name == report.peer and tokens.from_text(report.token) == noted
+  }
+
   token = error.check_field("token", tokens.from_text(report.token), "must be 16 hex digits")
-  record(caller, request, report.peer, :echo(token))
+  database.write(request, caller, (state, tx) => {
+    state.echoes.note(report.peer, token)
+    receipt(report.peer, peers.apply(edit state, edit tx, report.peer, :echo(token)))
+  })
 }
 
 fn record(caller: SignedIn<Text>, request: Request, name: Str, event: Event) -> Response {
-  database.write(request, caller, (state, tx) => {
-    peer = peers.apply(edit state, edit tx, name, event)
-    http.json_of(200, Receipt { peer: name, status: peer.status() })
-  })
+  require event is :keepalive | :probe_answer
+
+  database.write(
+    request,
+    caller,
+    (state, tx) => receipt(name, peers.apply(edit state, edit tx, name, event)),
+  )
+}
+
+fn receipt(name: Str, peer: Peer) -> Response {
+  http.json_of(200, Receipt { peer: name, status: peer.status() })
 }

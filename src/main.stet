@@ -17,6 +17,7 @@ import ./alerts
 import ./board
 import ./collector
 import ./collector_keys
+import ./echoes { Echoes }
 import ./feed
 import ./outbox
 import ./peers
@@ -24,6 +25,9 @@ import ./policy
 import ./state { database }
 import ./tokens
 import ./tracking { Tracking }
+
+// No other route or timer can say that a peer has echoed.
+claim never uses Echoes.note except [collector.echo]
 
 // The services that the board calls.
 type Outside { collector: web.Client, relay: mail.Relay, addresses: alerts.Addresses }

@@ -42,6 +42,7 @@ pub fn remove(edit state: State, edit tx: Tx, name: Str) {
   if not callers.is_operator(tx) { fail error.forbidden() }
   if not state.peers.has(name) { fail no_such_peer() }
   state.peers.remove(name)
+  state.echoes.forget(name)
   state.history.add(Change { peer: name, status: none, at: tx.now })
   outbox.cancel(edit tx, name)
 }

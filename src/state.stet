@@ -2,6 +2,7 @@
 import server/saved_state
 import server/store
 import ./callers
+import ./echoes { Echoes }
 import ./history { Change, History }
 import ./liveness { Peer }
 import ./peer_rules
@@ -30,6 +31,7 @@ pub PeerIndexes is store.Indexes<Text, Peer> {
 pub type State {
   pub peers: store.Table<Text, Peer, store.InMemory, PeerIndexes> = store.Table(),
   pub history: History = History(),
+  pub echoes: Echoes = Echoes(),
 
   // One count for all the peers, so that one that's removed and added again gets new tokens.
   pub challenges_issued: u64 = 0,
@@ -45,18 +47,19 @@ pub State is saved_state.Stored {
 
   // These run after every change, whichever route or timer made it.
   fn rules(before: State, after: State, edit tx: saved_state.Tx) {
-    State { peers, history, challenges_issued } = after
+    State { peers, history, echoes, challenges_issued } = after
     policy = tracking.get().policy
 
-    revived_in_time = peers.all_changes(before.peers, (_, was, is_now) => {
+    revived_by_echo = peers.all_changes(before.peers, (name, was, is_now) => {
       is_now?.status() != :alive
         or (was is some(peer)
-          and (peer.phase is :alive or (peer.phase is :half_open(_) and tx.now < peer.due)))
+          and (peer.phase is :alive
+            or (peer.phase is :half_open(token) and echoes.has(name, token) and tx.now < peer.due)))
     })
 
-    kept_revived_in_time =
-      tx.keeps_rule("a peer comes alive only from an open challenge", revived_in_time)
-    proved require kept_revived_in_time
+    kept_revived_by_echo =
+      tx.keeps_rule("a peer comes alive only by the echo of its open challenge", revived_by_echo)
+    proved require kept_revived_by_echo
 
     by_right_caller = peers.all_changes(before.peers, (_, was, is_now) => {
       peer = is_now else return was is none or callers.is_operator(tx)

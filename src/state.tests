@@ -40,16 +40,29 @@ fn state_with(peer: Peer) -> State {
   state
 }
 
+fn revive(edit state: State, echoed_by: Str, token: liveness.Token) {
+  state.echoes.note(echoed_by, token)
+  save(edit state, "oslo", after_event(:echo(7), Moment.epoch()))
+}
+
+const not_echoed = "a peer comes alive only by the echo of its open challenge"
+
 test "a peer comes alive only from an open challenge" {
-  alive = after_event(:echo(7), Moment.epoch())
-  expect broken_by(state_with(challenged()), state => save(edit state, "oslo", alive)) is none
+  expect broken_by(state_with(challenged()), state => revive(edit state, "oslo", 7)) is none
 
   suspect = after_event(:timeout, Moment.epoch() + 5s)
   lapsed = challenged(Moment.epoch() - 5s)
   for before in [State {}, state_with(suspect), state_with(lapsed)] {
-    expect broken_by(before, state => save(edit state, "oslo", alive))
-      == "a peer comes alive only from an open challenge"
+    expect broken_by(before, state => revive(edit state, "oslo", 7)) == not_echoed
   }
+}
+
+test "an open challenge revives nobody without that peer's echo of that token" {
+  before = state_with(challenged())
+  alive = after_event(:echo(7), Moment.epoch())
+  expect broken_by(before, state => save(edit state, "oslo", alive)) == not_echoed
+  expect broken_by(before, state => revive(edit state, "oslo", 8)) == not_echoed
+  expect broken_by(before, state => revive(edit state, "lima", 7)) == not_echoed
 }
 
 const wrong_caller = "only a collector reports on a peer, and only an operator removes one"
@@ -58,13 +71,11 @@ test "neither a timer nor an operator can add, revive or hear from a peer" {
   by = each("", "ann")
   expect broken_by(State {}, state => add_peer(edit state, "oslo"), by) == wrong_caller
 
-  for heard in [
-    after_event(:echo(7), Moment.epoch()),
-    after_event(:keepalive, Moment.epoch() + 1s),
-  ] {
-    expect broken_by(state_with(challenged()), state => save(edit state, "oslo", heard), by)
-      == wrong_caller
-  }
+  before = state_with(challenged())
+  expect broken_by(before, state => revive(edit state, "oslo", 7), by) == wrong_caller
+
+  heard = after_event(:keepalive, Moment.epoch() + 1s)
+  expect broken_by(before, state => state.peers.put("oslo", heard), by) == wrong_caller
 }
 
 fn remove_peer(edit state: State, name: Str) {
