@@ -48,7 +48,7 @@ pub State is saved_state.Stored {
   // These run after every change, whichever route or timer made it.
   fn rules(before: State, after: State, edit tx: saved_state.Tx) {
     State { peers, history, echoes, challenges_issued } = after
-    policy = tracking.get().policy
+    given = tracking.get()
 
     revived_by_echo = peers.all_changes(before.peers, (name, was, is_now) => {
       is_now?.status() != :alive
@@ -73,14 +73,14 @@ pub State is saved_state.Stored {
     proved require kept_by_right_caller
 
     backs_off = peers.all_changes(before.peers, (_, was, is_now) => {
-      peer_rules.backs_off(was, is_now else return true, tx.now, policy)
+      peer_rules.backs_off(was, is_now else return true, tx.now, given.policy)
     })
 
     kept_backs_off = tx.keeps_rule("a deadline moves only as the backoff says", backs_off)
     proved require kept_backs_off
 
     counts_misses = peers.all_changes(before.peers, (_, was, is_now) => {
-      peer_rules.counts_misses(was, is_now else return true, tx.now, policy)
+      peer_rules.counts_misses(was, is_now else return true, tx.now, given.policy)
     })
 
     kept_counts_misses = tx.keeps_rule("each miss counts until the peer is alive", counts_misses)
@@ -97,6 +97,14 @@ pub State is saved_state.Stored {
       counted and challenges_issued >= before.challenges_issued,
     )
     proved require kept_counted
+
+    derived = peers.all_changes(before.peers, (name, was, is_now) => {
+      some(:half_open(token)) = is_now?.phase else return true
+      was?.phase == is_now?.phase or token == given.secret.token(name, before.challenges_issued)
+    })
+
+    kept_derived = tx.keeps_rule("a token comes from the secret, the peer and the count", derived)
+    proved require kept_derived
 
     recorded = peers.all_changes(before.peers, (name, was, is_now) => {
       was?.status() == is_now?.status()

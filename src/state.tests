@@ -30,7 +30,8 @@ fn save(edit state: State, name: Str, peer: Peer) {
 }
 
 fn add_peer(edit state: State, name: Str) {
-  save(edit state, name, challenged())
+  fresh = tracking.get().secret.token(name, state.challenges_issued)
+  save(edit state, name, liveness.first_heard(Moment.epoch(), Policy {}, fresh).peer)
   state.challenges_issued += 1
 }
 
@@ -103,6 +104,15 @@ test "a failing peer can't be started afresh, or have its deadline put off" {
 test "each challenge uses up a count" {
   expect broken_by(State {}, state => save(edit state, "oslo", challenged()))
     == "each challenge uses up a count"
+}
+
+test "a challenge can't have a token that was chosen some other way" {
+  broken = broken_by(State {}, state => {
+    save(edit state, "oslo", challenged())
+    state.challenges_issued += 1
+  })
+
+  expect broken == "a token comes from the secret, the peer and the count"
 }
 
 test "the history and the peers change together" {
