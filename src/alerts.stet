@@ -23,6 +23,8 @@ pub fn add(edit tx: Tx, name: Str, peer: Peer) {
   Alerts {}.add(edit tx, name, outage)
 }
 
+pub fn is_waiting_for(tx: Tx, name: Str) -> Bool { Alerts {}.count_for(tx, name) > 0 }
+
 pub type Addresses { sender: smtp.Address, on_call: smtp.Address }
 
 pub fn Addresses.from_settings() -> Addresses {

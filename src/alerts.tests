@@ -47,6 +47,20 @@ test "the mail outlasts a relay that's away or refuses it, and a power failure" 
   })
 }
 
+test "a second outage gets its own mail, though the first one's is still waiting" {
+  with_site(site => {
+    set_peer("smtp", :down)
+    for _ in 0..2 {
+      site.bring_alive("oslo")
+      wait(190s)
+    }
+
+    set_peer("smtp", :ok)
+    expect becomes_true(6m, () => site.mails().size == 2)
+    expect site.mails()[0].header("message-id") != site.mails()[1].header("message-id")
+  })
+}
+
 test "mail goes through a relay that needs a login" {
   with_site(site => {
     start(["SMTP_LOGIN=board:secret@{scenarios.mail_relay_address("smtp").cut_last(':').0}"])

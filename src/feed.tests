@@ -98,7 +98,7 @@ test "an operator has at most 100 boards, and they don't hold up a shutdown" wit
 }
 
 fn state_with_changes(count: Int) -> State {
-  var state = State {}
+  var state = State()
   for number in 1..=count {
     state.history.add(Change { peer: "p{number}", status: :down, at: Moment.epoch() })
   }

@@ -22,12 +22,18 @@ import ./feed
 import ./outbox
 import ./peers
 import ./policy
-import ./state { database }
+import ./state { State, database }
 import ./tokens
 import ./tracking { Tracking }
 
 // No other route or timer can say that a peer has echoed.
 claim never uses Echoes.note except [collector.echo]
+
+// Whatever a peer is saved as, its message and its mail are queued with it, and only removing the
+// peer takes that message back.
+claim never uses State.put_peer except [peers.apply]
+claim never uses outbox.add except [peers.apply]
+claim never uses outbox.cancel except [outbox.add, peers.remove]
 
 // The services that the board calls.
 type Outside { collector: web.Client, relay: mail.Relay, addresses: alerts.Addresses }

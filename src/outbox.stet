@@ -26,6 +26,19 @@ pub fn add(edit tx: Tx, peer: Str, message: Message) {
 
 pub fn cancel(edit tx: Tx, peer: Str) { Messages {}.remove_for(edit tx, peer) }
 
+// Returns the peer's waiting message as the collector will read it, unless there isn't just one.
+pub fn waiting_for(tx: Tx, peer: Str) -> Message? {
+  if Messages {}.count_for(tx, peer) != 1 { return none }
+  job = try (Messages {}.first_for(tx, peer) catch _ { panic("a job that holds text can be read") })
+  body = try json.try_decode<Body>(job.value)
+  if body.peer != peer { return none }
+  match body.kind {
+    "probe" if body.token is none => :probe
+    "challenge" => :challenge(try tokens.from_text(try body.token))
+    else => none
+  }
+}
+
 // The pace is exact so that a message which the collector refuses doesn't delay other peers' past
 // their deadlines. A job is never given up, because the peer's next message replaces it.
 pub fn run(collector: web.Client) {

@@ -1,9 +1,17 @@
 // How one change may take a stored peer from `was` to `peer`. State.rules applies these to every
 // row. They don't call the state machine, so that a slip there can't change them too.
-import ./liveness { Peer, Policy }
+import ./liveness { Message, Peer, Policy }
+
+// What the collector has to be sent, since the peer will be judged by its answer.
+pub fn message_owed(was: Peer?, peer: Peer) -> Message? {
+  if not starts_wait(was, peer) { return none }
+  if peer.phase is :half_open(token) { :challenge(token) } else { :probe }
+}
+
+pub fn is_mail_owed(was: Peer?, peer: Peer) -> Bool { peer.was_down and was?.was_down != true }
 
 // Whether the change gives the peer a new probe or challenge to answer.
-pub fn starts_wait(was: Peer?, peer: Peer) -> Bool {
+fn starts_wait(was: Peer?, peer: Peer) -> Bool {
   peer.phase is not :alive and not is_same_wait(was, peer)
 }
 

@@ -7,11 +7,34 @@ import ./callers
 import ./history { Change }
 import ./liveness { Event, Peer }
 import ./outbox
+import ./peer_rules
 import ./state { State, database }
 import ./tracking
 
 // Returns the peer as the event leaves it. Only a keepalive adds a peer that isn't known.
 pub fn apply(edit state: State, edit tx: Tx, name: Str, event: Event) -> Peer {
+  spec was = (old state).peers.row(name)
+
+  // It queues just the message and the mail that the stored change calls for.
+  claim if succeeds { state.peers.row(name) == result }
+  claim if succeeds {
+    match peer_rules.message_owed(was, result) {
+      some(owed) => last outbox.add(_, to, message) returned _ and to == name and message == owed
+      none => outbox.add never called
+    }
+  }
+
+  claim if succeeds {
+    if peer_rules.is_mail_owed(was, result) {
+      alerts.add.calls.size == 1
+        and last alerts.add(_, about, peer) returned _
+        and about == name
+        and peer == result
+    } else {
+      alerts.add never called
+    }
+  }
+
   if event is not :timeout and not callers.is_collector(tx) { fail error.forbidden() }
   given = tracking.get()
   fresh = given.secret.token(name, state.challenges_issued)
@@ -28,7 +51,7 @@ pub fn apply(edit state: State, edit tx: Tx, name: Str, event: Event) -> Peer {
     none => fail no_such_peer()
   }
 
-  state.peers.put(name, step.peer)
+  state.put_peer(name, step.peer)
   status = step.peer.status()
   if before?.status() != status { state.history.add(Change { peer: name, status, at: tx.now }) }
   if step.message is some(:challenge(_)) { state.challenges_issued += 1 }
@@ -41,8 +64,7 @@ pub fn apply(edit state: State, edit tx: Tx, name: Str, event: Event) -> Peer {
 pub fn remove(edit state: State, edit tx: Tx, name: Str) {
   if not callers.is_operator(tx) { fail error.forbidden() }
   if not state.peers.has(name) { fail no_such_peer() }
-  state.peers.remove(name)
-  state.echoes.forget(name)
+  state.remove_peer(name)
   state.history.add(Change { peer: name, status: none, at: tx.now })
   outbox.cancel(edit tx, name)
 }

@@ -1,10 +1,12 @@
 // The stored data, and the rules that every change to it has to follow.
 import server/saved_state
 import server/store
+import ./alerts
 import ./callers
 import ./echoes { Echoes }
 import ./history { Change, History }
 import ./liveness { Peer }
+import ./outbox
 import ./peer_rules
 import ./tracking
 
@@ -29,7 +31,7 @@ pub PeerIndexes is store.Indexes<Text, Peer> {
 }
 
 pub type State {
-  pub peers: store.Table<Text, Peer, store.InMemory, PeerIndexes> = store.Table(),
+  pub readonly peers: store.Table<Text, Peer, store.InMemory, PeerIndexes> = store.Table(),
   pub history: History = History(),
   pub echoes: Echoes = Echoes(),
 
@@ -38,6 +40,16 @@ pub type State {
 }
 
 pub State is store.Tables
+
+pub fn State.new() -> State { State {} }
+
+// main.stet proves that only `peers.apply` calls this, so no peer is saved without its messages.
+pub fn State.put_peer(edit self, name: Str, peer: Peer) { @peers.put(name, peer) }
+
+pub fn State.remove_peer(edit self, name: Str) {
+  @peers.remove(name)
+  @echoes.forget(name)
+}
 
 pub const database = saved_state.Database<State>.new()
 
@@ -140,6 +152,21 @@ pub State is saved_state.Stored {
     if not tx.skips_proof {
       proved require if before.history.is_complete() { history.is_complete() }
     }
+
+    // A proof can't see into the queues, so these two are only checked. The claims on `peers.apply`
+    // prove that it adds those jobs.
+    sent = peers.all_changes(before.peers, (name, was, is_now) => {
+      owed = peer_rules.message_owed(was, is_now else return true) else return true
+      outbox.waiting_for(tx, name) == owed
+    })
+
+    tx.guard_rule("the collector is sent what a peer has to answer", sent)
+
+    mailed = peers.all_changes(before.peers, (name, was, is_now) => {
+      not peer_rules.is_mail_owed(was, is_now else return true) or alerts.is_waiting_for(tx, name)
+    })
+
+    tx.guard_rule("a peer that goes down has mail waiting", mailed)
 
     tx.guard_rule(
       "the board has at most 20,000 peers",

@@ -1,5 +1,6 @@
 import settings
 import ./liveness { Event, Policy }
+import ./peers
 import ./tokens
 import ./tracking { Tracking }
 
@@ -10,10 +11,18 @@ test "a peer's name is short and plain" {
   expect PeerName.of(each("", "..", "-a", "a b", "a/b", "a\r\nb", "å", "a".repeat(65))) is none
 }
 
-// Returns the rule that a change from `before` would break.
+// Returns the rule that a change from `before` would break, if it queued nothing.
 fn broken_by(before: State, change: fn(edit State), by: Str = "key:hub") -> Text? {
+  broken_with_jobs(before, (state, _) => change(edit state), by)
+}
+
+fn broken_with_jobs(
+  before: State,
+  change: fn(edit State, edit saved_state.Tx),
+  by: Str = "key:hub",
+) -> Text? {
   var after = copy before, tx = saved_state.fake_tx(by, Moment.epoch())
-  change(edit after)
+  change(edit after, edit tx)
   saved_state.run_rules(before, after, edit tx)
   tx.broken_rule.map(broken => "{broken.text()}")
 }
@@ -33,6 +42,11 @@ fn add_peer(edit state: State, name: Str) {
   fresh = tracking.get().secret.token(name, state.challenges_issued)
   save(edit state, name, liveness.first_heard(Moment.epoch(), Policy {}, fresh).peer)
   state.challenges_issued += 1
+}
+
+// The whole of a fair change that adds a peer.
+fn hear_from(edit state: State, edit tx: saved_state.Tx, name: Str) {
+  _ = peers.apply(edit state, edit tx, name, :keepalive) catch e { panic("{e}") }
 }
 
 fn state_with(peer: Peer) -> State {
@@ -115,6 +129,45 @@ test "a challenge can't have a token that was chosen some other way" {
   expect broken == "a token comes from the secret, the peer and the count"
 }
 
+const not_sent = "the collector is sent what a peer has to answer"
+
+fn broken_by_queueing(to: Str, message: liveness.Message) -> Text? {
+  broken_with_jobs(State {}, (state, tx) => {
+    add_peer(edit state, "oslo")
+    outbox.add(edit tx, to, message)
+  })
+}
+
+test "a peer can't hold a token other than the one that's queued for it" {
+  token = tracking.get().secret.token("oslo", 0)
+  expect broken_by_queueing("oslo", :challenge(token)) is none
+  expect broken_by_queueing("oslo", each(:probe, :challenge(token ^ 1))) == not_sent
+  expect broken_by_queueing("lima", :challenge(token)) == not_sent
+  expect broken_by(State {}, state => add_peer(edit state, "oslo")) == not_sent
+}
+
+// Times out a peer that has one miss left, as a timer would.
+fn broken_by_last_miss(probes: Bool, mails_about: Str?) -> Text? {
+  var peer = challenged(Moment.epoch() - 1h)
+  for _ in 0..4 {
+    peer = liveness.step(peer, :timeout, peer.due, Policy {}, 8).peer
+  }
+
+  down = liveness.step(peer, :timeout, Moment.epoch(), Policy {}, 8).peer
+  broken_with_jobs(state_with(peer), (state, tx) => {
+    save(edit state, "oslo", down)
+    if probes { outbox.add(edit tx, "oslo", :probe) }
+    if mails_about is some(name) { alerts.add(edit tx, name, down) }
+  }, by: "")
+}
+
+test "a peer can't go down without its probe and its mail" {
+  expect broken_by_last_miss(true, "oslo") is none
+  expect broken_by_last_miss(false, "oslo") == not_sent
+  expect broken_by_last_miss(true, each(none, some("lima")))
+    == "a peer that goes down has mail waiting"
+}
+
 test "the history and the peers change together" {
   before = state_with(challenged())
   expect broken_by(before, state => state.peers.remove("oslo"), by: "ann")
@@ -131,15 +184,15 @@ test "the history loses a change only when 100,000 have come after it" {
     == "the history keeps the last 100,000 changes"
 
   for _ in 1..100_000 { save(edit before, "oslo", challenged()) }
-  expect broken_by(before, state => add_peer(edit state, "lima")) is none
+  expect broken_with_jobs(before, (state, tx) => hear_from(edit state, edit tx, "lima")) is none
 }
 
 test "the board has at most 20,000 peers" {
   var before = State {}
   for number in 1..20_000 { add_peer(edit before, "p{number}") }
 
-  expect broken_by(before, state => add_peer(edit state, "last")) is none
+  expect broken_with_jobs(before, (state, tx) => hear_from(edit state, edit tx, "last")) is none
   add_peer(edit before, "last")
-  expect broken_by(before, state => add_peer(edit state, "more"))
+  expect broken_with_jobs(before, (state, tx) => hear_from(edit state, edit tx, "more"))
     == "The board has no room for another peer."
 }
