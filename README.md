@@ -30,7 +30,7 @@ No collector is listening here, so oslo never gets its challenge. It's suspect a
 | Setting | Default | What it is |
 |-|-|-|
 | `COLLECTOR_URL`, `COLLECTOR_TOKEN` | required | Where probes and challenges are posted, and the bearer token that goes with them. It has to be https, unless it's on this machine |
-| `SMTP`, `SMTP_LOGIN` | required, none | The mail relay as HOST:PORT, or `log`. Its login is user:password@HOST |
+| `SMTP`, `SMTP_LOGIN` | required, none | The mail relay as HOST:PORT, or `log`. Its login is user:password@HOST. **The relay has to offer STARTTLS** with a valid certificate, or TLS on port 465. The exception is one on this machine with no login, which on any other port is sent mail without TLS |
 | `MAIL_FROM`, `ON_CALL` | required | The sender, and the on-call operator's address, such as a rota's alias |
 | `ADMIN_NAME`, `ADMIN_PASSWORD` | none | The admin, who is added the first time that name is given |
 | `SILENCE` | `30s` | How long an alive peer may go without a keepalive |

@@ -1,5 +1,5 @@
 import server/scenarios { becomes_true, power_loss, set_peer, start, wait }
-import ./scenes { with_site }
+import ./scenes { Site, with_site }
 
 with scenarios
 
@@ -67,5 +67,36 @@ test "mail goes through a relay that needs a login" {
     site.keepalive("oslo")
     wait(82s)
     expect site.mails().size == 1
+  })
+}
+
+// Plays a relay on port 2525 that doesn't offer STARTTLS, while oslo goes down. Returns all that
+// the board says to it.
+fn said_to_plain_relay(site: Site) -> Text {
+  scenarios.listen_at("relay", 2525)
+  site.keepalive("oslo")
+  wait(81s)
+
+  var said = ""
+  for line in ["220 relay", "250 relay", "250 sender", "250 recipient", "354 go on", "250 queued"] {
+    for reply in scenarios.write("relay", "{line}\r\n", 1s) { said.add(reply.body) }
+  }
+
+  said
+}
+
+test "mail goes through a relay on this machine that has no STARTTLS" {
+  with_site(site => {
+    start(["SMTP={each("127.0.0.1", "localhost")}:2525"])
+    expect said_to_plain_relay(site).contains("Subject: Peer oslo is down")
+  })
+}
+
+test "no mail goes in the clear to another machine, or with a login" {
+  settings: List<Text> = each(["SMTP=192.0.2.1:2525"], ["SMTP=127.0.0.1:2525", scenes.relay_login])
+  with_site(site => {
+    start(settings)
+    said = said_to_plain_relay(site)
+    expect said.starts_with("EHLO") and not said.contains("AUTH") and not said.contains("MAIL FROM")
   })
 }

@@ -3,6 +3,7 @@
 
 import client
 import cores
+import net
 import settings
 import system
 import web
@@ -35,6 +36,8 @@ claim never uses State.put_peer except [peers.apply]
 claim never uses outbox.add except [peers.apply]
 claim never uses outbox.cancel except [outbox.add, peers.remove]
 
+const tls_only_port = 465
+
 // The services that the board calls.
 type Outside { collector: web.Client, relay: mail.Relay, addresses: alerts.Addresses }
 
@@ -57,8 +60,16 @@ fn sign_in(request: http.SignInRequest) -> auth.SignIn<Text> {
 }
 
 fn relay_from_settings() -> mail.Relay {
-  relay = mail.relay("SMTP")
-  if settings.has("SMTP_LOGIN") { relay.with_login_from_env("SMTP_LOGIN") } else { relay }
+  if settings.has("SMTP_LOGIN") { return mail.relay("SMTP").with_login_from_env("SMTP_LOGIN") }
+  if relay_can_do_without_tls() { mail.relay_plain("SMTP") } else { mail.relay("SMTP") }
+}
+
+// A relay on this machine often has no STARTTLS, or a certificate that nobody has signed, and
+// there's no network between it and the board for TLS to protect.
+fn relay_can_do_without_tls() -> Bool {
+  setting = settings.text("SMTP") else return false
+  relay = settings.parse_peer(setting) else return false
+  net.is_loopback(relay.host) and relay.port.number() != tls_only_port
 }
 
 fn main() {

@@ -10,7 +10,7 @@ with scenarios
 test "whatever fails, a peer that goes down is reported, and the board gets each change once" {
   set_time_limit(5m)
   with_site(site => {
-    start(["SILENCE=2s", "FIRST_WAIT=1s", "MAX_MISSES=2"])
+    start(["SILENCE=2s", "FIRST_WAIT=1s", "MAX_MISSES=2", scenes.relay_login])
     site.bring_alive("oslo")
     id = site.admin.stream("/board").next(1s).header("id")
     simulate(() => wait(6s))

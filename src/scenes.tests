@@ -22,6 +22,9 @@ pub fn with_server(scene: fn()) {
   )
 }
 
+// The fake relay is on this machine, so it takes a login to make the board use TLS with it.
+pub const relay_login = "SMTP_LOGIN=board:secret@127.0.0.1"
+
 pub fn logged_in(name: Str) -> TestClient {
   as_user(name)
     .with_login(anonymous().post("/login", "name={name}&password={name}+password", :form))
