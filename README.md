@@ -45,13 +45,15 @@ Bodies are JSON, and a session's token or a key is sent as a bearer token.
 |-|-|-|
 | Collector | `POST /keepalives`, `POST /probe-answers` | `peer` |
 | Collector | `POST /echoes` | `peer`, `token`. A wrong, used or late token gets 409 |
-| Operator | `GET /board`, `GET /peers`, `GET /peers/:name`, `DELETE /peers/:name` | |
+| Operator | `GET /board`, `GET /peers`, `GET /peers/:name`, `DELETE /peers/:name`, `GET /mail` | |
 | Operator | `POST /logout`, `PUT /password` | `password`, `new_password` for the second |
 | Admin | `GET /operators`, `POST /operators`, `DELETE /operators/:id` | `name`, `password` to add one |
 | Admin | `GET /keys`, `POST /keys`, `DELETE /keys/:id` | `label` and the admin's `password` to add one |
 | Anyone | `POST /login`, `GET /healthz` | `name`, `password` for the first |
 
 **The collector** is posted `{"peer":"oslo","kind":"probe"}` or `{"peer":"oslo","kind":"challenge","token":"…"}`, and should reply with a 2xx at once. It has to send a challenge through the tunnel as traffic, or the echo shows nothing. A message that arrives twice has the same `idempotency-key` header.
+
+**Mail** is tried until the relay takes it. `GET /mail` says how many are `waiting`, and lists up to 100 that are `failing`, each with its last `error`. Have a monitor ask it, since a relay that doesn't work can't be reported by mail.
 
 **The board** is a stream of server-sent events. A `snapshot` lists every peer's `status`, and replaces whatever the client was showing. Then each `change` has a `peer`, its `status` and the time it changed `at`, and `removed` says that a peer has gone. A client that reconnects with `Last-Event-ID` gets what it missed, or a new snapshot if that's no longer kept.
 

@@ -2,9 +2,11 @@
 import json { Json }
 import settings
 import smtp
+import server/http { Request, SignedIn }
 import server/jobs
 import server/mail
 import server/saved_state { Tx }
+import server/verbs { Verbs }
 import ./liveness { Peer }
 import ./state { database }
 
@@ -62,4 +64,21 @@ fn send(relay: mail.Relay, addresses: Addresses, job: jobs.Job<Outage>) {
   verdict = mail.try_send_smtp(relay, job.idempotency_key, message)
   if verdict is :give_up(refusal, _) { fail refusal }
   jobs.require_sent(verdict)
+}
+
+pub fn add_routes(edit router: http.Router<Text>) { router.read("GET /mail", show_unsent) }
+
+data FailedMail is Json { peer: Text, down_at: Moment, error: Text }
+data Unsent is Json { waiting: Int, failing: List<FailedMail> }
+
+// Mail can't report that mail isn't going out, so this gives a monitor something to ask.
+fn show_unsent(_: SignedIn<Text>, request: Request) -> Unsent {
+  queued = database.jobs()
+  database.read(request, _ => {
+    failing = queued.stuck(Alerts {}, most: 100).map(job => {
+      FailedMail { peer: job.value.peer, down_at: job.value.down_at, error: job.last_error }
+    })
+
+    Unsent { waiting: queued.count(Alerts {}), failing }
+  })
 }

@@ -100,3 +100,20 @@ test "no mail goes in the clear to another machine, or with a login" {
     expect said.starts_with("EHLO") and not said.contains("AUTH") and not said.contains("MAIL FROM")
   })
 }
+
+test "an operator can see that mail isn't going out, and why" {
+  with_site(site => {
+    start(["SMTP=192.0.2.1:2525"])
+    _ = said_to_plain_relay(site)
+    unsent = site.admin.get("/mail")
+    expect unsent.int_at("waiting") == 1 and unsent.text_at("failing.0.peer") == "oslo"
+    expect unsent.text_at("failing.0.error").contains("the relay")
+    for outsider in [site.collector, scenarios.anonymous()] {
+      expect outsider.get("/mail").status() == 401
+    }
+
+    start(["SMTP={scenarios.mail_relay_address("smtp")}"])
+    expect becomes_true(2m, () => site.admin.get("/mail").body == `{"waiting":0,"failing":[]}`)
+    expect site.mails().size == 1
+  })
+}

@@ -49,6 +49,7 @@ fn add_routes(edit router: http.Router<Text>, outside: Outside) {
   collector.add_routes(edit router)
   board.add_routes(edit router)
   feed.add_routes(edit router)
+  alerts.add_routes(edit router)
   router.background(() => peers.run_timers())
   router.background(() => outbox.run(outside.collector))
   router.background(() => alerts.run(outside.relay, outside.addresses))
