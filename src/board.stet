@@ -14,10 +14,17 @@ pub fn add_routes(edit router: http.Router<Text>) {
 }
 
 // This leaves out the challenge's token, which only goes to the collector.
-data PeerView is Json { peer: Text, status: Status, last_heard: Moment, due: Moment, misses: Int }
+pub data PeerView is Json {
+  peer: Text,
+  status: Status,
+  last_heard: Moment,
+  due: Moment,
+  misses: Int,
+}
+
 data PeerList is Json { peers: List<PeerView> }
 
-fn peer_view(name: Str, peer: Peer) -> PeerView {
+pub fn peer_view(name: Str, peer: Peer) -> PeerView {
   PeerView {
     peer: name,
     status: peer.status(),

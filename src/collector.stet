@@ -56,6 +56,6 @@ fn record(caller: SignedIn<Text>, request: Request, name: Str, event: Event) -> 
   )
 }
 
-fn receipt(name: Str, peer: Peer) -> Response {
+pub fn receipt(name: Str, peer: Peer) -> Response {
   http.json_of(200, Receipt { peer: name, status: peer.status() })
 }

@@ -23,6 +23,7 @@ import ./feed
 import ./outbox
 import ./peers
 import ./policy
+import ./privacy
 import ./state { State, database }
 import ./tokens
 import ./tracking { Tracking }

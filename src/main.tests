@@ -1,8 +1,10 @@
 // Tests of the whole server under faults, and under requests that nobody thought of.
+import json
 import tasks
 import server/access_test { Customer }
 import server/request_search
 import server/scenarios { becomes_true, checkpoint, start, wait }
+import server/two_worlds
 import ./scenes { Site, logged_in, with_server, with_site }
 
 with scenarios
@@ -62,4 +64,43 @@ test "each role is refused the routes that aren't its own" {
 
 test "no sequence of requests breaks a rule" (seed: request_search.Seed) {
   request_search.run(with_server, seed, set_up)
+}
+
+// Each start makes a new secret, so the two worlds have different tokens. The key's label is only
+// there because the owner of a secret has to be able to tell the worlds apart.
+test "no reply depends on a peer's token" {
+  set_time_limit(5m)
+  two_worlds.run(with_server, worlds => {
+    admin = logged_in("admin")
+    _ = scenes.add_operator(admin, "ann")
+    operator = logged_in("ann")
+    site = Site { admin, collector: scenes.new_collector(admin), since: checkpoint() }
+    _ = worlds.secretly_either(
+      owner: admin,
+      outsiders: [operator, site.collector, scenarios.anonymous()],
+      () => restart_and_add_key(admin, 1),
+      () => restart_and_add_key(admin, 2),
+    )
+
+    expect site.keepalive("oslo").text_at("status") == "half-open"
+    guess = `{"peer":"oslo","token":"0000000000000000"}`
+    for (outsider, status) in [
+      (site.collector, 409),
+      (operator, 401),
+      (scenarios.anonymous(), 401),
+    ] {
+      expect outsider.post("/echoes", guess).status() == status
+    }
+
+    expect operator.get("/peers/oslo").text_at("status") == "half-open"
+    expect operator.stream("/board").next(1s).contains("half-open")
+  })
+}
+
+fn restart_and_add_key(admin: scenarios.TestClient, starts: Int) -> scenarios.Reply {
+  for _ in 0..starts { start(["FIRST_WAIT=5m"]) }
+  admin.post(
+    "/keys",
+    json.object().put("label", "key {starts}").put("password", "admin password").finish(),
+  )
 }

@@ -5,7 +5,7 @@ import server/saved_state { Tx }
 import ./alerts
 import ./callers
 import ./history { Change }
-import ./liveness { Event, Peer }
+import ./liveness { Event, Peer, Policy, Step, Token }
 import ./outbox
 import ./peer_rules
 import ./state { State, database }
@@ -39,18 +39,7 @@ pub fn apply(edit state: State, edit tx: Tx, name: Str, event: Event) -> Peer {
   given = tracking.get()
   fresh = given.secret.token(name, state.challenges_issued)
   before = state.peers.get(name)
-  step = match before {
-    some(peer) => {
-      if event is :echo(token) and not peer.accepts(token, tx.now) {
-        fail error.conflict("that isn't the peer's open challenge", code: "wrong_token")
-      }
-
-      liveness.step(peer, event, tx.now, given.policy, fresh)
-    }
-    none if event is :keepalive => liveness.first_heard(tx.now, given.policy, fresh)
-    none => fail no_such_peer()
-  }
-
+  step = step_for(before, event, tx.now, given.policy, fresh)
   state.put_peer(name, step.peer)
   status = step.peer.status()
   if before?.status() != status { state.history.add(Change { peer: name, status, at: tx.now }) }
@@ -58,6 +47,27 @@ pub fn apply(edit state: State, edit tx: Tx, name: Str, event: Event) -> Peer {
   if step.message is some(message) { outbox.add(edit tx, name, message) }
   if step.alerts { alerts.add(edit tx, name, step.peer) }
   step.peer
+}
+
+// Runs the state machine, or refuses the report.
+pub fn step_for(before: Peer?, event: Event, now: Moment, policy: Policy, fresh: Token) -> Step {
+  // No fair report is refused. That's only one about an unknown peer, or a wrong or late echo.
+  claim succeeds == match (before, event) {
+    (none, _) => event is :keepalive
+    (some(peer), :echo(token)) => peer.phase == :half_open(token) and now < peer.due
+    (some(_), _) => true
+  }
+
+  peer = before else {
+    if event is not :keepalive { fail no_such_peer() }
+    return liveness.first_heard(now, policy, fresh)
+  }
+
+  if event is :echo(token) and not peer.accepts(token, now) {
+    fail error.conflict("that isn't the peer's open challenge", code: "wrong_token")
+  }
+
+  liveness.step(peer, event, now, policy, fresh)
 }
 
 // Mail that's waiting is still sent, since the peer did go down.
