@@ -16,7 +16,9 @@ SPEC.md is silent on these. Each has the answer that the program gives today.
 3. The wait between probes doubles after each unanswered probe, never passes the cap, and resets when the peer answers.
 4. A board gets each peer's state changes in the order that they happened, and one that falls behind is brought up to date.
 5. A peer that has stopped carrying traffic ends up down, even if it answers probes, and the on-call operator gets mail about it.
-6. Only a collector's key can report on a peer, and only an operator can see the board.
+6. Only a collector's key can report on a peer, and only an operator can see the board or remove a peer.
+7. Only an echo clears a failing peer's misses, unless an operator removes it.
+8. A peer's probe or challenge, and the mail about its outage, are saved in the same change as the peer. No reply shows a token.
 
 ## Other rules
 - A peer's name is 1 to 64 ASCII letters, digits and `. _ : -`, and begins with a letter or a digit. Case matters.
@@ -28,7 +30,8 @@ SPEC.md is silent on these. Each has the answer that the program gives today.
 - A wait runs from when the board issued the message. So a board that was stopped counts at most one miss for that time, and peers whose silence ran out meanwhile become suspect.
 - Mail is tried until the relay takes it, even if the peer has since recovered or been removed. A crash can make it arrive twice.
 - An operator may have 100 boards open, and one more gets 429. A quiet board is sent a comment line every 15 seconds.
-- The history keeps the last 100,000 changes, for all the peers together.
+- The history keeps the last 100,000 changes, for all the peers together. A board whose last event was a snapshot from before the very first change gets a new snapshot when it reconnects.
+- Deadlines go by the machine's clock, so setting it back puts them off.
 - While the disk is full or failing, no change can be saved, so the board goes on showing the last statuses that were.
 - Any operator may remove a peer. A collector's key works until it's revoked, and may report on any peer.
 - `SILENCE`, `FIRST_WAIT` and `MAX_WAIT` may each be from 1 ms to 365 days. A new value applies from each peer's next deadline.

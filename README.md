@@ -61,16 +61,33 @@ Bodies are JSON, and a session's token or a key is sent as a bearer token.
 Of one peer's state machine, for any events at any times:
 - A peer comes alive only by echoing the last challenge that it was sent, which was sent since it was last alive. That echo always revives it if it comes in time.
 - The wait doubles after each unanswered probe, never passes the cap, and resets when the peer answers.
-- Nothing but that echo clears a miss. A peer is down once it has too many, and an alert is raised the first time in each outage.
+- A new or newly suspect peer has the first wait and no misses, and nothing but that echo clears a miss. A peer is down once it has too many, and an alert is raised the first time in each outage.
+- Whatever a failing peer sends, it gets only so many more deadlines before it's either alive or reported.
+- It turns down only a wrong or late echo, or a report other than a keepalive about an unknown peer.
 
 Of the stored data, whichever route or timer changes it. These are also checked at every change:
-- A peer becomes alive only from half-open, before its challenge's deadline.
-- Every change of status is added at the end of the history, and nothing else is.
+- A peer becomes alive only from half-open, before its challenge's deadline, and only if that challenge's token was posted for it to `POST /echoes`.
+- Only a change that's made with a key adds a peer or hears from one, and only a signed-in caller who isn't using a key removes one.
+- A deadline moves only as the backoff says, and no peer is timed out early. Each miss counts until the peer is alive or removed, and it's down at `MAX_MISSES`.
+- Each new token is derived from the secret, the peer and a count that goes up with it.
+- Every change of status is added at the end of the history, and nothing else is. None is dropped until 100,000 have come after it.
 
-A read of the history is also proved to give consecutive changes, in order.
+Of what's sent:
+- A peer is only ever saved by a function that queues its probe or its challenge, with the stored token, and one mail if an outage has just taken it down. The proof stops where the job is handed to the queue.
+- An open board's next events are the changes that follow its last one, in order, or else a snapshot. They're never a snapshot if it's at most 100,000 changes behind. The proof stops at which changes are picked. It follows the history from an empty store, so it takes on trust one that an older build saved.
+- The reply to a report, a wrong echo's refusal and what `GET /peers/:name` shows are the same whatever token the peer holds, unless the report echoes that token. This is proved of the functions that make those replies, and says nothing of timing.
+
+The proofs assume that the store works as its authors say, and don't cover a call that panics.
+
+## What's only checked as it runs
+A change that breaks one of these isn't saved:
+- When a peer starts a wait, the one message that's waiting for it is its probe, or a challenge with its token.
+- When an outage takes a peer down, some mail about it is waiting.
+- There are at most 20,000 peers.
 
 ## What's only tested
-- That the routes give the state machine the right token and time, that the timers run, and that probes, challenges and mail go out, through outages, crashes and a full disk.
-- That the stream turns the history into the right events, and resumes or starts afresh when it should.
-- Who may call each route, and that a token goes only to the collector. That tokens can't be guessed rests on SipHash.
+- That the routes give the state machine the right event, that a fair report is saved, and that the timers run. The whole server is compared with a plain model.
+- That queued probes, challenges and mail go out, through outages, crashes and a full disk, and when mail needs TLS.
+- What a snapshot and each event say, that they reach the client, and where a board that reconnects resumes.
+- Who may call each route, that the stored rules tell a key from a session, and that a token goes only to the collector and shows in no other reply. That tokens can't be guessed rests on SipHash.
 - That the built server holds 20,000 peers and has them all after a kill.
