@@ -73,7 +73,7 @@ Of the stored data, whichever route or timer changes it. These are also checked 
 - Every change of status is added at the end of the history, and nothing else is. None is dropped until 100,000 have come after it.
 
 Of what's sent:
-- A peer is only ever saved by a function that queues its probe or its challenge, with the stored token, and one mail if an outage has just taken it down. The proof stops where the job is handed to the queue.
+- The function that saves a peer for every route and timer also queues its probe or its challenge, with the stored token, and one mail if an outage has just taken it down. The proof stops where the job is handed to the queue, and wouldn't see a second way to edit the peers that was added to src/state.stet.
 - An open board's next events are the changes that follow its last one, in order, or else a snapshot. They're never a snapshot if it's at most 100,000 changes behind. The proof stops at which changes are picked. It follows the history from an empty store, so it takes on trust one that an older build saved.
 - The reply to a report, a wrong echo's refusal and what `GET /peers/:name` shows are the same whatever token the peer holds, unless the report echoes that token. This is proved of the functions that make those replies, and says nothing of timing.
 
