@@ -1,5 +1,6 @@
-import server/scenarios { becomes_true, set_peer, wait }
-import ./scenes { with_site }
+import tasks
+import server/scenarios { becomes_true, last_as_reply, set_peer, start, wait }
+import ./scenes { Site, with_site }
 
 with scenarios
 
@@ -35,5 +36,36 @@ test "a collector that comes back gets only each peer's latest message" {
     set_peer("collector", :ok)
     wait(60s)
     expect site.sent("oslo", "challenge").is_empty() and site.sent("oslo", "probe").size == 1
+  })
+}
+
+// Adds that many peers at once, and for `seconds` has each echo any challenge that reaches it.
+fn play_healthy_peers(site: Site, count: Size, seconds: Int) {
+  earlier = site.since.outgoing_calls("POST /send").size
+  _ = tasks.map_index(count, max_tasks: 32, number => site.keepalive("healthy-{number}"))
+
+  var handled = earlier
+  for _ in 0..seconds * 2 {
+    wait(500ms)
+    calls = site.since.outgoing_calls("POST /send")
+    _ = tasks.map(calls[handled..], max_tasks: 32, call => {
+      sent = last_as_reply([call])
+      if sent.text_at("peer").starts_with("healthy") and sent.text_at("kind") == "challenge" {
+        site.echo(sent.text_at("peer"), sent.text_at("token"))
+      }
+    })
+
+    handled = calls.size
+  }
+}
+
+fn count_alive(site: Site) -> Int { site.admin.get("/peers").body.count(`"alive"`) }
+
+test "healthy peers aren't reported for the time that their challenges queue for the collector" {
+  with_site(site => {
+    start(["MAX_MISSES=1"])
+    set_peer("collector", :slow(2s))
+    play_healthy_peers(site, 200, seconds: 10)
+    expect count_alive(site) == 200 and site.mails().is_empty()
   })
 }
