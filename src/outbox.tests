@@ -39,13 +39,13 @@ test "a collector that comes back gets only each peer's latest message" {
   })
 }
 
-// Adds that many peers at once, and for `seconds` has each echo any challenge that reaches it.
-fn play_healthy_peers(site: Site, count: Size, seconds: Int) {
-  earlier = site.since.outgoing_calls("POST /send").size
+// Adds that many peers at once, and has each echo any challenge within half a second of its
+// reaching the collector. Returns whether they all come alive within a minute.
+fn healthy_peers_come_alive(site: Site, count: Size) -> Bool {
   _ = tasks.map_index(count, max_tasks: 32, number => site.keepalive("healthy-{number}"))
 
-  var handled = earlier
-  for _ in 0..seconds * 2 {
+  var handled = 0
+  for _ in 0..120 {
     wait(500ms)
     calls = site.since.outgoing_calls("POST /send")
     _ = tasks.map(calls[handled..], max_tasks: 32, call => {
@@ -56,16 +56,39 @@ fn play_healthy_peers(site: Site, count: Size, seconds: Int) {
     })
 
     handled = calls.size
+    if site.admin.get("/peers").body.count(`"alive"`) == count { return true }
   }
-}
 
-fn count_alive(site: Site) -> Int { site.admin.get("/peers").body.count(`"alive"`) }
+  false
+}
 
 test "healthy peers aren't reported for the time that their challenges queue for the collector" {
   with_site(site => {
     start(["MAX_MISSES=1"])
     set_peer("collector", :slow(2s))
-    play_healthy_peers(site, 200, seconds: 10)
-    expect count_alive(site) == 200 and site.mails().is_empty()
+    expect healthy_peers_come_alive(site, 200) and site.mails().is_empty()
+  })
+}
+
+type Crowd = Int where 0 <= it <= 200
+type Seconds = Int where 0 <= it <= 3
+
+test "a peer that echoes in time misses nothing, whatever is ahead of its challenge" (
+  healthy: Crowd,
+  hung: Crowd,
+  delay: Seconds,
+) {
+  set_time_limit(5m)
+  with_site(site => {
+    start(["SILENCE=1h", "FIRST_WAIT=1s"])
+    set_peer("collector", :stall, optional: true)
+    _ = tasks.map_index(hung, max_tasks: 32, number => site.keepalive("hung-{number}"))
+    wait(100ms)
+
+    set_peer("collector", :slow(delay * 1s), optional: true)
+    expect healthy_peers_come_alive(site, healthy)
+    for call in site.since.outgoing_calls("POST /send") {
+      expect not (call.body.contains("healthy") and call.body.contains("probe"))
+    }
   })
 }
