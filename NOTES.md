@@ -7,7 +7,7 @@ SPEC.md is silent on these. Each has the answer that the program gives today.
 - **When is a peer down?** After five probes or challenges have gone unanswered since it was last alive. Answering a probe doesn't clear that count, or a peer that answers probes while it drops traffic would never be reported.
 - **Is each return to down a new mail?** No. A peer that goes between down and half-open is still in the same outage, and there is one mail for it.
 - **Is a new peer alive?** Not yet. Its first keepalive adds it as half-open, so removing a peer and adding it again is no way around the challenge.
-- **What if the collector itself is away?** Its peers can't be told from silent ones, so they all go down, with a mail for each.
+- **What if the collector itself is away?** Its peers can't be told from silent ones, so they all go down, with a mail for each. If it hangs and doesn't refuse, that can take half an hour on a large board, since the probes queue.
 - **Is the board a web page?** No. It's an event stream, which a page or a terminal can show.
 
 ## What must always hold
@@ -27,7 +27,9 @@ SPEC.md is silent on these. Each has the answer that the program gives today.
 - A keepalive from a suspect or down peer counts as an answer. A probe's answer doesn't count as a keepalive for an alive peer.
 - A half-open peer keeps its challenge and its deadline, whatever else it sends. If the deadline passes, that's a miss, and it's probed again.
 - A peer's new probe or challenge replaces one that the collector hasn't yet accepted.
-- A wait runs from when the board issued the message. So a board that was stopped counts at most one miss for that time, and peers whose silence ran out meanwhile become suspect.
+- A wait runs from the board's first try at posting the message, whether or not the collector takes it, and at the latest from five minutes after it was issued. Until that try, the peer's `due` shows the latest that the wait can end.
+- The collector is posted 64 messages at a time, and has 5 seconds to reply to each.
+- A board that was stopped counts at most one miss for that time, and peers whose silence ran out meanwhile become suspect.
 - Mail is tried until the relay takes it, even if the peer has since recovered or been removed. A crash can make it arrive twice.
 - An operator may have 100 boards open, and one more gets 429. A quiet board is sent a comment line every 15 seconds.
 - The history keeps the last 100,000 changes, for all the peers together. A board whose last event was a snapshot from before the very first change gets a new snapshot when it reconnects.

@@ -34,7 +34,7 @@ No collector is listening here, so oslo never gets its challenge. It's suspect a
 | `MAIL_FROM`, `ON_CALL` | required | The sender, and the on-call operator's address, such as a rota's alias |
 | `ADMIN_NAME`, `ADMIN_PASSWORD` | none | The admin, who is added the first time that name is given |
 | `SILENCE` | `30s` | How long an alive peer may go without a keepalive |
-| `FIRST_WAIT`, `MAX_WAIT` | `5s`, `5m` | The first wait between probes, and the cap. A challenge has `FIRST_WAIT` to be echoed |
+| `FIRST_WAIT`, `MAX_WAIT` | `5s`, `5m` | The first wait between probes, and the cap. A challenge has `FIRST_WAIT` to be echoed, from when it's posted to the collector |
 | `MAX_MISSES` | `5` | How many unanswered probes and challenges make a peer down |
 | `HOST`, `PORT`, `HOSTS`, `DATA` | `127.0.0.1`, `8080`, none, `data` | Where it listens, the names that it answers to, and its data folder |
 
@@ -60,7 +60,7 @@ Bodies are JSON, and a session's token or a key is sent as a bearer token.
 ## What's proved
 Of one peer's state machine, for any events at any times:
 - A peer comes alive only by echoing the last challenge that it was sent, which was sent since it was last alive. That echo always revives it if it comes in time.
-- The wait doubles after each unanswered probe, never passes the cap, and resets when the peer answers.
+- The wait doubles after each unanswered probe, never passes the cap, and resets when the peer answers. It runs from when the message is sent, or has queued for five minutes.
 - A new or newly suspect peer has the first wait and no misses, and nothing but that echo clears a miss. A peer is down once it has too many, and an alert is raised the first time in each outage.
 - Whatever a failing peer sends, it gets only so many more deadlines before it's either alive or reported.
 - It turns down only a wrong or late echo, or a report other than a keepalive about an unknown peer.
@@ -87,6 +87,7 @@ A change that breaks one of these isn't saved:
 
 ## What's only tested
 - That the routes give the state machine the right event, that a fair report is saved, and that the timers run. The whole server is compared with a plain model.
+- That a wait starts when its message is really sent, however many others are ahead of it.
 - That queued probes, challenges and mail go out, through outages, crashes and a full disk, and when mail needs TLS.
 - What a snapshot and each event say, that they reach the client, and where a board that reconnects resumes.
 - Who may call each route, that the stored rules tell a key from a session, and that a token goes only to the collector and shows in no other reply. That tokens can't be guessed rests on SipHash.

@@ -6,6 +6,9 @@
 //     suspect, down     a keepalive or an answer   half-open, and it's challenged
 //     half-open         the echo of its challenge  alive
 //     any but alive     the end of its wait        suspect or down, and it's probed
+//
+// A wait runs from when its message is sent, which is later than when it's issued if other peers'
+// are ahead of it.
 import json { Json }
 import server/store
 
@@ -15,6 +18,10 @@ pub data Policy {
   max_wait: Duration = 5m,    // The cap on the wait between probes.
   max_misses: Int = 5,        // How many unanswered probes and challenges make a peer down.
 } where 0s < silence and 0s < first_wait <= max_wait and 1 <= max_misses
+
+// How long a message may queue for the collector before its wait begins anyway. Without a limit, a
+// collector that hangs could keep a dead peer from being reported for hours.
+pub const max_queued = 5m
 
 pub type Token = u64
 
@@ -52,7 +59,8 @@ pub fn Peer.status(self) -> Status {
   }
 }
 
-pub type Event = keepalive | probe_answer | echo(Token) | timeout
+// `sent` is when the board begins a try at giving the collector the peer's latest message.
+pub type Event = keepalive | probe_answer | echo(Token) | timeout | sent
 pub type Message = probe | challenge(Token)
 
 // The peer after an event, what to send it, and whether to mail the on-call operator.
@@ -61,12 +69,13 @@ pub data Step { peer: Peer, message: Message? = none, alerts: Bool = false }
 // A peer that the board hasn't heard of has to answer a challenge like any other.
 pub fn first_heard(now: Moment, policy: Policy, fresh: Token) -> Step {
   claim result.peer.phase == :half_open(fresh) and result.message == :challenge(fresh)
-  claim result.peer.wait == policy.first_wait and result.peer.due == now + policy.first_wait
+  claim result.peer.wait == policy.first_wait
+  claim result.peer.due == now + max_queued + policy.first_wait
   claim result.peer.misses == 0 and not result.peer.was_down and not result.alerts
   claim result.peer.last_heard == now
 
   wait = policy.first_wait
-  peer = Peer { phase: :half_open(fresh), last_heard: now, due: now + wait, wait }
+  peer = Peer { phase: :half_open(fresh), last_heard: now, due: due_if_unsent(now, wait), wait }
   Step { peer, message: :challenge(fresh) }
 }
 
@@ -79,12 +88,16 @@ pub fn step(peer: Peer, event: Event, now: Moment, policy: Policy, fresh: Token)
 
   // Only the echo of its open challenge revives a peer, and only silence makes it suspect.
   // Apart from timeouts and answers, nothing else changes its phase or puts off its deadline.
+  // Sending its message starts its wait, and sending it again changes nothing.
   claim (next.phase is :alive) == if peer.phase is :alive { not timed_out } else { echoed }
   claim if peer.phase is :alive and timed_out { next.phase is :suspect }
   claim if echoed or (peer.phase is :alive and event is :keepalive) {
     next.due == now + policy.silence
   } else if not timed_out and not answered {
-    next.due == peer.due and next.wait == peer.wait and next.phase == peer.phase
+    is_sent = event is :sent and peer.phase is not :alive
+    next.due == (if is_sent { min(peer.due, now + peer.wait) } else { peer.due })
+      and next.wait == peer.wait
+      and next.phase == peer.phase
   }
 
   // A peer is probed at each timeout and challenged when it answers, and nothing else is sent.
@@ -96,7 +109,7 @@ pub fn step(peer: Peer, event: Event, now: Moment, policy: Policy, fresh: Token)
 
   // The wait doubles after an unanswered probe, up to the cap, and resets at an answer.
   claim if result.message is not none {
-    next.due == now + next.wait and next.wait <= policy.max_wait
+    next.due == now + max_queued + next.wait and next.wait <= policy.max_wait
   }
 
   claim if timed_out and peer.phase is :suspect | :down {
@@ -136,6 +149,9 @@ pub fn step(peer: Peer, event: Event, now: Moment, policy: Policy, fresh: Token)
     (:timeout, :half_open(_)) => miss(peer, now, policy, policy.first_wait)
     (:timeout, :suspect | :down) => miss(peer, now, policy, min(peer.wait * 2, policy.max_wait))
 
+    (:sent, :alive) => Step { peer }
+    (:sent, _) => Step { peer: Peer { ..peer, due: min(peer.due, now + peer.wait) } }
+
     (:echo(token), _) if peer.accepts(token, now) => alive_from(now, policy)
     (:echo(_), _) => Step { peer }
 
@@ -154,6 +170,8 @@ pub fn Peer.accepts(self, token: Token, now: Moment) -> Bool {
   @phase == :half_open(token) and now < @due
 }
 
+fn due_if_unsent(now: Moment, wait: Duration) -> Moment { now + max_queued + wait }
+
 fn alive_from(now: Moment, policy: Policy) -> Step {
   peer = Peer { phase: :alive, last_heard: now, due: now + policy.silence, wait: policy.first_wait }
   Step { peer }
@@ -162,7 +180,7 @@ fn alive_from(now: Moment, policy: Policy) -> Step {
 fn challenge(peer: Peer, now: Moment, policy: Policy, token: Token) -> Step {
   wait = policy.first_wait
   Step {
-    peer: Peer { ..peer, phase: :half_open(token), due: now + wait, wait },
+    peer: Peer { ..peer, phase: :half_open(token), due: due_if_unsent(now, wait), wait },
     message: :challenge(token),
   }
 }
@@ -170,7 +188,8 @@ fn challenge(peer: Peer, now: Moment, policy: Policy, token: Token) -> Step {
 // Here and in `miss`, the wait runs from now and not from the last deadline, so that a board that
 // has been stopped doesn't count misses for probes that it never sent.
 fn suspect(last_heard: Moment, now: Moment, wait: Duration) -> Step {
-  Step { peer: Peer { phase: :suspect, last_heard, due: now + wait, wait }, message: :probe }
+  due = due_if_unsent(now, wait)
+  Step { peer: Peer { phase: :suspect, last_heard, due, wait }, message: :probe }
 }
 
 fn miss(peer: Peer, now: Moment, policy: Policy, wait: Duration) -> Step {
@@ -178,7 +197,7 @@ fn miss(peer: Peer, now: Moment, policy: Policy, wait: Duration) -> Step {
   is_down = peer.was_down or misses >= policy.max_misses
   phase: Phase = if is_down { :down } else { :suspect }
   Step {
-    peer: Peer { ..peer, phase, due: now + wait, wait, misses, was_down: is_down },
+    peer: Peer { ..peer, phase, due: due_if_unsent(now, wait), wait, misses, was_down: is_down },
     message: :probe,
     alerts: is_down and not peer.was_down,
   }
@@ -216,7 +235,7 @@ spec fn sent_after(taken: Step, sent: Token?) -> Token? {
 }
 
 // No mix of events keeps a failing peer from being reported. Until it's revived or reported, each
-// deadline that passes or is put off uses up one of a fixed number of chances.
+// message, and each deadline that passes or is put off, uses up one of a fixed number of chances.
 pub proof fn a_failing_peer_runs_out_of_chances(
   peer: Peer,
   event: Event,
@@ -227,7 +246,9 @@ pub proof fn a_failing_peer_runs_out_of_chances(
   require peer.phase is not :alive and not peer.was_down
   claim {
     taken = step(peer, event, now, policy, fresh)
-    uses_one = taken.peer.due != peer.due or (event is :timeout and peer.due <= now)
+    uses_one = taken.message is not none
+      or taken.peer.due > peer.due
+      or (event is :timeout and peer.due <= now)
     left = chances(taken.peer, policy)
     taken.peer.phase is :alive
       or taken.alerts

@@ -1,12 +1,16 @@
-// One peer under the default policy, with a clock and a record of what it was sent.
+// One peer under the default policy, with a clock and a record of what it was sent. Each message
+// goes out at once.
 type Run { peer: Peer, now: Moment, tokens: Token = 1, sent: List<Message> = [], alerts: Int = 0 }
 
 fn Run.on(edit self, event: Event) {
   @tokens += 1
   taken = step(@peer, event, @now, Policy {}, @tokens)
-  if taken.message is some(message) { @sent.push(message) }
   if taken.alerts { @alerts += 1 }
   @peer = taken.peer
+  if taken.message is some(message) {
+    @sent.push(message)
+    @on(:sent)
+  }
 }
 
 // Goes to the peer's deadline, and returns how long that took.
@@ -97,4 +101,15 @@ test "a peer that answers every probe and no challenge is reported, once for eac
     run.on(:probe_answer)
     run.on(:echo(run.challenge()))
   }
+}
+
+test "a wait runs from the first try at sending its message, or from five minutes on" {
+  var run = Run { peer: first_heard(Moment.epoch(), Policy {}, 1).peer, now: Moment.epoch() }
+  expect run.peer.due == run.now + 5m + 5s
+
+  run.now += 1m
+  run.on(:sent)
+  run.now += 1s
+  run.on(:sent)
+  expect run.time_out() == 4s and run.peer.misses == 1
 }

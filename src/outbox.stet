@@ -2,8 +2,10 @@
 import json { Json }
 import web
 import server/jobs
+import server/rules
 import server/saved_state { Tx }
 import ./liveness { Message }
+import ./peers
 import ./state { database }
 import ./tokens
 
@@ -39,9 +41,28 @@ pub fn waiting_for(tx: Tx, peer: Str) -> Message? {
   }
 }
 
-// The pace is exact so that a message which the collector refuses doesn't delay other peers' past
-// their deadlines. A job is never given up, because the peer's next message replaces it.
+// The pace is exact, and a try is short, so that a message which the collector refuses or sits on
+// doesn't hold up other peers'. A job is never given up, because the peer's next one replaces it.
 pub fn run(collector: web.Client) {
-  options = jobs.Options { waits: [1s, 2s, 5s, 30s], give_up: :not_ever, max_concurrent: 64 }
-  Messages {}.run_calls(database, :exact, job => { _ = jobs.post(collector, job) }, options)
+  options = jobs.Options {
+    waits: [1s, 2s, 5s, 30s],
+    give_up: :not_ever,
+    max_concurrent: 64,
+    try_timeout: 5s,
+  }
+
+  Messages {}.run_calls(database, :exact, job => send(collector, job), options)
+}
+
+// The peer's wait starts before the call, so that it runs whether or not the collector is there.
+fn send(collector: web.Client, job: jobs.Job<Text>) {
+  body = json.try_decode<Body>(job.value) else panic("`add` made the job")
+  is_wanted = database.change(rules.no_caller(), (state, tx) => {
+    latest = Messages {}.first_for(tx, body.peer)
+    if latest?.idempotency_key != job.idempotency_key { return false }
+    _ = peers.apply(edit state, edit tx, body.peer, :sent)
+    true
+  })
+
+  if is_wanted { _ = jobs.post(collector, job) }
 }

@@ -92,3 +92,12 @@ test "a peer that echoes in time misses nothing, whatever is ahead of its challe
     }
   })
 }
+
+test "every silent peer is reported, though the collector hangs" {
+  with_site(site => {
+    set_peer("collector", :stall)
+    _ = tasks.map_index(100, max_tasks: 32, number => site.keepalive("silent-{number}"))
+    wait(2m)
+    expect site.mails().size == 100
+  })
+}

@@ -17,14 +17,17 @@ fn starts_wait(was: Peer?, peer: Peer) -> Bool {
 
 fn is_same_wait(was: Peer?, peer: Peer) -> Bool {
   was is some(earlier)
-    and (earlier.phase, earlier.due, earlier.wait, earlier.misses)
-      == (peer.phase, peer.due, peer.wait, peer.misses)
+    and (earlier.phase, earlier.wait, earlier.misses) == (peer.phase, peer.wait, peer.misses)
+    and peer.due <= earlier.due
 }
 
 pub fn backs_off(was: Peer?, peer: Peer, now: Moment, policy: Policy) -> Bool {
-  if is_same_wait(was, peer) { return true }
+  if is_same_wait(was, peer) and was?.due == peer.due { return true }
   if peer.phase is :alive { return peer.due == now + policy.silence }
-  peer.wait == next_wait(was, peer, now, policy) and peer.due == now + peer.wait
+
+  // A new wait allows five minutes for its message to be sent, and giving those up leaves it whole.
+  if is_same_wait(was, peer) { return peer.due == now + peer.wait }
+  peer.wait == next_wait(was, peer, now, policy) and peer.due == now + 5m + peer.wait
 }
 
 // Returns none if no wait may start now.

@@ -8,31 +8,38 @@ fn stepped(peer: Peer, event: Event, seconds: Int, policy: Policy = usual) -> Pe
   liveness.step(peer, event, at(seconds), policy, 8).peer
 }
 
-// These are one peer at 0, 5 and 10 seconds, if it never answers.
+// These are one peer at 0, 305 and 610 seconds, if its messages are never sent.
 fn new_peer() -> Peer { liveness.first_heard(at(0), usual, 7).peer }
-fn missed_once() -> Peer { stepped(new_peer(), :timeout, 5) }
-fn missed_twice() -> Peer { stepped(missed_once(), :timeout, 10) }
+fn missed_once() -> Peer { stepped(new_peer(), :timeout, 305) }
+fn missed_twice() -> Peer { stepped(missed_once(), :timeout, 610) }
 
 test "a wait doubles only when it has run out, and no further than the cap" {
-  expect backs_off(missed_once(), missed_twice(), at(10), usual)
-  expect not backs_off(missed_once(), missed_twice(), at(10), Policy { max_wait: 9s })
-  expect not backs_off(missed_once(), missed_twice(), at(11), usual)
+  expect backs_off(missed_once(), missed_twice(), at(610), usual)
+  expect not backs_off(missed_once(), missed_twice(), at(610), Policy { max_wait: 9s })
+  expect not backs_off(missed_once(), missed_twice(), at(611), usual)
 
-  reset = stepped(new_peer(), :timeout, 20)
-  expect backs_off(new_peer(), reset, at(20), usual)
-  expect not backs_off(missed_twice(), reset, at(20), usual)
+  reset = stepped(new_peer(), :timeout, 920)
+  expect backs_off(new_peer(), reset, at(920), usual)
+  expect not backs_off(missed_twice(), reset, at(920), usual)
 
   unhurried = liveness.first_heard(at(1), usual, 7).peer
-  expect not backs_off(unhurried, missed_once(), at(5), usual)
+  expect not backs_off(unhurried, missed_once(), at(305), usual)
 }
 
 test "only a peer that's new or being probed is challenged, and it gets the first wait" {
-  answered = stepped(missed_twice(), :probe_answer, 12)
-  expect backs_off(none, answered, at(12), usual)
-  expect backs_off(missed_twice(), answered, at(12), usual)
-  expect not backs_off(missed_twice(), answered, at(12), Policy { first_wait: 4s })
-  expect not backs_off(new_peer(), answered, at(12), usual)
-  expect not backs_off(none, missed_once(), at(5), usual)
+  answered = stepped(missed_twice(), :probe_answer, 612)
+  expect backs_off(none, answered, at(612), usual)
+  expect backs_off(missed_twice(), answered, at(612), usual)
+  expect not backs_off(missed_twice(), answered, at(612), Policy { first_wait: 4s })
+  expect not backs_off(new_peer(), answered, at(612), usual)
+  expect not backs_off(none, missed_once(), at(305), usual)
+}
+
+test "sending a message leaves the peer its whole wait, and owes it no other" {
+  sent = stepped(new_peer(), :sent, 60)
+  expect backs_off(new_peer(), sent, at(60), usual) and message_owed(new_peer(), sent) is none
+  expect not backs_off(new_peer(), sent, at(61), usual)
+  expect not backs_off(sent, stepped(new_peer(), :sent, 61), at(61), usual)
 }
 
 test "an alive peer gets no more than the silence" {
@@ -42,19 +49,19 @@ test "an alive peer gets no more than the silence" {
 }
 
 test "a miss is neither shed, skipped nor made up" {
-  expect counts_misses(missed_once(), missed_twice(), at(10), usual)
-  expect not counts_misses(missed_once(), missed_twice(), at(9), usual)
-  expect not counts_misses(missed_once(), new_peer(), at(6), usual)
-  expect not counts_misses(missed_once(), stepped(new_peer(), :timeout, 10), at(10), usual)
-  expect not counts_misses(new_peer(), missed_twice(), at(10), usual)
-  expect not counts_misses(none, stepped(missed_once(), :keepalive, 6), at(6), usual)
+  expect counts_misses(missed_once(), missed_twice(), at(610), usual)
+  expect not counts_misses(missed_once(), missed_twice(), at(609), usual)
+  expect not counts_misses(missed_once(), new_peer(), at(306), usual)
+  expect not counts_misses(missed_once(), stepped(new_peer(), :timeout, 610), at(610), usual)
+  expect not counts_misses(new_peer(), missed_twice(), at(610), usual)
+  expect not counts_misses(none, stepped(missed_once(), :keepalive, 306), at(306), usual)
 }
 
 test "a peer is down at the last miss, and stays in that outage" {
   strict = Policy { max_misses: 2 }
-  down = stepped(missed_once(), :timeout, 10, strict)
-  expect counts_misses(missed_once(), down, at(10), strict)
-  expect not counts_misses(missed_once(), down, at(10), usual)
-  expect not counts_misses(missed_once(), missed_twice(), at(10), strict)
-  expect not counts_misses(down, stepped(missed_twice(), :keepalive, 11), at(11), strict)
+  down = stepped(missed_once(), :timeout, 610, strict)
+  expect counts_misses(missed_once(), down, at(610), strict)
+  expect not counts_misses(missed_once(), down, at(610), usual)
+  expect not counts_misses(missed_once(), missed_twice(), at(610), strict)
+  expect not counts_misses(down, stepped(missed_twice(), :keepalive, 611), at(611), strict)
 }

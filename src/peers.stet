@@ -35,7 +35,7 @@ pub fn apply(edit state: State, edit tx: Tx, name: Str, event: Event) -> Peer {
     }
   }
 
-  if event is not :timeout and not callers.is_collector(tx) { fail error.forbidden() }
+  if event is not :timeout | :sent and not callers.is_collector(tx) { fail error.forbidden() }
   given = tracking.get()
   fresh = given.secret.token(name, state.challenges_issued)
   before = state.peers.get(name)

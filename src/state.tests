@@ -27,6 +27,9 @@ fn broken_with_jobs(
   tx.broken_rule.map(broken => "{broken.text()}")
 }
 
+// When a challenge that was never sent runs out.
+const lapse = 5m + 5s
+
 fn challenged(at: Moment = Moment.epoch()) -> Peer { liveness.first_heard(at, Policy {}, 7).peer }
 
 fn after_event(event: Event, at: Moment) -> Peer {
@@ -65,8 +68,8 @@ const not_echoed = "a peer comes alive only by the echo of its open challenge"
 test "a peer comes alive only from an open challenge" {
   expect broken_by(state_with(challenged()), state => revive(edit state, "oslo", 7)) is none
 
-  suspect = after_event(:timeout, Moment.epoch() + 5s)
-  lapsed = challenged(Moment.epoch() - 5s)
+  suspect = after_event(:timeout, Moment.epoch() + lapse)
+  lapsed = challenged(Moment.epoch() - lapse)
   for before in [State {}, state_with(suspect), state_with(lapsed)] {
     expect broken_by(before, state => revive(edit state, "oslo", 7)) == not_echoed
   }
@@ -106,11 +109,11 @@ test "only an operator removes a peer" {
 }
 
 test "a failing peer can't be started afresh, or have its deadline put off" {
-  lapsed = challenged(Moment.epoch() - 5s)
+  lapsed = challenged(Moment.epoch() - lapse)
   expect broken_by(state_with(lapsed), state => state.peers.put("oslo", challenged()))
     == "a deadline moves only as the backoff says"
 
-  suspect = after_event(:timeout, Moment.epoch() + 5s)
+  suspect = after_event(:timeout, Moment.epoch() + lapse)
   expect broken_by(state_with(suspect), state => add_peer(edit state, "oslo"))
     == "each miss counts until the peer is alive"
 }
