@@ -1,4 +1,4 @@
-import server/scenarios { anonymous, kill, start, wait }
+import server/scenarios { anonymous, kill, set_disk_fault, start, wait }
 import ./scenes { with_site }
 
 with scenarios
@@ -70,5 +70,15 @@ test "a board that was stopped for a day counts one miss, and reports nobody" {
     }
 
     expect site.mails().is_empty()
+  })
+}
+
+test "a peer that was silent for too long is challenged, though its timer hasn't run" {
+  with_site(site => {
+    site.bring_alive("oslo")
+    set_disk_fault(:full)
+    wait(10m)
+    set_disk_fault(:ok)
+    expect site.keepalive("oslo").text_at("status") == "half-open"
   })
 }
