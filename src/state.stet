@@ -73,6 +73,16 @@ pub State is saved_state.Stored {
       tx.keeps_rule("a peer comes alive only by the echo of its open challenge", revived_by_echo)
     proved require kept_revived_by_echo
 
+    // A timer may run late, so this goes by the deadline and not by whether it has run.
+    silence_counts = peers.all_changes(before.peers, (_, was, is_now) => {
+      (some(earlier), some(peer)) = (was, is_now) else return true
+      peer.phase is not :alive or peer.due <= earlier.due or tx.now < earlier.due
+    })
+
+    kept_silence_counts =
+      tx.keeps_rule("a peer that was silent too long gets no more time alive", silence_counts)
+    proved require kept_silence_counts
+
     by_right_caller = peers.all_changes(before.peers, (_, was, is_now) => {
       peer = is_now else return was is none or callers.is_operator(tx)
       callers.is_collector(tx) or not peer_rules.needs_report(was, peer)

@@ -83,6 +83,17 @@ test "an open challenge revives nobody without that peer's echo of that token" {
   expect broken_by(before, state => revive(edit state, "lima", 7)) == not_echoed
 }
 
+// Has a keepalive keep a peer alive, that long after it was last heard.
+fn broken_by_keepalive_after(silence: Duration) -> Text? {
+  before = state_with(after_event(:echo(7), Moment.epoch() - silence))
+  broken_by(before, state => state.peers.put("oslo", after_event(:echo(7), Moment.epoch())))
+}
+
+test "a keepalive that's too late gives a peer no more time alive" {
+  expect broken_by_keepalive_after(29s) is none
+  expect broken_by_keepalive_after(30s) == "a peer that was silent too long gets no more time alive"
+}
+
 const wrong_caller = "only a collector reports on a peer, and only an operator removes one"
 
 test "neither a timer nor an operator can add, revive or hear from a peer" {
