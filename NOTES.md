@@ -19,12 +19,13 @@ SPEC.md is silent on these. Each has the answer that the program gives today.
 6. Only a collector's key can report on a peer, and only an operator can see the board or remove a peer.
 7. Only an echo clears a failing peer's misses, unless an operator removes it.
 8. A peer's probe or challenge, and the mail about its outage, are saved in the same change as the peer. No reply shows a token.
+9. A peer that has been silent for too long has to echo a challenge, even if it's heard from before its timer has run.
 
 ## Other rules
 - A peer's name is 1 to 64 ASCII letters, digits and `. _ : -`, and begins with a letter or a digit. Case matters.
 - The board holds 20,000 peers. A keepalive for one more gets 409.
 - Only a keepalive adds a peer, so one that has never been heard from isn't shown, and a removed one comes back with its next keepalive.
-- A keepalive from a suspect or down peer counts as an answer. A probe's answer doesn't count as a keepalive for an alive peer.
+- A keepalive from a suspect or down peer counts as an answer. So does one from a peer whose silence has run out but whose timer is late, which goes straight from alive to half-open. A probe's answer doesn't count as a keepalive for an alive peer.
 - A half-open peer keeps its challenge and its deadline, whatever else it sends. If the deadline passes, that's a miss, and it's probed again.
 - A peer's new probe or challenge replaces one that the collector hasn't yet accepted.
 - A wait runs from the board's first try at posting the message, whether or not the collector takes it, and at the latest from five minutes after it was issued. Until that try, the peer's `due` shows the latest that the wait can end.

@@ -67,6 +67,7 @@ Of one peer's state machine, for any events at any times:
 
 Of the stored data, whichever route or timer changes it. These are also checked at every change:
 - A peer becomes alive only from half-open, before its challenge's deadline, and only if that challenge's token was posted for it to `POST /echoes`.
+- Once a peer's silence has run out, no keepalive gives it more time alive, however late its timer is.
 - Only a change that's made with a key adds a peer or hears from one, and only a signed-in caller who isn't using a key removes one.
 - A deadline moves only as the backoff says, and no peer is timed out early. Each miss counts until the peer is alive or removed, and it's down at `MAX_MISSES`.
 - Each new token is derived from the secret, the peer and a count that goes up with it.

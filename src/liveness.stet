@@ -8,7 +8,8 @@
 //     any but alive     the end of its wait        suspect or down, and it's probed
 //
 // A wait runs from when its message is sent, which is later than when it's issued if other peers'
-// are ahead of it.
+// are ahead of it. An alive peer whose silence has run out is treated as suspect, even if the
+// timeout hasn't come yet.
 import json { Json }
 import server/store
 
@@ -83,15 +84,18 @@ pub fn first_heard(now: Moment, policy: Policy, fresh: Token) -> Step {
 pub fn step(peer: Peer, event: Event, now: Moment, policy: Policy, fresh: Token) -> Step {
   spec next = result.peer
   spec timed_out = event is :timeout and peer.due <= now
-  spec answered = event is :keepalive | :probe_answer and peer.phase is :suspect | :down
+  spec is_silent = peer.phase is :alive and peer.due <= now
+  spec answered =
+    event is :keepalive | :probe_answer and (peer.phase is :suspect | :down or is_silent)
   spec echoed = event is :echo(token) and peer.phase == :half_open(token) and now < peer.due
 
   // Only the echo of its open challenge revives a peer, and only silence makes it suspect.
   // Apart from timeouts and answers, nothing else changes its phase or puts off its deadline.
   // Sending its message starts its wait, and sending it again changes nothing.
-  claim (next.phase is :alive) == if peer.phase is :alive { not timed_out } else { echoed }
+  claim (next.phase is :alive)
+    == if peer.phase is :alive { not timed_out and not answered } else { echoed }
   claim if peer.phase is :alive and timed_out { next.phase is :suspect }
-  claim if echoed or (peer.phase is :alive and event is :keepalive) {
+  claim if echoed or (peer.phase is :alive and event is :keepalive and not is_silent) {
     next.due == now + policy.silence
   } else if not timed_out and not answered {
     is_sent = event is :sent and peer.phase is not :alive
@@ -155,6 +159,7 @@ pub fn step(peer: Peer, event: Event, now: Moment, policy: Policy, fresh: Token)
     (:echo(token), _) if peer.accepts(token, now) => alive_from(now, policy)
     (:echo(_), _) => Step { peer }
 
+    (:keepalive | :probe_answer, :alive) if peer.due <= now => challenge(heard, now, policy, fresh)
     (:keepalive, :alive) => alive_from(now, policy)
     (:keepalive | :probe_answer, :suspect | :down) => challenge(heard, now, policy, fresh)
 

@@ -33,7 +33,7 @@ pub fn backs_off(was: Peer?, peer: Peer, now: Moment, policy: Policy) -> Bool {
 // Returns none if no wait may start now.
 fn next_wait(was: Peer?, peer: Peer, now: Moment, policy: Policy) -> Duration? {
   if peer.phase is :half_open(_) {
-    return if was?.phase is none | some(:suspect | :down) { policy.first_wait } else { none }
+    return if may_be_challenged(was, now) { policy.first_wait } else { none }
   }
 
   earlier = try was
@@ -42,6 +42,11 @@ fn next_wait(was: Peer?, peer: Peer, now: Moment, policy: Policy) -> Duration? {
     :alive | :half_open(_) => policy.first_wait
     :suspect | :down => min(earlier.wait + earlier.wait, policy.max_wait)
   }
+}
+
+fn may_be_challenged(was: Peer?, now: Moment) -> Bool {
+  earlier = was else return true
+  earlier.phase is :suspect | :down or (earlier.phase is :alive and earlier.due <= now)
 }
 
 pub fn counts_misses(was: Peer?, peer: Peer, now: Moment, policy: Policy) -> Bool {

@@ -35,6 +35,12 @@ test "only a peer that's new or being probed is challenged, and it gets the firs
   expect not backs_off(none, missed_once(), at(305), usual)
 }
 
+test "an alive peer is challenged only once its silence has run out" {
+  alive = stepped(new_peer(), :echo(7), 1)
+  expect backs_off(alive, stepped(alive, each(:keepalive, :probe_answer), 31), at(31), usual)
+  expect not backs_off(alive, liveness.first_heard(at(30), usual, 8).peer, at(30), usual)
+}
+
 test "sending a message leaves the peer its whole wait, and owes it no other" {
   sent = stepped(new_peer(), :sent, 60)
   expect backs_off(new_peer(), sent, at(60), usual) and message_owed(new_peer(), sent) is none
