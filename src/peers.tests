@@ -1,4 +1,4 @@
-import server/scenarios { anonymous, kill, set_disk_fault, start, wait }
+import server/scenarios { anonymous, kill, move_clock, set_disk_fault, start, wait }
 import ./scenes { with_site }
 
 with scenarios
@@ -80,5 +80,14 @@ test "a peer that was silent for too long is challenged, though its timer hasn't
     wait(10m)
     set_disk_fault(:ok)
     expect site.keepalive("oslo").text_at("status") == "half-open"
+  })
+}
+
+test "a peer that dies is reported, though the clock has been set back a day" {
+  with_site(site => {
+    site.bring_alive("oslo")
+    move_clock(-24h)
+    wait(4m)
+    expect site.status("oslo") == "down" and site.mails().size == 1
   })
 }
