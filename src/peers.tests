@@ -91,3 +91,29 @@ test "a peer that dies is reported, though the clock has been set back a day" {
     expect site.status("oslo") == "down" and site.mails().size == 1
   })
 }
+
+type Hours = Int where 0 <= it < 24 * 365
+type Stage = half_open | alive | suspect
+
+test "a dead peer is reported in ten minutes, whatever the clock or the settings used to be" (
+  stage: Stage,
+  clock_was_ahead: Hours,
+  waits_were: Hours,
+) {
+  set_time_limit(5m)
+  with_site(site => {
+    old_wait = waits_were * 3600 + 30
+    start(["SILENCE={old_wait}s", "FIRST_WAIT={min(old_wait, 24 * 3600)}s", "MAX_WAIT=24h"])
+    if stage is :alive { site.bring_alive("oslo") } else { site.keepalive("oslo") }
+    if stage is :suspect {
+      move_clock(25h)
+      wait(3s)
+    }
+
+    expect site.status("oslo") == stage.name.replace("_", "-")
+    start(["SILENCE=30s", "FIRST_WAIT=5s", "MAX_WAIT=30s"])
+    move_clock(clock_was_ahead * -1h)
+    wait(10m)
+    expect site.mails().size == 1 and site.keepalive("oslo").text_at("status") == "half-open"
+  })
+}
