@@ -61,7 +61,8 @@ pub fn Peer.status(self) -> Status {
 }
 
 // `sent` is when the board begins a try at giving the collector the peer's latest message.
-pub type Event = keepalive | probe_answer | echo(Token) | timeout | sent
+// `recheck` is when its deadline may be too far off, as after the clock has been set back.
+pub type Event = keepalive | probe_answer | echo(Token) | timeout | sent | recheck
 pub type Message = probe | challenge(Token)
 
 // The peer after an event, what to send it, and whether to mail the on-call operator.
@@ -91,17 +92,21 @@ pub fn step(peer: Peer, event: Event, now: Moment, policy: Policy, fresh: Token)
 
   // Only the echo of its open challenge revives a peer, and only silence makes it suspect.
   // Apart from timeouts and answers, nothing else changes its phase or puts off its deadline.
-  // Sending its message starts its wait, and sending it again changes nothing.
+  // Sending its message starts its wait, and a recheck leaves it no longer than a new one would be.
   claim (next.phase is :alive)
     == if peer.phase is :alive { not timed_out and not answered } else { echoed }
   claim if peer.phase is :alive and timed_out { next.phase is :suspect }
   claim if echoed or (peer.phase is :alive and event is :keepalive and not is_silent) {
     next.due == now + policy.silence
   } else if not timed_out and not answered {
-    is_sent = event is :sent and peer.phase is not :alive
-    next.due == (if is_sent { min(peer.due, now + peer.wait) } else { peer.due })
-      and next.wait == peer.wait
-      and next.phase == peer.phase
+    latest = match (event, peer.phase) {
+      (:sent, :suspect | :half_open(_) | :down) => now + peer.wait
+      (:recheck, :alive) => now + policy.silence
+      (:recheck, _) => now + max_queued + min(peer.wait, policy.max_wait)
+      else => peer.due
+    }
+
+    next.due == min(peer.due, latest) and next.wait == peer.wait and next.phase == peer.phase
   }
 
   // A peer is probed at each timeout and challenged when it answers, and nothing else is sent.
@@ -155,6 +160,9 @@ pub fn step(peer: Peer, event: Event, now: Moment, policy: Policy, fresh: Token)
 
     (:sent, :alive) => Step { peer }
     (:sent, _) => Step { peer: Peer { ..peer, due: min(peer.due, now + peer.wait) } }
+    (:recheck, _) => Step {
+      peer: Peer { ..peer, due: min(peer.due, peer.latest_due(now, policy)) },
+    }
 
     (:echo(token), _) if peer.accepts(token, now) => alive_from(now, policy)
     (:echo(_), _) => Step { peer }
@@ -173,6 +181,12 @@ pub fn step(peer: Peer, event: Event, now: Moment, policy: Policy, fresh: Token)
 // The deadline is checked here too, since the timer that acts on it may run late.
 pub fn Peer.accepts(self, token: Token, now: Moment) -> Bool {
   @phase == :half_open(token) and now < @due
+}
+
+// The furthest off that its deadline should be.
+pub fn Peer.latest_due(self, now: Moment, policy: Policy) -> Moment {
+  if @phase is :alive { return now + policy.silence }
+  due_if_unsent(now, min(@wait, policy.max_wait))
 }
 
 fn due_if_unsent(now: Moment, wait: Duration) -> Moment { now + max_queued + wait }

@@ -52,6 +52,7 @@ fn add_routes(edit router: http.Router<Text>, outside: Outside) {
   feed.add_routes(edit router)
   alerts.add_routes(edit router)
   router.background(() => peers.run_timers())
+  router.background(() => peers.recheck_deadlines())
   router.background(() => outbox.run(outside.collector))
   router.background(() => alerts.run(outside.relay, outside.addresses))
   router.health("/healthz", () => true)

@@ -25,8 +25,12 @@ pub fn backs_off(was: Peer?, peer: Peer, now: Moment, policy: Policy) -> Bool {
   if is_same_wait(was, peer) and was?.due == peer.due { return true }
   if peer.phase is :alive { return peer.due == now + policy.silence }
 
-  // A new wait allows five minutes for its message to be sent, and giving those up leaves it whole.
-  if is_same_wait(was, peer) { return peer.due == now + peer.wait }
+  // A new wait allows five minutes for its message to be sent. A deadline that's brought in still
+  // leaves the whole wait, or the cap if that has been lowered.
+  if is_same_wait(was, peer) {
+    return peer.due == now + peer.wait or peer.due == now + 5m + min(peer.wait, policy.max_wait)
+  }
+
   peer.wait == next_wait(was, peer, now, policy) and peer.due == now + 5m + peer.wait
 }
 

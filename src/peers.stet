@@ -1,6 +1,8 @@
 // Runs the state machine on the stored peers.
 import error
+import tasks
 import server/jobs
+import server/rules
 import server/saved_state { Tx }
 import ./alerts
 import ./callers
@@ -35,7 +37,8 @@ pub fn apply(edit state: State, edit tx: Tx, name: Str, event: Event) -> Peer {
     }
   }
 
-  if event is not :timeout | :sent and not callers.is_collector(tx) { fail error.forbidden() }
+  is_report = event is not :timeout | :sent | :recheck
+  if is_report and not callers.is_collector(tx) { fail error.forbidden() }
   given = tracking.get()
   fresh = given.secret.token(name, state.challenges_issued)
   before = state.peers.get(name)
@@ -87,4 +90,27 @@ pub fn run_timers() {
 
 fn time_out(edit state: State, edit tx: Tx, name: Str) {
   _ = apply(edit state, edit tx, name, :timeout)
+}
+
+// A deadline is a date, so it's left too far off if the clock is set back, or if the board is
+// restarted with shorter waits. No timer would notice that.
+pub fn recheck_deadlines() {
+  while tasks.sleep(10s) is :woke {
+    _ = tasks.map(due_too_late(database.state(), Clock.now()), max_tasks: 64, name => {
+      database.change(rules.no_caller(), (state, tx) => {
+        if state.peers.has(name) { _ = apply(edit state, edit tx, name, :recheck) }
+      })
+    })
+  }
+}
+
+fn due_too_late(state: State, now: Moment) -> List<Text> {
+  policy = tracking.get().policy
+  var names = List<Text>()
+  for row in state.peers.all() {
+    peer = row.value()
+    if peer.due > peer.latest_due(now, policy) { names.push(row.key()) }
+  }
+
+  names
 }
