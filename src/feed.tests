@@ -33,6 +33,15 @@ test "a board that reconnects gets what it missed, even after a restart" with sc
   })
 }
 
+test "a board that began before the first change gets what it missed" with scenarios {
+  with_site(site => {
+    id = site.admin.stream("/board").next(1s).header("id")
+    site.bring_alive("oslo")
+    board = site.admin.with_header("last-event-id", id).stream("/board")
+    expect changes_on(board) == ["oslo half-open", "oslo alive"]
+  })
+}
+
 test "a board whose last event isn't in the history starts afresh" with scenarios {
   with_site(site => {
     site.bring_alive("oslo")
