@@ -130,6 +130,18 @@ test "a backlog is sent in batches, with nothing skipped" {
   }
 }
 
+type Count = Int where 0 <= it <= 30
+
+test "a board resumes from any event that it was sent" (earlier: Count, missed: Count) {
+  (was, later) = (state_with_changes(earlier), state_with_changes(earlier + missed))
+  expect resume_after(later.history, snapshot_event(was).id) == earlier
+
+  var seen: Int? = 0
+  for at, event in next_events(was, edit seen) {
+    expect resume_after(later.history, event.id) == at + 1
+  }
+}
+
 test "an open board that falls behind the history gets a new snapshot" {
   var seen: Int? = 1
   events = next_events(state_with_changes(100_002), edit seen)
