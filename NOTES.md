@@ -33,7 +33,7 @@ SPEC.md is silent on these. Each has the answer that the program gives today.
 - A board that was stopped counts at most one miss for that time, and peers whose silence ran out meanwhile become suspect.
 - Mail is tried until the relay takes it, even if the peer has since recovered or been removed. A crash can make it arrive twice.
 - An operator may have 100 boards open, and one more gets 429. A quiet board is sent a comment line every 15 seconds.
-- The history keeps the last 100,000 changes, for all the peers together. A board whose last event was a snapshot from before the very first change gets a new snapshot when it reconnects.
+- The history keeps the last 100,000 changes, for all the peers together. A board that reconnects gets a snapshot if its last change is no longer among them.
 - Deadlines go by the machine's clock, so setting it forward ends the waits that it skips. If setting it back, or lowering a setting, leaves a deadline further off than a new one could be, it's brought in within about 10 seconds: to `SILENCE` for an alive peer, and for any other to five minutes plus its wait, up to `MAX_WAIT`.
 - While the disk is full or failing, no change can be saved, so the board goes on showing the last statuses that were.
 - Any operator may remove a peer. A collector's key works until it's revoked, and may report on any peer.

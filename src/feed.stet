@@ -10,6 +10,7 @@ import ./state { State, database }
 
 const batch_size = 100
 const heartbeat = 15s
+const id_before_any_change = "0"
 const boards_per_operator = slots.Limit { name: "boards", max_per_key: 100 }
 
 pub fn add_routes(edit router: http.Router<Text>) { router.stream("GET /board", watch) }
@@ -100,7 +101,8 @@ fn snapshot_event(state: State) -> Event {
   }
 
   latest = state.history.latest
-  id = state.history.changes.get(latest).map(change => event_id(latest, change)) else "0"
+  id = state.history.changes.get(latest).map(change => event_id(latest, change))
+    else id_before_any_change
   Event { name: "snapshot", id, data: json.encode(Snapshot { peers }) }
 }
 
@@ -110,6 +112,9 @@ fn event_id(number: Int, change: Change) -> Text { "{number}-{change.at.ms()}" }
 
 // Returns the number of the change that has this id, if the history holds it.
 fn resume_after(history: History, id: Str) -> Int? {
+  // That board is empty, as every history begins, so it can follow this one even after a restore.
+  if id == id_before_any_change { return 0 }
+
   number = try id.cut('-').0.to_int()
   if event_id(number, try history.changes.get(number)) == id { number } else { none }
 }

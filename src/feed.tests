@@ -45,7 +45,7 @@ test "a board that began before the first change gets what it missed" with scena
 test "a board whose last event isn't in the history starts afresh" with scenarios {
   with_site(site => {
     site.bring_alive("oslo")
-    for id in ["0", "1", "1-1000", "99-1000", "-1", "9223372036854775807-0", "nonsense"] {
+    for id in ["0-0", "1", "1-1000", "99-1000", "-1", "9223372036854775807-0", "nonsense"] {
       board = site.admin.with_header("last-event-id", id).stream("/board")
       expect board.next(1s).header("event") == "snapshot"
     }
@@ -143,7 +143,7 @@ test "a board resumes from any event that it was sent" (earlier: Count, missed: 
 }
 
 test "an open board that falls behind the history gets a new snapshot" {
-  var seen: Int? = 1
+  var seen: Int? = each(0, 1)
   events = next_events(state_with_changes(100_002), edit seen)
   expect events.size == 1 and events[0].name == "snapshot" and seen == 100_002
 }
