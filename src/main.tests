@@ -3,7 +3,7 @@ import json
 import tasks
 import server/access_test { Customer }
 import server/request_search
-import server/scenarios { becomes_true, checkpoint, start, wait }
+import server/scenarios { anonymous, becomes_true, checkpoint, set_disk_fault, start, wait }
 import server/two_worlds
 import ./scenes { Site, logged_in, with_server, with_site }
 
@@ -37,6 +37,16 @@ test "whatever fails, an acknowledged echo is kept, and a wrong one revives nobo
     if replies[0].end is :status(200) { expect site.status("oslo") == "alive" }
     site.echo("oslo", token)
     expect site.status("oslo") == "alive" and site.status("lima") == "half-open"
+  })
+}
+
+test "the health check fails while a full disk keeps a dead peer alive" {
+  with_site(site => {
+    site.bring_alive("oslo")
+    set_disk_fault(:full)
+    wait(10m)
+    expect site.status("oslo") == "alive" and site.mails().is_empty()
+    expect anonymous().get("/healthz").status() == 503
   })
 }
 
