@@ -50,6 +50,22 @@ test "the health check fails while a full disk keeps a dead peer alive" {
   })
 }
 
+test "whatever stops the timers, the health check fails until they've caught up" {
+  with_site(site => {
+    if each(true, false) { site.bring_alive("oslo") } else { site.keepalive("oslo") }
+    wait(each(1s, 40s, 3m))
+    expect anonymous().get("/healthz").status() == 200
+
+    set_disk_fault(each(:full, :error, :slow(20m)))
+    wait(10m)
+    expect anonymous().get("/healthz").end is not :status(200)
+
+    set_disk_fault(:ok)
+    expect becomes_true(30m, () => anonymous().get("/healthz").end is :status(200))
+    expect becomes_true(10m, () => site.mails().size == 1)
+  })
+}
+
 // All the operators share one board, so what has to be kept apart is the roles.
 fn set_up(name: Str) -> Customer {
   admin = logged_in("admin")
