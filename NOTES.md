@@ -35,6 +35,6 @@ SPEC.md is silent on these. Each has the answer that the program gives today.
 - An operator may have 100 boards open, and one more gets 429. A quiet board is sent a comment line every 15 seconds.
 - The history keeps the last 100,000 changes, for all the peers together. A board that reconnects gets a snapshot if its last change is no longer among them.
 - Deadlines go by the machine's clock, so setting it forward ends the waits that it skips. If setting it back, or lowering a setting, leaves a deadline further off than a new one could be, it's brought in within about 10 seconds: to `SILENCE` for an alive peer, and for any other to five minutes plus its wait, up to `MAX_WAIT`.
-- While the disk is full or failing, no change can be saved, so the board goes on showing the last statuses that were.
+- While the disk is full or failing, no change can be saved, so the board goes on showing the last statuses that were, and raises no new mail.
 - Any operator may remove a peer. A collector's key works until it's revoked, and may report on any peer.
 - `SILENCE`, `FIRST_WAIT` and `MAX_WAIT` may each be from 1 ms to 365 days. A higher value applies from each peer's next deadline.

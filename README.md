@@ -55,6 +55,8 @@ Bodies are JSON, and a session's token or a key is sent as a bearer token.
 
 **Mail** is tried until the relay takes it. `GET /mail` says how many are `waiting`, and lists up to 100 that are `failing`, each with its last `error`. Have a monitor ask it, since a relay that doesn't work can't be reported by mail.
 
+**Health.** `GET /healthz` gets 503 while any peer's deadline is over a minute overdue, as when the disk is full. The board is then out of date and can't say so by mail, so have the monitor ask this too.
+
 **The board** is a stream of server-sent events. A `snapshot` lists every peer's `status`, and replaces whatever the client was showing. Then each `change` has a `peer`, its `status` and the time it changed `at`, and `removed` says that a peer has gone. A client that reconnects with `Last-Event-ID` gets what it missed, or a new snapshot if that's no longer kept.
 
 ## What's proved
@@ -90,6 +92,7 @@ A change that breaks one of these isn't saved:
 - That the routes give the state machine the right event, that a fair report is saved, and that the timers run. The whole server is compared with a plain model.
 - That a wait starts when its message is really sent, however many others are ahead of it.
 - That a dead peer is still reported soon after the clock is set back or the waits are lowered.
+- That the health check fails while the timers are stopped.
 - That queued probes, challenges and mail go out, through outages, crashes and a full disk, and when mail needs TLS.
 - What a snapshot and each event say, that they reach the client, and where a board that reconnects resumes.
 - Who may call each route, that the stored rules tell a key from a session, and that a token goes only to the collector and shows in no other reply. That tokens can't be guessed rests on SipHash.

@@ -55,7 +55,7 @@ fn add_routes(edit router: http.Router<Text>, outside: Outside) {
   router.background(() => peers.recheck_deadlines())
   router.background(() => outbox.run(outside.collector))
   router.background(() => alerts.run(outside.relay, outside.addresses))
-  router.health("/healthz", () => true)
+  router.health("/healthz", () => peers.are_timers_on_time())
 }
 
 fn sign_in(request: http.SignInRequest) -> auth.SignIn<Text> {

@@ -88,6 +88,11 @@ pub fn run_timers() {
   jobs.when_due(database, state => state.peers.times(it => it.due), time_out)
 }
 
+// A timer can't run while nothing can be saved, and then a dead peer is neither shown nor reported.
+pub fn are_timers_on_time() -> Bool {
+  database.state().peers.all_by(it => it.due.index).before(Clock.now() - 1m).limit(1).count() == 0
+}
+
 fn time_out(edit state: State, edit tx: Tx, name: Str) {
   _ = apply(edit state, edit tx, name, :timeout)
 }
