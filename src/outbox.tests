@@ -101,3 +101,12 @@ test "every silent peer is reported, though the collector hangs" {
     expect site.mails().size == 100
   })
 }
+
+test "a challenge that has been echoed isn't sent again" {
+  with_site(site => {
+    set_peer("collector", :status(500))
+    site.bring_alive("oslo")
+    wait(20s)
+    expect site.sent("oslo", "challenge").size == 1
+  })
+}
