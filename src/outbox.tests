@@ -110,3 +110,22 @@ test "a challenge that has been echoed isn't sent again" {
     expect site.sent("oslo", "challenge").size == 1
   })
 }
+
+test "however a call went wrong, nothing more is sent for a peer that's alive or removed" {
+  with_site(site => {
+    start(["SILENCE=1h"])
+    set_peer("collector", each(:status(500), :status(429), :status(400), :drop, :stall, :slow(1m)))
+    token = site.get_challenged("oslo")
+    ended = if each(true, false) {
+      site.echo("oslo", token)
+    } else {
+      site.admin.delete("/peers/oslo")
+    }
+
+    expect ended.status() is 200 | 204
+
+    since = scenarios.checkpoint()
+    wait(2m)
+    expect since.outgoing_calls("POST").is_empty()
+  })
+}
