@@ -60,8 +60,7 @@ fn send(collector: web.Client, job: jobs.Job<Text>) {
   is_wanted = database.change(rules.no_caller(), (state, tx) => {
     latest = Messages {}.first_for(tx, body.peer)
     if latest?.idempotency_key != job.idempotency_key { return false }
-    _ = peers.apply(edit state, edit tx, body.peer, :sent)
-    true
+    peers.apply(edit state, edit tx, body.peer, :sent).phase is not :alive
   })
 
   if is_wanted { _ = jobs.post(collector, job) }
