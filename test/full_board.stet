@@ -85,6 +85,19 @@ fn fill_board(admin: web.Client, collector: web.Client) {
   panic("some peers never came alive")
 }
 
+// Many HTTP clients give every POST an idempotency key. This is a minute of a full board's reports.
+fn keep_alive_with_keys(collector: web.Client) {
+  _ = tasks.map_index(6 * peer_count, max_tasks: 128, number => {
+    keepalive = web.Request {
+      method: "POST",
+      body: :json(report(number % peer_count)),
+      headers: [("idempotency-key", "keepalive-{number}")],
+    }
+
+    collector.request("/keepalives", keepalive).status
+  })
+}
+
 fn read_snapshot(admin: web.Client) -> Peers {
   var call = admin.open("/board", web.Request { max_body: 1 << 24 }, time_limit: 30s)
   var received = List<u8>(), piece = List<u8>()
@@ -115,6 +128,8 @@ fn main() {
         panic("the collector failed: {e}")
       },
     )
+
+    keep_alive_with_keys(collector)
 
     // The peers are really on the disk, and a board gets them all.
     _ = exec.stop(server, :kill, 0s)
