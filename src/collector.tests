@@ -1,3 +1,4 @@
+import json
 import tasks
 import server/scenarios { kill, start, wait }
 import ./scenes { with_site }
@@ -67,5 +68,22 @@ test "reports at the same time lead to one challenge, and its token works once" 
 
     expect statuses.sorted() == [200, 409]
     expect site.sent("oslo", "challenge").size == 1 and site.status("oslo") == "alive"
+  })
+}
+
+test "a report leaves nothing stored for its idempotency key" {
+  with_site(site => {
+    token = site.get_challenged("oslo")
+    (path, body) = each(
+      ("/keepalives", json.object().put("peer", "oslo").finish()),
+      ("/probe-answers", json.object().put("peer", "oslo").finish()),
+      ("/echoes", json.object().put("peer", "oslo").put("token", token).finish()),
+    )
+
+    keyed = site.collector.with_header("idempotency-key", "the only key")
+    expect keyed.post(path, body).status() == 200
+
+    // A key that had been kept would be refused for a different request.
+    expect keyed.post("/keepalives", `{"peer":"lima"}`).status() == 200
   })
 }
