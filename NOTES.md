@@ -26,6 +26,7 @@ SPEC.md is silent on these. Each has the answer that the program gives today.
 - The board holds 20,000 peers. A keepalive for one more gets 409.
 - Only a keepalive adds a peer, so one that has never been heard from isn't shown, and a removed one comes back with its next keepalive.
 - A keepalive from a suspect or down peer counts as an answer. So does one from a peer whose silence has run out but whose timer is late, which goes straight from alive to half-open. A probe's answer doesn't count as a keepalive for an alive peer.
+- A report's `idempotency-key` header is ignored, so a repeated keepalive counts again, and a repeated echo gets 409.
 - A half-open peer keeps its challenge and its deadline, whatever else it sends. If the deadline passes, that's a miss, and it's probed again.
 - A peer's new probe or challenge replaces one that the collector hasn't yet accepted, and a challenge isn't sent again once it has been echoed.
 - A wait runs from the board's first try at posting the message, whether or not the collector takes it, and at the latest from five minutes after it was issued. Until that try, the peer's `due` shows the latest that the wait can end.

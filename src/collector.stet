@@ -2,6 +2,7 @@
 import error
 import json { Json }
 import server/http { Request, Response, SignedIn }
+import server/rules
 import server/verbs { Verbs }
 import ./echoes { Echoes }
 import ./liveness { Event, Peer, Status }
@@ -40,7 +41,7 @@ fn echo(caller: SignedIn<Text>, request: Request, report: Echo) -> Response {
   }
 
   token = error.check_field("token", tokens.from_text(report.token), "must be 16 hex digits")
-  database.write(request, caller, (state, tx) => {
+  database.write(request, reporter(caller), (state, tx) => {
     state.echoes.note(report.peer, token)
     receipt(report.peer, peers.apply(edit state, edit tx, report.peer, :echo(token)))
   })
@@ -51,9 +52,15 @@ fn record(caller: SignedIn<Text>, request: Request, name: Str, event: Event) -> 
 
   database.write(
     request,
-    caller,
+    reporter(caller),
     (state, tx) => receipt(name, peers.apply(edit state, edit tx, name, event)),
   )
+}
+
+// A report is harmless to repeat, and a collector sends far more in a day than the store would keep
+// idempotency keys for.
+fn reporter(caller: SignedIn<Text>) -> rules.Actor<Text> {
+  rules.caller(caller).ignore_idempotency_key()
 }
 
 pub fn receipt(name: Str, peer: Peer) -> Response {
