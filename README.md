@@ -85,7 +85,7 @@ The proofs assume that the store works as its authors say, and don't cover a cal
 ## What's only checked as it runs
 A change that breaks one of these isn't saved:
 - When a peer starts a wait, the one message that's waiting for it is its probe, or a challenge with its token.
-- When an outage takes a peer down, some mail about it is waiting.
+- When an outage takes a peer down, mail about that outage is waiting.
 - There are at most 20,000 peers.
 
 ## What's only tested

@@ -22,10 +22,15 @@ Alerts is jobs.Queue {
 
 pub fn add(edit tx: Tx, name: Str, peer: Peer) {
   outage = Outage { peer: name, down_at: tx.now, last_heard: peer.last_heard, misses: peer.misses }
-  Alerts {}.add(edit tx, name, outage)
+  Alerts {}.add(edit tx, owner(name, peer), outage)
 }
 
-pub fn is_waiting_for(tx: Tx, name: Str) -> Bool { Alerts {}.count_for(tx, name) > 0 }
+pub fn is_waiting_for(tx: Tx, name: Str, peer: Peer) -> Bool {
+  Alerts {}.count_for(tx, owner(name, peer)) > 0
+}
+
+// A peer has echoed between any two of its outages, so when it was last heard tells them apart.
+fn owner(name: Str, peer: Peer) -> Text { "{name} {peer.last_heard.ms()}" }
 
 pub type Addresses { sender: smtp.Address, on_call: smtp.Address }
 

@@ -173,7 +173,8 @@ pub State is saved_state.Stored {
     tx.guard_rule("the collector is sent what a peer has to answer", sent)
 
     mailed = peers.all_changes(before.peers, (name, was, is_now) => {
-      not peer_rules.is_mail_owed(was, is_now else return true) or alerts.is_waiting_for(tx, name)
+      peer = is_now else return true
+      not peer_rules.is_mail_owed(was, peer) or alerts.is_waiting_for(tx, name, peer)
     })
 
     tx.guard_rule("a peer that goes down has mail waiting", mailed)

@@ -161,7 +161,7 @@ test "a peer can't hold a token other than the one that's queued for it" {
 }
 
 // Times out a peer that has one miss left, as a timer would.
-fn broken_by_last_miss(probes: Bool, mails_about: Str?) -> Text? {
+fn broken_by_last_miss(probes: Bool, mails_about: Str?, as_of: Peer? = none) -> Text? {
   var peer = challenged(Moment.epoch() - 1h)
   for _ in 0..4 {
     peer = liveness.step(peer, :timeout, peer.due, Policy {}, 8).peer
@@ -171,7 +171,7 @@ fn broken_by_last_miss(probes: Bool, mails_about: Str?) -> Text? {
   broken_with_jobs(state_with(peer), (state, tx) => {
     save(edit state, "oslo", down)
     if probes { outbox.add(edit tx, "oslo", :probe) }
-    if mails_about is some(name) { alerts.add(edit tx, name, down) }
+    if mails_about is some(name) { alerts.add(edit tx, name, as_of else down) }
   }, by: "")
 }
 
@@ -179,6 +179,12 @@ test "a peer can't go down without its probe and its mail" {
   expect broken_by_last_miss(true, "oslo") is none
   expect broken_by_last_miss(false, "oslo") == not_sent
   expect broken_by_last_miss(true, each(none, some("lima")))
+    == "a peer that goes down has mail waiting"
+}
+
+test "the mail about an earlier outage doesn't do for a new one" {
+  earlier = challenged(Moment.epoch() - 24h)
+  expect broken_by_last_miss(true, "oslo", as_of: earlier)
     == "a peer that goes down has mail waiting"
 }
 
