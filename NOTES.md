@@ -8,6 +8,9 @@ SPEC.md is silent on these. Each has the answer that the program gives today.
 - **Is each return to down a new mail?** No. A peer that goes between down and half-open is still in the same outage, and there is one mail for it.
 - **Is a new peer alive?** Not yet. Its first keepalive adds it as half-open, so removing a peer and adding it again is no way around the challenge.
 - **What if the collector itself is away?** Its peers can't be told from silent ones, so they all go down, with a mail for each. If it hangs and doesn't refuse, that can take half an hour on a large board, since the probes queue.
+- **Is a peer challenged while its keepalives keep coming?** No. So a tunnel that starts to drop traffic but never misses its keepalives stays alive. The alternative is to challenge alive peers every so often.
+- **Should each keepalive be in the log?** It is: every signed-in write gets an audit line, which is about 19 GB a day for 20,000 peers at one every 10 seconds, so the log has to be rotated. The alternative is `audit_before_write: false`, which also drops the lines that say who removed a peer or a key.
+- **May a relay on this machine insist on STARTTLS?** Only with a login. Otherwise it's sent mail without TLS, and `GET /mail` shows its refusals. The alternative is a setting that asks for TLS.
 - **Is the board a web page?** No. It's an event stream, which a page or a terminal can show.
 
 ## What must always hold
@@ -15,11 +18,12 @@ SPEC.md is silent on these. Each has the answer that the program gives today.
 2. An echo counts only if it matches the peer's most recent challenge, and nobody can work a token out from earlier ones.
 3. The wait between probes doubles after each unanswered probe, never passes the cap, and resets when the peer answers.
 4. A board gets each peer's state changes in the order that they happened, and one that falls behind is brought up to date.
-5. A peer that has stopped carrying traffic ends up down, even if it answers probes, and the on-call operator gets mail about it.
+5. A peer that has fallen silent and echoes no challenge ends up down, even if it answers probes, and the on-call operator gets mail about it.
 6. Only a collector's key can report on a peer, and only an operator can see the board or remove a peer.
 7. Only an echo clears a failing peer's misses, unless an operator removes it.
 8. A peer's probe or challenge, and the mail about its outage, are saved in the same change as the peer. No reply shows a token.
 9. A peer that has been silent for too long has to echo a challenge, even if it's heard from before its timer has run.
+10. A peer isn't charged a miss for the time that its message queues behind others, up to five minutes.
 
 ## Other rules
 - A peer's name is 1 to 64 ASCII letters, digits and `. _ : -`, and begins with a letter or a digit. Case matters.
@@ -30,9 +34,8 @@ SPEC.md is silent on these. Each has the answer that the program gives today.
 - A half-open peer keeps its challenge and its deadline, whatever else it sends. If the deadline passes, that's a miss, and it's probed again.
 - A peer's new probe or challenge replaces one that the collector hasn't yet accepted, and a challenge isn't sent again once it has been echoed.
 - A wait runs from the board's first try at posting the message, whether or not the collector takes it, and at the latest from five minutes after it was issued. Until that try, the peer's `due` shows the latest that the wait can end.
-- The collector is posted 64 messages at a time, and has 5 seconds to reply to each.
-- A board that was stopped counts at most one miss for that time, and peers whose silence ran out meanwhile become suspect.
-- Mail is tried until the relay takes it, even if the peer has since recovered or been removed. A crash can make it arrive twice.
+- A board that was stopped counts at most one miss for that time, and peers whose silence ran out meanwhile have to echo a challenge.
+- Mail is tried until the relay takes it, even if the peer has since recovered or been removed, and there's no limit on how many may wait. A crash can make it arrive twice.
 - An operator may have 100 boards open, and one more gets 429. A quiet board is sent a comment line every 15 seconds.
 - The history keeps the last 100,000 changes, for all the peers together. A board that reconnects gets a snapshot if its last change is no longer among them.
 - Deadlines go by the machine's clock, so setting it forward ends the waits that it skips. If setting it back, or lowering a setting, leaves a deadline further off than a new one could be, it's brought in within about 10 seconds: to `SILENCE` for an alive peer, and for any other to five minutes plus its wait, up to `MAX_WAIT`.

@@ -51,7 +51,7 @@ Bodies are JSON, and a session's token or a key is sent as a bearer token.
 | Admin | `GET /keys`, `POST /keys`, `DELETE /keys/:id` | `label` and the admin's `password` to add one |
 | Anyone | `POST /login`, `GET /healthz` | `name`, `password` for the first |
 
-**The collector** is posted `{"peer":"oslo","kind":"probe"}` or `{"peer":"oslo","kind":"challenge","token":"…"}`, and should reply with a 2xx at once. It has to send a challenge through the tunnel as traffic, or the echo shows nothing. A message that arrives twice has the same `idempotency-key` header.
+**The collector** is posted `{"peer":"oslo","kind":"probe"}` or `{"peer":"oslo","kind":"challenge","token":"…"}`, up to 64 at a time, and should reply with a 2xx at once. A call is cut off after 5 seconds. It has to send a challenge through the tunnel as traffic, or the echo shows nothing. A message that arrives twice has the same `idempotency-key` header.
 
 **Mail** is tried until the relay takes it. `GET /mail` says how many are `waiting`, and lists up to 100 that are `failing`, each with its last `error`. Have a monitor ask it, since a relay that doesn't work can't be reported by mail.
 
@@ -90,10 +90,10 @@ A change that breaks one of these isn't saved:
 
 ## What's only tested
 - That the routes give the state machine the right event, that a fair report is saved, and that the timers run. The whole server is compared with a plain model.
-- That a wait starts when its message is really sent, however many others are ahead of it.
+- That a wait starts when its message is really sent, and not while it queues behind others.
 - That a dead peer is still reported soon after the clock is set back or the waits are lowered.
 - That the health check fails while the timers are stopped.
 - That queued probes, challenges and mail go out, through outages, crashes and a full disk, and when mail needs TLS.
 - What a snapshot and each event say, that they reach the client, and where a board that reconnects resumes.
 - Who may call each route, that the stored rules tell a key from a session, and that a token goes only to the collector and shows in no other reply. That tokens can't be guessed rests on SipHash.
-- That the built server holds 20,000 peers and has them all after a kill.
+- That the built server holds 20,000 peers, takes 120,000 keepalives that have idempotency keys, and has every peer after a kill.
