@@ -3,14 +3,7 @@
 ## Open questions
 SPEC.md is silent on these. Each has the answer that the program gives today.
 
-- **How does a probe reach a peer?** The board knows no tunnel protocol, so it posts each probe and challenge to the collector, which passes it on and posts back what the peer says.
-- **When is a peer down?** After five probes or challenges have gone unanswered since it was last alive. Answering a probe doesn't clear that count, or a peer that answers probes while it drops traffic would never be reported.
-- **Is each return to down a new mail?** No. A peer that goes between down and half-open is still in the same outage, and there is one mail for it.
-- **Is a new peer alive?** Not yet. Its first keepalive adds it as half-open, so removing a peer and adding it again is no way around the challenge.
 - **What if the collector itself is away?** Its peers can't be told from silent ones, so they all go down, with a mail for each. If it hangs and doesn't refuse, that can take half an hour on a large board, since the probes queue.
-- **Is a peer challenged while its keepalives keep coming?** No. So a tunnel that starts to drop traffic but never misses its keepalives stays alive. The alternative is to challenge alive peers every so often.
-- **Should each keepalive be in the log?** It is: every signed-in write gets an audit line, which is about 19 GB a day for 20,000 peers at one every 10 seconds, so the log has to be rotated. The alternative is `audit_before_write: false`, which also drops the lines that say who removed a peer or a key.
-- **May a relay on this machine insist on STARTTLS?** Only with a login. Otherwise it's sent mail without TLS, and `GET /mail` shows its refusals. The alternative is a setting that asks for TLS.
 - **Is the board a web page?** No. It's an event stream, which a page or a terminal can show.
 
 ## What must always hold
@@ -24,8 +17,16 @@ SPEC.md is silent on these. Each has the answer that the program gives today.
 8. A peer's probe or challenge, and the mail about its outage, are saved in the same change as the peer. No reply shows a token.
 9. A peer that has been silent for too long has to echo a challenge, even if it's heard from before its timer has run.
 10. A peer isn't charged a miss for the time that its message queues behind others, up to five minutes.
+11. Removing a peer, adding or removing an operator or a key, and changing a password each leave a line in the log that says who did what, and to which. A caller who's refused for a bad token or key is logged too.
 
 ## Other rules
+- The board knows no tunnel protocol, so it posts each probe and challenge to the collector, which passes it on and posts back what the peer says.
+- A peer is down after `MAX_MISSES` probes or challenges have gone unanswered since it was last alive. Answering a probe doesn't clear that count, or a peer that answers probes while it drops traffic would never be reported.
+- A peer that goes between down and half-open is still in the same outage, and there is one mail for it.
+- A new peer's first keepalive adds it as half-open, so removing a peer and adding it again is no way around the challenge.
+- An alive peer isn't challenged while its keepalives keep coming.
+- A relay on this machine with no login is sent mail without TLS, and needs no setting for it. If it insists on STARTTLS, `GET /mail` shows its refusals.
+- An accepted keepalive, probe answer or echo gets no line of its own in the log.
 - A peer's name is 1 to 64 ASCII letters, digits and `. _ : -`, and begins with a letter or a digit. Case matters.
 - The board holds 20,000 peers. A keepalive for one more gets 409.
 - Only a keepalive adds a peer, so one that has never been heard from isn't shown, and a removed one comes back with its next keepalive.

@@ -9,6 +9,8 @@ An HTTP service that tracks which tunnel peers are really reachable. A collector
 | `half-open` | It has been heard from, and has a challenge to echo |
 | `down` | It has missed too many probes and challenges. It's still probed |
 
+An alive peer isn't challenged while its keepalives keep coming. So a tunnel that starts to drop traffic, but never misses its keepalives, stays alive.
+
 ## Running it
 Build it with `stet build`, and start it:
 
