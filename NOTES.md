@@ -3,7 +3,6 @@
 ## Open questions
 SPEC.md is silent on these. Each has the answer that the program gives today.
 
-- **What if the collector itself is away?** Its peers can't be told from silent ones, so they all go down, with a mail for each. If it hangs and doesn't refuse, that can take half an hour on a large board, since the probes queue.
 - **Is the board a web page?** No. It's an event stream, which a page or a terminal can show.
 
 ## What must always hold
@@ -18,6 +17,8 @@ SPEC.md is silent on these. Each has the answer that the program gives today.
 9. A peer that has been silent for too long has to echo a challenge, even if it's heard from before its timer has run.
 10. A peer isn't charged a miss for the time that its message queues behind others, up to five minutes.
 11. Removing a peer, adding or removing an operator or a key, and changing a password each leave a line in the log that says who did what, and to which. A caller who's refused for a bad token or key is logged too.
+12. If the collector accepts nothing for `COLLECTOR_WAIT` while the board keeps trying, the on-call operator is mailed, once, however many peers there are.
+13. No mail, log line or reply shows a challenge's token or `COLLECTOR_TOKEN`, even if the collector's error repeats one.
 
 ## Other rules
 - The board knows no tunnel protocol, so it posts each probe and challenge to the collector, which passes it on and posts back what the peer says.
@@ -36,10 +37,14 @@ SPEC.md is silent on these. Each has the answer that the program gives today.
 - A peer's new probe or challenge replaces one that the collector hasn't yet accepted, and a challenge isn't sent again once it has been echoed.
 - A wait runs from the board's first try at posting the message, whether or not the collector takes it, and at the latest from five minutes after it was issued. Until that try, the peer's `due` shows the latest that the wait can end.
 - A board that was stopped counts at most one miss for that time, and peers whose silence ran out meanwhile have to echo a challenge.
+- While the collector is away, its peers can't be told from silent ones, so they all go down, with a mail for each. If it hangs and doesn't refuse, that can take half an hour on a large board, since the probes queue.
+- The mail about the collector doesn't queue behind the peers' mail, and comes first in `GET /mail`.
+- Tries at the collector count in the order that they end, and one that a shutdown cancels doesn't count. The count outlasts a restart, and a time with nothing to post.
+- `COLLECTOR_WAIT` goes by the machine's clock. Setting that back to before the first failed try begins the count again.
 - Mail is tried until the relay takes it, even if the peer has since recovered or been removed, and there's no limit on how many may wait. A crash can make it arrive twice.
 - An operator may have 100 boards open, and one more gets 429. A quiet board is sent a comment line every 15 seconds.
 - The history keeps the last 100,000 changes, for all the peers together. A board that reconnects gets a snapshot if its last change is no longer among them.
 - Deadlines go by the machine's clock, so setting it forward ends the waits that it skips. If setting it back, or lowering a setting, leaves a deadline further off than a new one could be, it's brought in within about 10 seconds: to `SILENCE` for an alive peer, and for any other to five minutes plus its wait, up to `MAX_WAIT`.
 - While the disk is full or failing, no change can be saved, so the board goes on showing the last statuses that were, and raises no new mail.
 - Any operator may remove a peer. A collector's key works until it's revoked, and may report on any peer.
-- `SILENCE`, `FIRST_WAIT` and `MAX_WAIT` may each be from 1 ms to 365 days. A higher value applies from each peer's next deadline.
+- `SILENCE`, `FIRST_WAIT`, `MAX_WAIT` and `COLLECTOR_WAIT` may each be from 1 ms to 365 days. A higher value of the first three applies from each peer's next deadline.

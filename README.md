@@ -1,6 +1,6 @@
 # Tunnel Peer Liveness Board
 
-An HTTP service that tracks which tunnel peers are really reachable. A collector posts each keepalive that it receives. The board probes a peer that falls silent, challenges it when it answers, streams each change to operators, and mails the on-call operator when a peer goes down.
+An HTTP service that tracks which tunnel peers are really reachable. A collector posts each keepalive that it receives. The board probes a peer that falls silent, challenges it when it answers, streams each change to operators, and mails the on-call operator when a peer goes down or the collector stops answering.
 
 | Status | Means |
 |-|-|
@@ -27,7 +27,7 @@ In another terminal, log in, make a key for the collector, post a keepalive, and
     curl 127.0.0.1:8080/keepalives -H "Authorization: Bearer $KEY" --json '{"peer":"oslo"}'
     curl -N 127.0.0.1:8080/board -H "Authorization: Bearer $TOKEN"
 
-No collector is listening here, so oslo never gets its challenge. It's suspect after 5 seconds and down after 80, and the mail is printed in the log.
+No collector is listening here, so oslo never gets its challenge. It's suspect after 5 seconds and down after 80, and the log prints two mails, about oslo and about the collector.
 
 | Setting | Default | What it is |
 |-|-|-|
@@ -38,6 +38,7 @@ No collector is listening here, so oslo never gets its challenge. It's suspect a
 | `SILENCE` | `30s` | How long an alive peer may go without a keepalive |
 | `FIRST_WAIT`, `MAX_WAIT` | `5s`, `5m` | The first wait between probes, and the cap. A challenge has `FIRST_WAIT` to be echoed, from when it's posted to the collector |
 | `MAX_MISSES` | `5` | How many unanswered probes and challenges make a peer down |
+| `COLLECTOR_WAIT` | `1m` | How long posts to the collector may go on failing before the on-call operator is mailed |
 | `HOST`, `PORT`, `HOSTS`, `DATA` | `127.0.0.1`, `8080`, none, `data` | Where it listens, the names that it answers to, and its data folder |
 
 ## Routes
@@ -55,7 +56,9 @@ Bodies are JSON, and a session's token or a key is sent as a bearer token.
 
 **The collector** is posted `{"peer":"oslo","kind":"probe"}` or `{"peer":"oslo","kind":"challenge","token":"…"}`, up to 64 at a time, and should reply with a 2xx at once. A call is cut off after 5 seconds. It has to send a challenge through the tunnel as traffic, or the echo shows nothing. A message that arrives twice has the same `idempotency-key` header.
 
-**Mail** is tried until the relay takes it. `GET /mail` says how many are `waiting`, and lists up to 100 that are `failing`, each with its last `error`. Have a monitor ask it, since a relay that doesn't work can't be reported by mail.
+**If the collector dies,** the on-call operator gets one mail, `The collector is not answering`. A try at posting to it fails if it gets no 2xx. The collector is away once a try fails `COLLECTOR_WAIT` or more after an earlier one did, with none accepted in between, and it's back at the next accepted try. Its reports don't count either way, and a board that has nothing to post notices nothing. Peers that are reported down meanwhile may be healthy.
+
+**Mail** is tried until the relay takes it. `GET /mail` says how many are `waiting`, and lists up to 100 that are `failing`, each with its last `error`. For mail about the collector, `peer` is null and `down_at` is when it was declared away. Have a monitor ask it, since a relay that doesn't work can't be reported by mail.
 
 **Health.** `GET /healthz` gets 503 while any peer's deadline is over a minute overdue, as when the disk is full. The board is then out of date and can't say so by mail, so have the monitor ask this too.
 

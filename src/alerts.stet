@@ -1,4 +1,4 @@
-// Mails the on-call operator when a peer goes down.
+// Mails the on-call operator when a peer goes down, or the collector goes away.
 import json { Json }
 import settings
 import smtp
@@ -7,6 +7,7 @@ import server/jobs
 import server/mail
 import server/saved_state { Tx }
 import server/verbs { Verbs }
+import ./contact { Failure }
 import ./liveness { Peer }
 import ./state { database }
 
@@ -32,6 +33,26 @@ pub fn is_waiting_for(tx: Tx, name: Str, peer: Peer) -> Bool {
 // A peer has echoed between any two of its outages, so when it was last heard tells them apart.
 fn owner(name: Str, peer: Peer) -> Text { "{name} {peer.last_heard.ms()}" }
 
+data CollectorOutage { first_failed_at: Moment, away_at: Moment, latest: Failure }
+CollectorOutage is Json { is_saved = true }
+
+// This has a queue of its own, or it could wait behind the thousands of mails that it explains.
+data CollectorAlerts {}
+
+CollectorAlerts is jobs.Queue {
+  name = "collector_alerts"
+  Value = CollectorOutage
+}
+
+pub fn add_for_collector(edit tx: Tx, first_failed_at: Moment, latest: Failure) {
+  outage = CollectorOutage { first_failed_at, away_at: tx.now, latest }
+  CollectorAlerts {}.add(edit tx, "{first_failed_at.ms()}", outage)
+}
+
+pub fn is_waiting_for_collector(tx: Tx, first_failed_at: Moment) -> Bool {
+  CollectorAlerts {}.count_for(tx, "{first_failed_at.ms()}") > 0
+}
+
 pub type Addresses { sender: smtp.Address, on_call: smtp.Address }
 
 pub fn Addresses.from_settings() -> Addresses {
@@ -43,47 +64,104 @@ pub fn Addresses.from_settings() -> Addresses {
   }
 }
 
+const retries = jobs.Options { waits: [1s, 5s, 15s, 1m], give_up: :not_ever }
+
 pub fn run(relay: mail.Relay, addresses: Addresses) {
-  options = jobs.Options { waits: [1s, 5s, 15s, 1m], give_up: :not_ever }
-  Alerts {}.run_calls(database, :one_peer, job => send(relay, addresses, job), options)
+  Alerts {}.run_calls(
+    database,
+    :one_peer,
+    job => send(relay, addresses, job.idempotency_key, job.value.letter()),
+    retries,
+  )
 }
 
-fn send(relay: mail.Relay, addresses: Addresses, job: jobs.Job<Outage>) {
-  outage = job.value
-  message = smtp.Mail {
-    sender: smtp.Mailbox { name: "Liveness board", address: addresses.sender },
-    to: [smtp.Mailbox { name: "", address: addresses.on_call }],
-    subject: "Peer {outage.peer} is down",
-    text: """
-      Peer {outage.peer} was declared down at {outage.down_at}.
+pub fn run_for_collector(relay: mail.Relay, addresses: Addresses) {
+  CollectorAlerts {}.run_calls(
+    database,
+    :one_peer,
+    job => send(relay, addresses, job.idempotency_key, job.value.letter()),
+    retries,
+  )
+}
 
-      Last heard from: {outage.last_heard}
-      Unanswered probes and challenges: {outage.misses}
+data Letter { subject: Text, text: Text }
+
+fn Outage.letter(self) -> Letter {
+  Letter {
+    subject: "Peer {@peer} is down",
+    text: """
+      Peer {@peer} was declared down at {@down_at}.
+
+      Last heard from: {@last_heard}
+      Unanswered probes and challenges: {@misses}
 
       The board is still probing it, and won't mail again until it has been alive.
       """,
   }
+}
+
+fn CollectorOutage.letter(self) -> Letter {
+  how: Text = match @latest {
+    :replied(status) => "the collector replied {status}"
+    :no_connection => "the board couldn't connect"
+    :cut_off => "the call was cut off with no reply"
+  }
+
+  Letter {
+    subject: "The collector is not answering",
+    text: """
+      The collector was declared away at {@away_at}, since it isn't
+      accepting the board's probes and challenges.
+
+      The first try failed at: {@first_failed_at}
+      How the latest try failed: {how}
+
+      Peers that are reported down meanwhile may be healthy. The board is still
+      trying, and won't mail about the collector again until it has accepted a try.
+      """,
+  }
+}
+
+fn send(relay: mail.Relay, addresses: Addresses, key: Str, letter: Letter) {
+  message = smtp.Mail {
+    sender: smtp.Mailbox { name: "Liveness board", address: addresses.sender },
+    to: [smtp.Mailbox { name: "", address: addresses.on_call }],
+    subject: letter.subject,
+    text: letter.text,
+  }
 
   // A refusal isn't final here. It may be a sending limit that a wide outage has reached, or a
   // mistake in the settings, and the mail is still wanted once that's over.
-  verdict = mail.try_send_smtp(relay, job.idempotency_key, message)
+  verdict = mail.try_send_smtp(relay, key, message)
   if verdict is :give_up(refusal, _) { fail refusal }
   jobs.require_sent(verdict)
 }
 
 pub fn add_routes(edit router: http.Router<Text>) { router.read("GET /mail", show_unsent) }
 
-data FailedMail is Json { peer: Text, down_at: Moment, error: Text }
+// Mail about the collector has no `peer`.
+data FailedMail { peer: Text?, down_at: Moment, error: Text }
+FailedMail is Json { writes_null = true }
+
 data Unsent is Json { waiting: Int, failing: List<FailedMail> }
+
+const max_listed = 100
 
 // Mail can't report that mail isn't going out, so this gives a monitor something to ask.
 fn show_unsent(_: SignedIn<Text>, request: Request) -> Unsent {
   queued = database.jobs()
   database.read(request, _ => {
-    failing = queued.stuck(Alerts {}, most: 100).map(job => {
+    of_collector = queued.stuck(CollectorAlerts {}, most: max_listed).map(job => {
+      FailedMail { peer: none, down_at: job.value.away_at, error: job.last_error }
+    })
+
+    of_peers = queued.stuck(Alerts {}, most: max_listed - of_collector.size).map(job => {
       FailedMail { peer: job.value.peer, down_at: job.value.down_at, error: job.last_error }
     })
 
-    Unsent { waiting: queued.count(Alerts {}), failing }
+    Unsent {
+      waiting: queued.count(CollectorAlerts {}) + queued.count(Alerts {}),
+      failing: of_collector + of_peers,
+    }
   })
 }

@@ -37,6 +37,11 @@ claim never uses State.put_peer except [peers.apply]
 claim never uses outbox.add except [peers.apply]
 claim never uses outbox.cancel except [outbox.add, peers.remove]
 
+// Only the board's own tries say whether the collector is away, or raise the mail about it.
+claim never uses State.set_collector except [outbox.count_try]
+claim never uses alerts.add_for_collector except [outbox.count_try]
+claim never uses outbox.count_try except [outbox.run]
+
 const tls_only_port = 465
 
 // The services that the board calls.
@@ -55,6 +60,7 @@ fn add_routes(edit router: http.Router<Text>, outside: Outside) {
   router.background(() => peers.recheck_deadlines())
   router.background(() => outbox.run(outside.collector))
   router.background(() => alerts.run(outside.relay, outside.addresses))
+  router.background(() => alerts.run_for_collector(outside.relay, outside.addresses))
   router.health("/healthz", () => peers.are_timers_on_time())
 }
 
@@ -85,7 +91,11 @@ fn main() {
     logged_params: ["id", "name"],
   }
 
-  given = Tracking { policy: policy.from_settings(), secret: tokens.Secret.random() }
+  given = Tracking {
+    policy: policy.from_settings(),
+    secret: tokens.Secret.random(),
+    collector_wait: policy.collector_wait(),
+  }
 
   outside = Outside {
     collector: web.from_env(url: "COLLECTOR_URL", bearer: "COLLECTOR_TOKEN"),

@@ -4,10 +4,13 @@ import web
 import server/jobs
 import server/rules
 import server/saved_state { Tx }
+import ./alerts
+import ./contact { Failure }
 import ./liveness { Message }
 import ./peers
-import ./state { database }
+import ./state { State, database }
 import ./tokens
+import ./tracking
 
 // Each job is a request's body, and its owner is the peer.
 data Messages {}
@@ -44,12 +47,7 @@ pub fn waiting_for(tx: Tx, peer: Str) -> Message? {
 // The pace is exact, and a try is short, so that a message which the collector refuses or sits on
 // doesn't hold up other peers'. A job is never given up, because the peer's next one replaces it.
 pub fn run(collector: web.Client) {
-  options = jobs.Options {
-    waits: [1s, 2s, 5s, 30s],
-    give_up: :not_ever,
-    max_concurrent: 64,
-    try_timeout: 5s,
-  }
+  options = jobs.Options { waits: [1s, 2s, 5s, 30s], give_up: :not_ever, max_concurrent: 64 }
 
   Messages {}.run_calls(database, :exact, job => send(collector, job), options)
 }
@@ -63,5 +61,46 @@ fn send(collector: web.Client, job: jobs.Job<Text>) {
     peers.apply(edit state, edit tx, body.peer, :sent).phase is not :alive
   })
 
-  if is_wanted { _ = jobs.post(collector, job) }
+  if not is_wanted { return }
+
+  // The time limit is on the call and not on the job, which still has to count a call that hangs.
+  sent = collector.send("/", web.Request {
+    method: "POST",
+    body: :json(job.value),
+    headers: [("idempotency-key", job.idempotency_key)],
+    timeout: 5s,
+    truncate_body: true,
+  })
+
+  // The usual try, which is accepted like the one before, needn't wait for a change. And one that
+  // a shutdown cancels says nothing about the collector.
+  failure = contact.failure_of(sent)
+  is_usual = failure is none and database.state().collector is :answering
+  if not is_usual and sent is not :canceled(_) {
+    database.change(rules.no_caller(), (state, tx) => count_try(edit state, edit tx, failure))
+  }
+
+  _ = jobs.answer_to(sent)
+}
+
+// `failure` is none if the collector accepted the try.
+pub fn count_try(edit state: State, edit tx: Tx, failure: Failure?) {
+  spec was = (old state).collector
+
+  // It queues one mail as the collector goes away, and none at any other time.
+  claim if state.collector is :away(since) and was is not :away(_) {
+    alerts.add_for_collector.calls.size == 1
+      and last alerts.add_for_collector(_, first, latest) returned _
+      and first == since
+      and latest == failure
+  } else {
+    alerts.add_for_collector never called
+  }
+
+  next = state.collector.after_try(failure is none, tx.now, tracking.get().collector_wait)
+  if next == state.collector { return }
+  state.set_collector(next)
+  if (next, failure) is (:away(since), some(latest)) {
+    alerts.add_for_collector(edit tx, since, latest)
+  }
 }

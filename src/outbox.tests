@@ -98,7 +98,8 @@ test "every silent peer is reported, though the collector hangs" {
     set_peer("collector", :stall)
     _ = tasks.map_index(100, max_tasks: 32, number => site.keepalive("silent-{number}"))
     wait(2m)
-    expect site.mails().size == 100
+    expect site.mails().count(mail => mail.header("subject").starts_with("Peer silent-")) == 100
+    expect site.mails().size == 101  // The other is about the collector.
   })
 }
 

@@ -1,4 +1,4 @@
-// Reads the state machine's timings from the settings.
+// Reads the board's timings from the settings.
 import settings
 import ./liveness { Policy }
 
@@ -13,6 +13,10 @@ pub fn from_settings() -> Policy {
 
   max_misses = settings.int("MAX_MISSES", 1) else usual.max_misses
   Policy { silence, first_wait, max_wait, max_misses }
+}
+
+pub fn collector_wait() -> Duration {
+  in_range("COLLECTOR_WAIT", settings.duration("COLLECTOR_WAIT") else 1m)
 }
 
 // The store keeps time in milliseconds, and a deadline has to be a date that JSON can show.

@@ -3,6 +3,7 @@ import server/saved_state
 import server/store
 import ./alerts
 import ./callers
+import ./contact { Contact }
 import ./echoes { Echoes }
 import ./history { Change, History }
 import ./liveness { Peer }
@@ -37,6 +38,8 @@ pub type State {
 
   // One count for all the peers, so that one that's removed and added again gets new tokens.
   pub challenges_issued: u64 = 0,
+
+  pub readonly collector: Contact = :answering,
 }
 
 pub State is store.Tables
@@ -51,6 +54,9 @@ pub fn State.remove_peer(edit self, name: Str) {
   @echoes.forget(name)
 }
 
+// main.stet proves that only `outbox.count_try` calls this, so the collector's reports don't count.
+pub fn State.set_collector(edit self, take contact: Contact) { @collector = contact }
+
 pub const database = saved_state.Database<State>.new()
 
 pub State is saved_state.Stored {
@@ -59,7 +65,7 @@ pub State is saved_state.Stored {
 
   // These run after every change, whichever route or timer made it.
   fn rules(before: State, after: State, edit tx: saved_state.Tx) {
-    State { peers, history, echoes, challenges_issued } = after
+    State { peers, history, echoes, challenges_issued, collector } = after
     given = tracking.get()
 
     revived_by_echo = peers.all_changes(before.peers, (name, was, is_now) => {
@@ -163,8 +169,8 @@ pub State is saved_state.Stored {
       proved require if before.history.is_complete() { history.is_complete() }
     }
 
-    // A proof can't see into the queues, so these two are only checked. The claims on `peers.apply`
-    // prove that it adds those jobs.
+    // A proof can't see into the queues, so these three are only checked. The claims on
+    // `peers.apply` and `outbox.count_try` prove that they add those jobs.
     sent = peers.all_changes(before.peers, (name, was, is_now) => {
       owed = peer_rules.message_owed(was, is_now else return true) else return true
       outbox.waiting_for(tx, name) == owed
@@ -178,6 +184,11 @@ pub State is saved_state.Stored {
     })
 
     tx.guard_rule("a peer that goes down has mail waiting", mailed)
+
+    if collector is :away(since) and collector != before.collector {
+      is_mailed = alerts.is_waiting_for_collector(tx, since)
+      tx.guard_rule("a collector that goes away has mail waiting", is_mailed)
+    }
 
     tx.guard_rule(
       "the board has at most 20,000 peers",

@@ -4,7 +4,8 @@ import ./peers
 import ./tokens
 import ./tracking { Tracking }
 
-with settings.Given = settings.give(Tracking { policy: Policy {}, secret: tokens.Secret.random() })
+with settings.Given =
+  settings.give(Tracking { policy: Policy {}, secret: tokens.Secret.random(), collector_wait: 1m })
 
 test "a peer's name is short and plain" {
   expect PeerName.of(each("a", "7", "oslo-1.eu_west", "fd00::1", "a".repeat(64))) is not none

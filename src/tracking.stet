@@ -3,6 +3,6 @@ import settings
 import ./liveness { Policy }
 import ./tokens
 
-pub data Tracking { policy: Policy, secret: tokens.Secret }
+pub data Tracking { policy: Policy, secret: tokens.Secret, collector_wait: Duration }
 
 pub fn get() -> Frozen<Tracking> { settings.Given<Tracking>.get() }
