@@ -24,7 +24,15 @@ test "the settings change each timing" {
 test "a setting that makes no sense stops the server from starting" {
   with_server(() => {
     kill()
-    bad = each("SILENCE=0s", "FIRST_WAIT=6m", "MAX_WAIT=400d", "MAX_MISSES=0", "ON_CALL=nobody")
+    bad = each(
+      "SILENCE=0s",
+      "FIRST_WAIT=6m",
+      "MAX_WAIT=400d",
+      "MAX_MISSES=0",
+      "COLLECTOR_WAIT=0s",
+      "COLLECTOR_WAIT=400d",
+      "ON_CALL=nobody",
+    )
     ended = run_command(bad)
     expect ended.exit_code == 2 and ended.stderr.contains(bad.cut('=').0)
   })

@@ -189,6 +189,20 @@ test "the mail about an earlier outage doesn't do for a new one" {
     == "a peer that goes down has mail waiting"
 }
 
+// Has the collector go away, with mail about the outage that began at `mailed`, if any.
+fn broken_by_going_away(mailed: Moment?) -> Text? {
+  broken_with_jobs(State {}, (state, tx) => {
+    state.set_collector(:away(Moment.epoch() - 1m))
+    if mailed is some(since) { alerts.add_for_collector(edit tx, since, :cut_off) }
+  }, by: "")
+}
+
+test "the collector can't go away without mail about that outage" {
+  expect broken_by_going_away(Moment.epoch() - 1m) is none
+  expect broken_by_going_away(each(none, some(Moment.epoch() - 1h)))
+    == "a collector that goes away has mail waiting"
+}
+
 test "the history and the peers change together" {
   before = state_with(challenged())
   expect broken_by(before, state => state.peers.remove("oslo"), by: "ann")
