@@ -5,6 +5,7 @@ import server/account
 import server/http { Anyone, NoLimit, Request, Response, SignedIn, Staff }
 import server/members
 import server/verbs { Verbs }
+import ./audit
 import ./state { database }
 
 pub const admin_role = 1
@@ -28,20 +29,27 @@ fn log_in(_: Anyone<NoLimit>, request: Request) -> Response {
 }
 
 fn log_out(caller: SignedIn<Text>, request: Request) -> Response {
-  members.log_out(request, caller, database)
+  response = members.log_out(request, caller, database)
+  audit.record_done(caller.id, "logged out")
+  response
 }
 
 data PasswordChange is Json { password: account.Password, new_password: account.Password }
 
 fn change_password(caller: SignedIn<Text>, request: Request, change: PasswordChange) -> Response {
-  members.new_password(
-    request,
-    caller,
-    change.password,
-    change.new_password,
-    database,
-    (_, member) => member.to_response(),
-  )
+  audit.recording_refusal(caller.id, "PUT /password", () => {
+    members.new_password(
+      request,
+      caller,
+      change.password,
+      change.new_password,
+      database,
+      (draft, member) => {
+        audit.record(edit draft.tx, "changed the password of {operator(member)}")
+        member.to_response()
+      },
+    )
+  })
 }
 
 data Operators is Json { operators: List<members.Member> }
@@ -55,13 +63,19 @@ data NewOperator is Json { name: Text, password: Text }
 fn add_operator(admin: Staff<Text>, request: Request, new: NewOperator) -> Response {
   hash = members.hash_password(new.password, database)
   database.write(request, admin, (_, tx) => {
-    members.add_account(edit tx, new.name, hash, database).to_member().to_response(201)
+    member = members.add_account(edit tx, new.name, hash, database).to_member()
+    audit.record(edit tx, "added {operator(member)}")
+    member.to_response(201)
   })
 }
 
 fn remove_operator(admin: Staff<Text>, request: Request, id: Str) -> Response {
   database.write(request, admin, (_, tx) => {
+    member = tx.members.get(id)
     members.remove_account(edit tx, id, members.as_staff(admin), database)
+    audit.record(edit tx, "removed {operator(member else panic("it was there to remove"))}")
     http.empty(204)
   })
 }
+
+fn operator(member: members.Member) -> LogLine { "operator {member.id} named {member.name}" }

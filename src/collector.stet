@@ -4,6 +4,7 @@ import json { Json }
 import server/http { Request, Response, SignedIn }
 import server/rules
 import server/verbs { Verbs }
+import ./audit
 import ./echoes { Echoes }
 import ./liveness { Event, Peer, Status }
 import ./peers
@@ -40,10 +41,12 @@ fn echo(caller: SignedIn<Text>, request: Request, report: Echo) -> Response {
     name == report.peer and tokens.from_text(report.token) == noted
   }
 
-  token = error.check_field("token", tokens.from_text(report.token), "must be 16 hex digits")
-  database.write(request, reporter(caller), (state, tx) => {
-    state.echoes.note(report.peer, token)
-    receipt(report.peer, peers.apply(edit state, edit tx, report.peer, :echo(token)))
+  audit.recording_refusal(caller.id, "POST /echoes", () => {
+    token = error.check_field("token", tokens.from_text(report.token), "must be 16 hex digits")
+    database.write(request, reporter(caller), (state, tx) => {
+      state.echoes.note(report.peer, token)
+      receipt(report.peer, peers.apply(edit state, edit tx, report.peer, :echo(token)))
+    })
   })
 }
 

@@ -6,6 +6,7 @@ import server/api_keys
 import server/http { Request, Response, Staff }
 import server/members
 import server/verbs { Verbs }
+import ./audit
 import ./state { database }
 
 // This is the only team, so every team's key is a collector's.
@@ -21,16 +22,22 @@ pub fn add_routes(edit router: http.Router<Text>) {
 data NewKey is Json { label: Text, password: account.Password }
 
 fn create(admin: Staff<Text>, request: Request, new: NewKey) -> Response {
-  api_keys.create(
-    request,
-    http.caller_of_staff(admin),
-    new.password,
-    new.label,
-    database,
-    password_grace: 0s,
-    respond: (_, _, key) => http.json_of(201, key),
-    rights: :team(team),
-  )
+  caller = http.caller_of_staff(admin)
+  audit.recording_refusal(caller.id, "POST /keys", () => {
+    api_keys.create(
+      request,
+      caller,
+      new.password,
+      new.label,
+      database,
+      password_grace: 0s,
+      respond: (_, tx, key) => {
+        audit.record(edit tx, "added key {key.id}")
+        http.json_of(201, key)
+      },
+      rights: :team(team),
+    )
+  })
 }
 
 data KeyList is Json { keys: List<api_keys.Key> }
@@ -42,6 +49,7 @@ fn list(_: Staff<Text>) -> KeyList {
 fn revoke(admin: Staff<Text>, request: Request, id: Str) -> Response {
   database.write(request, admin, (_, tx) => {
     api_keys.revoke(edit tx, :team(team), id)
+    audit.record(edit tx, "removed key {id}")
     http.empty(204)
   })
 }

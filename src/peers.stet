@@ -5,6 +5,7 @@ import server/jobs
 import server/rules
 import server/saved_state { Tx }
 import ./alerts
+import ./audit
 import ./callers
 import ./history { Change }
 import ./liveness { Event, Peer, Policy, Step, Token }
@@ -80,6 +81,7 @@ pub fn remove(edit state: State, edit tx: Tx, name: Str) {
   state.remove_peer(name)
   state.history.add(Change { peer: name, status: none, at: tx.now })
   outbox.cancel(edit tx, name)
+  audit.record(edit tx, "removed peer {name}")
 }
 
 fn no_such_peer() -> error.Error { error.not_found("there's no such peer") }

@@ -1,0 +1,90 @@
+import server/scenarios { Checkpoint, anonymous, checkpoint, set_disk_fault, wait }
+import ./scenes { Site, logged_in, with_site }
+
+with scenarios
+
+fn admin_id(site: Site) -> Text { site.admin.get("/operators").text_at("operators.0.id") }
+
+fn times_logged(since: Checkpoint, text: Str) -> Int {
+  since.log_lines().count(logged => logged.contains(text))
+}
+
+test "each change by an operator leaves one line that says who did what, and to which" {
+  with_site(site => {
+    admin = admin_id(site)
+    ann = scenes.add_operator(site.admin, "ann")
+    key = site.admin.post("/keys", `{"label":"spare","password":"admin password"}`)
+    expect site.admin.delete("/keys/{key.text_at("id")}").status() == 204
+    site.keepalive("oslo")
+    expect logged_in("ann").delete("/peers/oslo").status() == 204
+    expect logged_in("ann").post("/logout", "").status() == 204
+    expect logged_in("ann")
+        .put("/password", `{"password":"ann password","new_password":"only hers now"}`)
+        .status()
+      == 200
+    expect site.admin.delete("/operators/{ann}").status() == 204
+
+    deeds: List<Text> = [
+      "{admin} added operator {ann} named ann",
+      "{admin} added key {key.text_at("id")}",
+      "{admin} removed key {key.text_at("id")}",
+      "{ann} removed peer oslo",
+      "{ann} logged out",
+      "{ann} changed the password of operator {ann} named ann",
+      "{admin} removed operator {ann} named ann",
+    ]
+
+    for deed in deeds { expect times_logged(site.since, "audit: {deed}") == 1 }
+    for secret in [key.text_at("key"), "ann password", "only hers now"] {
+      expect not site.since.was_logged(secret)
+    }
+  })
+}
+
+test "a change that isn't saved isn't logged as done" {
+  with_site(site => {
+    for path in ["/peers/nobody", "/operators/nobody", "/keys/nothing"] {
+      expect site.admin.delete(path).status() == 404
+    }
+
+    expect site.admin.delete("/operators/{admin_id(site)}").status() == 403
+    set_disk_fault(:error)
+    expect site.admin.post("/operators", `{"name":"bo","password":"bo password"}`).status() >= 500
+    expect times_logged(site.since, " removed ") + times_logged(site.since, " added ") == 0
+  })
+}
+
+test "a caller with a bad token or key is logged" {
+  with_site(site => {
+    expect site.admin.delete("/keys/{site.admin.get("/keys").text_at("keys.0.id")}").status() == 204
+    stranger = anonymous().with_header("authorization", "Bearer {"x".repeat(40)}")
+    since = checkpoint()
+    expect site.keepalive("oslo").status() == 401 and stranger.get("/peers").status() == 401
+    wait(2s)
+    for route in ["POST /keepalives", "GET /peers"] {
+      expect since.was_logged("unknown_caller \"{route}\" status 401")
+    }
+  })
+}
+
+test "a wrong echo or password is logged, without what was sent" {
+  with_site(site => {
+    token = site.get_challenged("oslo")
+    _ = site.get_challenged("lima")
+    site.echo("lima", token)
+    site.echo(token, "oslo")
+    _ = site.admin.post("/keys", `{"label":"spare","password":"a wrong one"}`)
+    _ = site.admin.put("/password", `{"password":"a wrong one","new_password":"quite another"}`)
+
+    for refusal in [
+      "POST /echoes with 409",
+      "POST /echoes with 400",
+      "POST /keys with 403",
+      "PUT /password with 403",
+    ] {
+      expect times_logged(site.since, "was refused {refusal}") == 1
+    }
+
+    expect not site.since.was_logged(token) and not site.since.was_logged("a wrong one")
+  })
+}
