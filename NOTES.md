@@ -28,6 +28,8 @@ SPEC.md is silent on these. Each has the answer that the program gives today.
 - An alive peer isn't challenged while its keepalives keep coming.
 - A relay on this machine with no login is sent mail without TLS, and needs no setting for it. If it insists on STARTTLS, `GET /mail` shows its refusals.
 - An accepted keepalive, probe answer or echo gets no line of its own in the log.
+- A logout, a refused echo and a refused try at making a key or changing a password are logged. Any other write that a route refuses, such as a keepalive for one peer too many, isn't.
+- A change is logged just after it's saved, so a crash at that moment can lose its line.
 - A peer's name is 1 to 64 ASCII letters, digits and `. _ : -`, and begins with a letter or a digit. Case matters.
 - The board holds 20,000 peers. A keepalive for one more gets 409.
 - Only a keepalive adds a peer, so one that has never been heard from isn't shown, and a removed one comes back with its next keepalive.

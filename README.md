@@ -62,6 +62,8 @@ Bodies are JSON, and a session's token or a key is sent as a bearer token.
 
 **Health.** `GET /healthz` gets 503 while any peer's deadline is over a minute overdue, as when the disk is full. The board is then out of date and can't say so by mail, so have the monitor ask this too.
 
+**The log** goes to standard error, and has no line for an accepted keepalive, probe answer or echo. Removing a peer, adding or removing an operator or a key, and changing a password each leave one that begins with the id of whoever did it, as in `audit: m0668… removed peer oslo`. Callers with a bad token or key are logged too.
+
 **The board** is a stream of server-sent events. A `snapshot` lists every peer's `status`, and replaces whatever the client was showing. Then each `change` has a `peer`, its `status` and the time it changed `at`, and `removed` says that a peer has gone. A client that reconnects with `Last-Event-ID` gets what it missed, or a new snapshot if that's no longer kept.
 
 ## What's proved

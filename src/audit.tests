@@ -1,3 +1,4 @@
+import tasks
 import server/scenarios { Checkpoint, anonymous, checkpoint, set_disk_fault, wait }
 import ./scenes { Site, logged_in, with_site }
 
@@ -7,6 +8,33 @@ fn admin_id(site: Site) -> Text { site.admin.get("/operators").text_at("operator
 
 fn times_logged(since: Checkpoint, text: Str) -> Int {
   since.log_lines().count(logged => logged.contains(text))
+}
+
+test "10,000 keepalives stay out of the log, and the removal after them doesn't" {
+  set_time_limit(5m)
+  with_site(site => {
+    site.bring_alive("oslo")
+    for _ in 0..10 {
+      replies = tasks.map_index(1_000, max_tasks: 64, _ => site.keepalive("oslo").status())
+      expect replies.all(status => status == 200)
+      wait(5s)
+    }
+
+    expect site.since.log_lines().size < 20
+    expect site.admin.delete("/peers/oslo").status() == 204
+    expect site.since.was_logged("{admin_id(site)} removed peer oslo")
+  })
+}
+
+test "no accepted report gets a line of its own" {
+  with_site(site => {
+    wait(2s)  // The line about the admin's login is written a little late.
+    since = checkpoint()
+    site.bring_alive("oslo")
+    expect site.answer_probe("oslo").status() == 200
+    wait(2s)
+    expect since.log_lines() == []
+  })
 }
 
 test "each change by an operator leaves one line that says who did what, and to which" {

@@ -89,6 +89,7 @@ fn main() {
     max_body: 65_536,
     staff_role: accounts.admin_role,
     logged_params: ["id", "name"],
+    audit_before_write: false,  // That's a line for each keepalive. audit.stet logs the rest.
   }
 
   given = Tracking {
