@@ -1,5 +1,6 @@
 // Runs the built server with as many peers as it allows. This script plays the collector, on the
 // next port up: it posts a keepalive for each peer, and echoes each challenge that it's sent.
+// At the end it hangs, as if its host had died.
 import client
 import exec
 import json { Json }
@@ -18,12 +19,15 @@ data Key is Json { key: Text }
 data Sent is Json { peer: Text, kind: Text, token: Text? }
 data Peer is Json { peer: Text, status: Text }
 data Peers is Json { peers: List<Peer> }
+data FailedMail is Json { peer: Text? }
+data Unsent is Json { waiting: Int, failing: List<FailedMail> }
 
 // Each name is as long as a name can be.
 fn report(number: Int) -> Text { json.object().put("peer", number.zero_pad(64)).finish() }
 
-// Starts the server, and waits until it says that it's ready.
-fn start(collector_port: net.Port) -> exec.Child {
+// Starts the server, and waits until it says that it's ready. No wait ends during the run, however
+// slow the machine is, unless `patience` is short.
+fn start(collector_port: net.Port, patience: Setting = "1h") -> exec.Child {
   program = settings.program("PROGRAM") else panic("PROGRAM isn't set")
   options = exec.Start {
     output: :pipe,
@@ -38,12 +42,11 @@ fn start(collector_port: net.Port) -> exec.Child {
       exec.EnvVar { name: "ADMIN_NAME", value: "admin" },
       exec.EnvVar { name: "ADMIN_PASSWORD", value: "a long password" },
       exec.EnvVar { name: "COLLECTOR_TOKEN", value: "board-to-collector" },
-      exec.EnvVar { name: "SMTP", value: "log" },
+      exec.EnvVar { name: "COLLECTOR_WAIT", value: patience },
+      exec.EnvVar { name: "SMTP", value: "127.0.0.1:1" },  // Mail stays where GET /mail shows it.
       exec.EnvVar { name: "MAIL_FROM", value: "board@example.com" },
       exec.EnvVar { name: "ON_CALL", value: "pager@example.com" },
-
-      // No wait ends during the run, however slow the machine is.
-      exec.EnvVar { name: "SILENCE", value: "1h" },
+      exec.EnvVar { name: "SILENCE", value: patience },
       exec.EnvVar { name: "FIRST_WAIT", value: "5m" },
     ],
   }
@@ -111,6 +114,27 @@ fn read_snapshot(admin: web.Client) -> Peers {
   panic("the board ended before its snapshot")
 }
 
+fn hang(port: net.Port) {
+  http.serve("127.0.0.1", port, http.Config {}, auth.no_sign_in, http.coded_errors, router => {
+    router.write("POST /send", (_: Anyone<NoLimit>) => { _ = tasks.sleep(6s) })
+  })
+}
+
+// It takes over 20 minutes for a full board's probes to be tried once, so this can't wait for them.
+fn await_mail_about_collector(admin: web.Client) {
+  for _ in 0..240 {
+    unsent = admin.get_json<Unsent>("/mail")
+    if unsent.failing.any(mail => mail.peer is none) {
+      if unsent.waiting != 1 { panic("there's more mail than the one about the collector") }
+      return
+    }
+
+    _ = tasks.sleep(500ms)
+  }
+
+  panic("the dead collector wasn't reported")
+}
+
 fn main() {
   url = settings.url("URL") else panic("URL isn't set")
   port = settings.port("PORT") else panic("PORT isn't set")
@@ -135,6 +159,13 @@ fn main() {
     _ = exec.stop(server, :kill, 0s)
     server = start(collector_port)
     if count_alive(read_snapshot(admin)) != peer_count { panic("the snapshot lacks some peers") }
+
+    _ = exec.stop(server, :kill, 0s)
+    server = start(collector_port, patience: "1s")
+    _ = tasks.race(
+      () => await_mail_about_collector(admin) catch e { panic("a call to the board failed: {e}") },
+      () => hang(collector_port) catch e { panic("the collector failed: {e}") },
+    )
   }
 
   if exec.stop(server, :term, 30s) is not :exited(0) { panic("the server didn't stop cleanly") }
