@@ -74,6 +74,11 @@ Of one peer's state machine, for any events at any times:
 - Whatever a failing peer sends, it gets only so many more deadlines before it's either alive or reported.
 - It turns down only a wrong or late echo, or a report other than a keepalive about an unknown peer.
 
+Of the collector, for any tries that are counted, at any times:
+- A try is accepted if it has a 2xx status, and not otherwise.
+- The collector is away once a try fails the whole wait after any earlier one did, with none accepted in between, and never before the wait has passed. The next accepted try brings it back, and nothing else does.
+- One mail is queued as it goes away, and none at any other time. No route can count a try or queue that mail.
+
 Of the stored data, whichever route or timer changes it. These are also checked at every change:
 - A peer becomes alive only from half-open, before its challenge's deadline, and only if that challenge's token was posted for it to `POST /echoes`.
 - Once a peer's silence has run out, no keepalive gives it more time alive, however late its timer is.
@@ -93,14 +98,17 @@ The proofs assume that the store works as its authors say, and don't cover a cal
 A change that breaks one of these isn't saved:
 - When a peer starts a wait, the one message that's waiting for it is its probe, or a challenge with its token.
 - When an outage takes a peer down, mail about that outage is waiting.
+- When the collector goes away, mail about that outage is waiting.
 - There are at most 20,000 peers.
 
 ## What's only tested
 - That the routes give the state machine the right event, that a fair report is saved, and that the timers run. The whole server is compared with a plain model.
 - That a wait starts when its message is really sent, and not while it queues behind others.
 - That a dead peer is still reported soon after the clock is set back or the waits are lowered.
+- That each try at the collector is counted, against `COLLECTOR_WAIT`, even if it hangs. That its mail goes out within two minutes, ahead of the peers', and what it says.
+- What the log has and leaves out, and that no token gets into it or into mail when the collector's error repeats one.
 - That the health check fails while the timers are stopped.
 - That queued probes, challenges and mail go out, through outages, crashes and a full disk, and when mail needs TLS.
 - What a snapshot and each event say, that they reach the client, and where a board that reconnects resumes.
 - Who may call each route, that the stored rules tell a key from a session, and that a token goes only to the collector and shows in no other reply. That tokens can't be guessed rests on SipHash.
-- That the built server holds 20,000 peers, takes 120,000 keepalives that have idempotency keys, and has every peer after a kill.
+- That the built server holds 20,000 peers, takes 120,000 keepalives that have idempotency keys, has every peer after a kill, and reports a collector that then hangs.

@@ -5,7 +5,7 @@ import server/jobs
 import server/rules
 import server/saved_state { Tx }
 import ./alerts
-import ./contact { Failure }
+import ./contact { Contact, Failure }
 import ./liveness { Message }
 import ./peers
 import ./state { State, database }
@@ -86,6 +86,13 @@ fn send(collector: web.Client, job: jobs.Job<Text>) {
 // `failure` is none if the collector accepted the try.
 pub fn count_try(edit state: State, edit tx: Tx, failure: Failure?) {
   spec was = (old state).collector
+
+  // No try is left out of the count.
+  claim last Contact.after_try(counted, is_accepted, now, _) returned next
+    and counted == was
+    and is_accepted == (failure is none)
+    and now == tx.now
+    and state.collector == next
 
   // It queues one mail as the collector goes away, and none at any other time.
   claim if state.collector is :away(since) and was is not :away(_) {
