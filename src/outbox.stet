@@ -87,7 +87,7 @@ fn send(collector: web.Client, job: jobs.Job<Text>) {
 pub fn count_try(edit state: State, edit tx: Tx, failure: Failure?) {
   spec was = (old state).collector
 
-  // No try is left out of the count.
+  // What it stores is what this try makes of the stored contact.
   claim last Contact.after_try(counted, is_accepted, now, _) returned next
     and counted == was
     and is_accepted == (failure is none)
