@@ -36,7 +36,7 @@ test "a collector that dies under 5,000 peers is reported within two minutes" {
   })
 }
 
-type Crowd = Int where 1 <= it <= 300
+type Crowd = Int where 1 <= it <= 80  // The board makes 64 calls at a time.
 type Death = hangs | too_slow | refuses_connections | disconnects | replies(BadStatus)
 type BadStatus = Int where 300 <= it <= 599
 
