@@ -1,29 +1,33 @@
 # Notes
 
 ## Open questions
-SPEC.md is silent on these. Each has the answer that the program gives today.
-
-- **Is the board a web page?** No. It's an event stream, which a page or a terminal can show.
+None.
 
 ## What must always hold
 1. A peer that is suspect, half-open or down is never shown as alive until it has echoed a challenge that was issued after it left the alive state.
 2. An echo counts only if it matches the peer's most recent challenge, and nobody can work a token out from earlier ones.
 3. The wait between probes doubles after each unanswered probe, never passes the cap, and resets when the peer answers.
 4. A board gets each peer's state changes in the order that they happened, and one that falls behind is brought up to date.
-5. A peer that has fallen silent and echoes no challenge ends up down, even if it answers probes, and the on-call operator gets mail about it.
-6. Only a collector's key can report on a peer, and only an operator can see the board or remove a peer.
+5. A peer that has fallen silent and echoes no challenge ends up down, even if it answers probes, and the on-call operator gets mail about it, unless it's quiet.
+6. Only a collector's key can report on a peer, and only an operator can see the board, remove a peer, or set or end its quiet.
 7. Only an echo clears a failing peer's misses, unless an operator removes it.
-8. A peer's probe or challenge, and the mail about its outage, are saved in the same change as the peer. No reply shows a token.
+8. A peer's probe or challenge, and the news of its outage, are saved in the same change as the peer. No reply shows a token.
 9. A peer that has been silent for too long has to echo a challenge, even if it's heard from before its timer has run.
 10. A peer isn't charged a miss for the time that its message queues behind others, up to five minutes.
-11. Removing a peer, adding or removing an operator or a key, and changing a password each leave a line in the log that says who did what, and to which. A caller who's refused for a bad token or key is logged too.
+11. Removing a peer, setting or ending its quiet, adding or removing an operator or a key, and changing a password each leave a line in the log that says who did what, and to which. A caller who's refused for a bad token or key is logged too.
 12. If the collector accepts nothing for `COLLECTOR_WAIT` while the board keeps trying, the on-call operator is mailed, once, however many peers there are.
 13. No mail, log line or reply shows a challenge's token or `COLLECTOR_TOKEN`, even if the collector's error repeats one.
+14. Every outage's beginning is mailed, as one item, unless its peer was quiet for the whole outage. No restart or crash loses an item or raises it again.
+15. Neither quiet nor gathering changes any peer's status, waits or misses.
 
 ## Other rules
+- The board is an event stream, and has no page.
 - The board knows no tunnel protocol, so it posts each probe and challenge to the collector, which passes it on and posts back what the peer says.
 - A peer is down after `MAX_MISSES` probes or challenges have gone unanswered since it was last alive. Answering a probe doesn't clear that count, or a peer that answers probes while it drops traffic would never be reported.
-- A peer that goes between down and half-open is still in the same outage, and there is one mail for it.
+- A peer that goes between down and half-open is still in the same outage, which lasts until it's alive or removed.
+- An outage's beginning is an item of news. So is the peer's coming alive, if that beginning was an item. Removal never is, and withdraws nothing.
+- An item is mailed at once if no mail about peers was raised in the last `MAIL_EVERY`. Otherwise it's gathered until that time is up, and all that's gathered goes together, in order, 1,000 to a mail.
+- An outage that begins while its peer is quiet is held back, and becomes an item if it's still going on when the quiet runs out or is ended. Quiet holds back nothing else. Removing the peer drops both.
 - A new peer's first keepalive adds it as half-open, so removing a peer and adding it again is no way around the challenge.
 - An alive peer isn't challenged while its keepalives keep coming.
 - A relay on this machine with no login is sent mail without TLS, and needs no setting for it. If it insists on STARTTLS, `GET /mail` shows its refusals.
@@ -39,14 +43,14 @@ SPEC.md is silent on these. Each has the answer that the program gives today.
 - A peer's new probe or challenge replaces one that the collector hasn't yet accepted, and a challenge isn't sent again once it has been echoed.
 - A wait runs from the board's first try at posting the message, whether or not the collector takes it, and at the latest from five minutes after it was issued. Until that try, the peer's `due` shows the latest that the wait can end.
 - A board that was stopped counts at most one miss for that time, and peers whose silence ran out meanwhile have to echo a challenge.
-- While the collector is away, its peers can't be told from silent ones, so they all go down, with a mail for each. If it hangs and doesn't refuse, that can take half an hour on a large board, since the probes queue.
-- The mail about the collector doesn't queue behind the peers' mail, and comes first in `GET /mail`.
+- While the collector is away, its peers can't be told from silent ones, so they all go down, and that news is gathered as usual. If it hangs and doesn't refuse, that can take half an hour on a large board, since the probes queue.
+- The mail about the collector is never gathered or quieted, and delays nothing. It doesn't queue behind the peers' mail, and comes first in `GET /mail`.
 - Tries at the collector count in the order that they end, and one that a shutdown cancels doesn't count. The count outlasts a restart, and a time with nothing to post.
 - `COLLECTOR_WAIT` goes by the machine's clock. Setting that back to before the first failed try begins the count again.
 - Mail is tried until the relay takes it, even if the peer has since recovered or been removed, and there's no limit on how many may wait. A crash can make it arrive twice.
-- An operator may have 100 boards open, and one more gets 429. A quiet board is sent a comment line every 15 seconds.
+- An operator may have 100 boards open, and one more gets 429. An idle board is sent a comment line every 15 seconds.
 - The history keeps the last 100,000 changes, for all the peers together. A board that reconnects gets a snapshot if its last change is no longer among them.
 - Deadlines go by the machine's clock, so setting it forward ends the waits that it skips. If setting it back, or lowering a setting, leaves a deadline further off than a new one could be, it's brought in within about 10 seconds: to `SILENCE` for an alive peer, and for any other to five minutes plus its wait, up to `MAX_WAIT`.
 - While the disk is full or failing, no change can be saved, so the board goes on showing the last statuses that were, and raises no new mail.
 - Any operator may remove a peer. A collector's key works until it's revoked, and may report on any peer.
-- `SILENCE`, `FIRST_WAIT`, `MAX_WAIT` and `COLLECTOR_WAIT` may each be from 1 ms to 365 days. A higher value of the first three applies from each peer's next deadline.
+- `SILENCE`, `FIRST_WAIT`, `MAX_WAIT`, `COLLECTOR_WAIT` and `MAIL_EVERY` may each be from 1 ms to 365 days. A higher value of the first three applies from each peer's next deadline.
