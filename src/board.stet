@@ -14,13 +14,16 @@ pub fn add_routes(edit router: http.Router<Text>) {
 }
 
 // This leaves out the challenge's token, which only goes to the collector.
-pub data PeerView is Json {
+pub data PeerView {
   peer: Text,
   status: Status,
   last_heard: Moment,
   due: Moment,
   misses: Int,
+  down_since: Moment?,
 }
+
+pub PeerView is Json { writes_null = true }
 
 data PeerList is Json { peers: List<PeerView> }
 
@@ -31,6 +34,7 @@ pub fn peer_view(name: Str, peer: Peer) -> PeerView {
     last_heard: peer.last_heard,
     due: peer.due,
     misses: peer.misses,
+    down_since: peer.down_since,
   }
 }
 

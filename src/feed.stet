@@ -82,22 +82,33 @@ spec fn are_changes(events: [Event], history: History, last: Int) -> Bool {
   }
 }
 
-data ChangeView is Json { peer: Text, status: Status?, at: Moment }
+data ChangeView { peer: Text, status: Status, at: Moment, down_since: Moment? }
+ChangeView is Json { writes_null = true }
+
+data RemovalView is Json { peer: Text, at: Moment }
 
 fn change_event(number: Int, change: Change) -> Event {
-  shown = ChangeView { peer: change.peer, status: change.status, at: change.at }
-  name = if change.status is none { "removed" } else { "change" }
-  Event { name, id: event_id(number, change), data: json.encode(shown) }
+  Change { peer, what, at } = change
+  (name, data) = match what {
+    :became(status, down_since) =>
+      ("change", json.encode(ChangeView { peer, status, at, down_since }))
+    :removed => ("removed", json.encode(RemovalView { peer, at }))
+  }
+
+  Event { name, id: event_id(number, change), data }
 }
 
-data PeerStatus is Json { peer: Text, status: Status }
+data PeerStatus { peer: Text, status: Status, down_since: Moment? }
+PeerStatus is Json { writes_null = true }
+
 data Snapshot is Json { peers: List<PeerStatus> }
 
 // It's one event, made from one State, so that no change falls between its parts.
 fn snapshot_event(state: State) -> Event {
   var peers = List<PeerStatus>()
   for row in state.peers.all() {
-    peers.push(PeerStatus { peer: row.key(), status: row.value().status() })
+    peer = row.value()
+    peers.push(PeerStatus { peer: row.key(), status: peer.status(), down_since: peer.down_since })
   }
 
   latest = state.history.latest

@@ -12,7 +12,7 @@ test "a board begins with every peer, and then gets each change" with scenarios 
     board = site.admin.stream("/board")
     snapshot = board.next(1s)
     expect snapshot.header("event") == "snapshot"
-    expect snapshot.body == `{"peers":[{"peer":"oslo","status":"alive"}]}`
+    expect snapshot.body == `{"peers":[{"peer":"oslo","status":"alive","down_since":null}]}`
 
     wait(190s)
     site.bring_alive("oslo")
@@ -109,7 +109,11 @@ test "an operator has at most 100 boards, and they don't hold up a shutdown" wit
 fn state_with_changes(count: Int) -> State {
   var state = State()
   for number in 1..=count {
-    state.history.add(Change { peer: "p{number}", status: :down, at: Moment.epoch() })
+    state.history.add(Change {
+      peer: "p{number}",
+      what: :became(:down, Moment.epoch()),
+      at: Moment.epoch(),
+    })
   }
 
   state

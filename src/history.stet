@@ -1,10 +1,28 @@
 // The latest changes of every peer's status, numbered in the order that they happened. Boards read
 // these and not the peers' rows, where they would miss a status that didn't last.
 import server/store
-import ./liveness { Status }
+import ./liveness { Peer, Status }
 
-// The status is none if the peer was removed.
-pub data Change { peer: Text, status: Status?, at: Moment }
+pub type What = became(Status, down_since: Moment?) | removed
+
+pub data Change { peer: Text, what: What, at: Moment }
+
+pub Change is store.Row {
+  version = 2
+
+  // The old row doesn't say whether its peer was in an outage.
+  fn upgrade(take old: ChangeV1) -> Change {
+    what: What = if old.status is some(status) { :became(status, none) } else { :removed }
+    Change { peer: old.peer, what, at: old.at }
+  }
+}
+
+data ChangeV1 { peer: Text, status: Status?, at: Moment }
+pub ChangeV1 is store.Row
+
+pub fn Change.of_status(name: Str, peer: Peer, at: Moment) -> Change {
+  Change { peer: name, what: :became(peer.status(), peer.down_since), at }
+}
 
 pub const kept_changes = 100_000
 

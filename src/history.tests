@@ -1,5 +1,5 @@
 fn change(number: Int) -> Change {
-  Change { peer: "p{number}", status: :down, at: Moment.epoch() }
+  Change { peer: "p{number}", what: :became(:down, Moment.epoch()), at: Moment.epoch() }
 }
 
 fn history_of(count: Int) -> History {

@@ -37,16 +37,49 @@ pub Status is Json { half_open as "half-open" }
 pub type Peer {
   pub readonly phase: Phase,
   pub readonly last_heard: Moment,
-  pub readonly due: Moment,             // When it's been silent too long, or its wait ends.
-  pub readonly wait: Duration,          // What it's given to answer its latest probe or challenge.
-  pub readonly misses: Int = 0,         // Unanswered probes and challenges since it was last alive.
-  pub readonly was_down: Bool = false,  // Whether it has been down since it was last alive.
+  pub readonly due: Moment,      // When it's been silent too long, or its wait ends.
+  pub readonly wait: Duration,   // What it's given to answer its latest probe or challenge.
+  pub readonly misses: Int = 0,  // Unanswered probes and challenges since it was last alive.
+
+  // When its outage began, which is when it first went down since it was last alive.
+  pub readonly down_since: Moment? = none,
+}
+  claim if @phase is :alive { @misses == 0 and @down_since is none }
+  claim if @phase is :down { @down_since is not none }
+  claim if @phase is :suspect { @down_since is none }
+
+pub Peer is store.Row {
+  version = 2
+
+  // The old row doesn't say when its outage began, and this is the only past time that it has.
+  fn upgrade(take old: PeerV1) -> Peer {
+    PeerV1 { phase, last_heard, due, wait, misses, was_down } = old
+    Peer {
+      phase,
+      last_heard,
+      due,
+      wait,
+      misses,
+      down_since: if was_down { last_heard } else { none },
+    }
+  }
+}
+
+type PeerV1 {
+  phase: Phase,
+  last_heard: Moment,
+  due: Moment,
+  wait: Duration,
+  misses: Int = 0,
+  was_down: Bool = false,
 }
   claim if @phase is :alive { @misses == 0 and not @was_down }
   claim if @phase is :down { @was_down }
   claim if @phase is :suspect { not @was_down }
 
-pub Peer is store.Row
+pub PeerV1 is store.Row
+
+pub fn Peer.is_in_outage(self) -> Bool { @down_since is not none }
 
 pub fn Peer.status(self) -> Status {
   claim (result is :alive) == (@phase is :alive) and (result is :down) == (@phase is :down)
@@ -73,7 +106,7 @@ pub fn first_heard(now: Moment, policy: Policy, fresh: Token) -> Step {
   claim result.peer.phase == :half_open(fresh) and result.message == :challenge(fresh)
   claim result.peer.wait == policy.first_wait
   claim result.peer.due == now + max_queued + policy.first_wait
-  claim result.peer.misses == 0 and not result.peer.was_down and not result.alerts
+  claim result.peer.misses == 0 and result.peer.down_since is none and not result.alerts
   claim result.peer.last_heard == now
 
   wait = policy.first_wait
@@ -136,7 +169,7 @@ pub fn step(peer: Peer, event: Event, now: Moment, policy: Policy, fresh: Token)
   }
 
   claim if peer.phase is not :alive and timed_out {
-    if peer.was_down or next.misses >= policy.max_misses {
+    if peer.is_in_outage() or next.misses >= policy.max_misses {
       next.phase is :down
     } else {
       next.phase is :suspect
@@ -144,8 +177,11 @@ pub fn step(peer: Peer, event: Event, now: Moment, policy: Policy, fresh: Token)
   }
 
   // The first time in an outage that the peer is down, and only then, there's an alert.
-  claim result.alerts == (next.phase is :down and not peer.was_down)
-  claim if next.phase is not :alive { next.was_down == (peer.was_down or result.alerts) }
+  // The outage keeps that time until the peer is alive.
+  claim result.alerts == (next.phase is :down and not peer.is_in_outage())
+  claim if next.phase is not :alive {
+    next.down_since == if result.alerts { some(now) } else { peer.down_since }
+  }
 
   // Neither a timeout nor a wrong echo counts as hearing from the peer.
   claim next.last_heard
@@ -213,12 +249,14 @@ fn suspect(last_heard: Moment, now: Moment, wait: Duration) -> Step {
 
 fn miss(peer: Peer, now: Moment, policy: Policy, wait: Duration) -> Step {
   misses = peer.misses + 1
-  is_down = peer.was_down or misses >= policy.max_misses
+  is_down = peer.is_in_outage() or misses >= policy.max_misses
   phase: Phase = if is_down { :down } else { :suspect }
+  alerts = is_down and not peer.is_in_outage()
+  down_since = if alerts { some(now) } else { peer.down_since }
   Step {
-    peer: Peer { ..peer, phase, due: due_if_unsent(now, wait), wait, misses, was_down: is_down },
+    peer: Peer { ..peer, phase, due: due_if_unsent(now, wait), wait, misses, down_since },
     message: :probe,
-    alerts: is_down and not peer.was_down,
+    alerts,
   }
 }
 
@@ -262,7 +300,7 @@ pub proof fn a_failing_peer_runs_out_of_chances(
   policy: Policy,
   fresh: Token,
 ) {
-  require peer.phase is not :alive and not peer.was_down
+  require peer.phase is not :alive and not peer.is_in_outage()
   claim {
     taken = step(peer, event, now, policy, fresh)
     uses_one = taken.message is not none
@@ -271,7 +309,7 @@ pub proof fn a_failing_peer_runs_out_of_chances(
     left = chances(taken.peer, policy)
     taken.peer.phase is :alive
       or taken.alerts
-      or (not taken.peer.was_down
+      or (not taken.peer.is_in_outage()
         and 0 < left <= chances(peer, policy) - if uses_one { 1 } else { 0 })
   }
 }

@@ -8,7 +8,9 @@ pub fn message_owed(was: Peer?, peer: Peer) -> Message? {
   if peer.phase is :half_open(token) { :challenge(token) } else { :probe }
 }
 
-pub fn is_mail_owed(was: Peer?, peer: Peer) -> Bool { peer.was_down and was?.was_down != true }
+pub fn is_mail_owed(was: Peer?, peer: Peer) -> Bool {
+  peer.down_since is not none and was?.down_since is none
+}
 
 // Whether the change gives the peer a new probe or challenge to answer.
 fn starts_wait(was: Peer?, peer: Peer) -> Bool {
@@ -55,17 +57,18 @@ fn may_be_challenged(was: Peer?, now: Moment) -> Bool {
 
 pub fn counts_misses(was: Peer?, peer: Peer, now: Moment, policy: Policy) -> Bool {
   if peer.phase is :alive { return true }
-  earlier = was else return peer.misses == 0 and not peer.was_down
+  earlier = was else return peer.misses == 0 and peer.down_since is none
 
   is_miss =
     earlier.phase is not :alive and peer.phase is :suspect | :down and starts_wait(was, peer)
   if not is_miss {
-    return peer.misses == earlier.misses and peer.was_down == earlier.was_down
+    return peer.misses == earlier.misses and peer.down_since == earlier.down_since
   }
 
+  begins_outage = earlier.down_since is none and peer.misses >= policy.max_misses
   earlier.due <= now
     and peer.misses == earlier.misses.checked_add(1)
-    and peer.was_down == (earlier.was_down or peer.misses >= policy.max_misses)
+    and peer.down_since == if begins_outage { some(now) } else { earlier.down_since }
 }
 
 // Whether the change takes anyone's word that the peer has been heard from. A timeout doesn't.

@@ -71,3 +71,12 @@ test "a peer is down at the last miss, and stays in that outage" {
   expect not counts_misses(missed_once(), missed_twice(), at(610), strict)
   expect not counts_misses(down, stepped(missed_twice(), :keepalive, 611), at(611), strict)
 }
+
+test "an outage is dated by the miss that began it" {
+  strict = Policy { max_misses: 2 }
+  (down, later) =
+    (stepped(missed_once(), :timeout, 610, strict), stepped(missed_once(), :timeout, 611, strict))
+  expect not counts_misses(missed_once(), later, at(610), strict)
+  expect counts_misses(down, stepped(down, :keepalive, 612), at(612), strict)
+  expect not counts_misses(down, stepped(later, :keepalive, 612), at(612), strict)
+}

@@ -45,8 +45,10 @@ pub fn apply(edit state: State, edit tx: Tx, name: Str, event: Event) -> Peer {
   before = state.peers.get(name)
   step = step_for(before, event, tx.now, given.policy, fresh)
   state.put_peer(name, step.peer)
-  status = step.peer.status()
-  if before?.status() != status { state.history.add(Change { peer: name, status, at: tx.now }) }
+  if before?.status() != step.peer.status() {
+    state.history.add(Change.of_status(name, step.peer, tx.now))
+  }
+
   if step.message is some(:challenge(_)) { state.challenges_issued += 1 }
   if step.message is some(message) { outbox.add(edit tx, name, message) }
   if step.alerts { alerts.add(edit tx, name, step.peer) }
@@ -79,7 +81,7 @@ pub fn remove(edit state: State, edit tx: Tx, name: Str) {
   if not callers.is_operator(tx) { fail error.forbidden() }
   if not state.peers.has(name) { fail no_such_peer() }
   state.remove_peer(name)
-  state.history.add(Change { peer: name, status: none, at: tx.now })
+  state.history.add(Change { peer: name, what: :removed, at: tx.now })
   outbox.cancel(edit tx, name)
   audit.record(edit tx, "removed peer {name}")
 }

@@ -6,7 +6,9 @@ import server/scenarios {
 }
 import ./main
 
-pub fn with_server(scene: fn()) {
+pub fn with_server(scene: fn()) { with_server_on([], scene) }
+
+pub fn with_server_on(files: [(Str, [u8])], scene: fn()) {
   scenarios.run(
     main.main,
     settings: [
@@ -18,6 +20,7 @@ pub fn with_server(scene: fn()) {
       "MAIL_FROM=board@example.com",
       "ON_CALL=pager@example.com",
     ],
+    files: files,
     scene,
   )
 }
@@ -44,11 +47,11 @@ pub fn new_collector(admin: TestClient) -> TestClient {
 // A running board, with an operator and a collector.
 pub data Site { admin: TestClient, collector: TestClient, since: Checkpoint }
 
-pub fn with_site(scene: fn(Site)) {
-  with_server(() => {
-    admin = logged_in("admin")
-    scene(Site { admin, collector: new_collector(admin), since: checkpoint() })
-  })
+pub fn with_site(scene: fn(Site)) { with_server(() => scene(new_site())) }
+
+pub fn new_site() -> Site {
+  admin = logged_in("admin")
+  Site { admin, collector: new_collector(admin), since: checkpoint() }
 }
 
 pub fn Site.keepalive(self, peer: Str) -> ignorable Reply {
@@ -87,4 +90,12 @@ pub fn Site.bring_alive(self, peer: Str) {
 // The mail that the on-call operator has been sent, oldest first.
 pub fn Site.mails(self) -> List<Reply> {
   @since.outgoing_calls("MAIL pager@example.com").map(call => last_as_reply([call]))
+}
+
+// What a new board begins with.
+pub fn Site.snapshot(self) -> Reply {
+  board = @admin.stream("/board")
+  first = board.next(1s)
+  board.close()
+  first
 }

@@ -5,7 +5,7 @@ import ./alerts
 import ./callers
 import ./contact { Contact }
 import ./echoes { Echoes }
-import ./history { Change, History }
+import ./history { Change, History, What }
 import ./liveness { Peer }
 import ./outbox
 import ./peer_rules
@@ -138,7 +138,7 @@ pub State is saved_state.Stored {
       was?.status() == is_now?.status()
         or (history.latest > before.history.latest
           and history.changes.get(history.latest)
-            == Change { peer: name, status: is_now?.status(), at: tx.now })
+            == Change { peer: name, what: as_shown(is_now), at: tx.now })
     })
 
     kept_recorded = tx.keeps_rule("each change of status goes at the end of the history", recorded)
@@ -150,8 +150,8 @@ pub State is saved_state.Stored {
       was is none
         and number == history.latest
         and number == before.history.latest + 1
-        and peers.get(change.peer)?.status() == change.status
-        and before.peers.get(change.peer)?.status() != change.status
+        and change.what == as_shown(peers.get(change.peer))
+        and before.peers.get(change.peer)?.status() != peers.get(change.peer)?.status()
     })
 
     kept_truthful = tx.keeps_rule("the history gains only what has just happened", truthful)
@@ -196,6 +196,11 @@ pub State is saved_state.Stored {
       message: "The board has no room for another peer.",
     )
   }
+}
+
+fn as_shown(stored: Peer?) -> What {
+  peer = stored else return :removed
+  :became(peer.status(), peer.down_since)
 }
 
 pub proof fn a_new_history_is_complete() { claim State {}.history.is_complete() }

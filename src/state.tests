@@ -39,7 +39,7 @@ fn after_event(event: Event, at: Moment) -> Peer {
 
 fn save(edit state: State, name: Str, peer: Peer) {
   state.peers.put(name, peer)
-  state.history.add(Change { peer: name, status: peer.status(), at: Moment.epoch() })
+  state.history.add(Change.of_status(name, peer, Moment.epoch()))
 }
 
 fn add_peer(edit state: State, name: Str) {
@@ -110,7 +110,7 @@ test "neither a timer nor an operator can add, revive or hear from a peer" {
 
 fn remove_peer(edit state: State, name: Str) {
   state.peers.remove(name)
-  state.history.add(Change { peer: name, status: none, at: Moment.epoch() })
+  state.history.add(Change { peer: name, what: :removed, at: Moment.epoch() })
 }
 
 test "only an operator removes a peer" {
@@ -208,7 +208,12 @@ test "the history and the peers change together" {
   expect broken_by(before, state => state.peers.remove("oslo"), by: "ann")
     == "each change of status goes at the end of the history"
 
-  made_up = Change { peer: "oslo", status: each(:down, :half_open), at: Moment.epoch() }
+  made_up = Change {
+    peer: "oslo",
+    what: :became(each(:down, :half_open), none),
+    at: Moment.epoch(),
+  }
+
   expect broken_by(before, state => state.history.add(made_up))
     == "the history gains only what has just happened"
 }

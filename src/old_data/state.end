@@ -1,0 +1,2 @@
+
+776751914 14216 31 2 4590

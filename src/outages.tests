@@ -1,0 +1,44 @@
+// Tests of what operators are shown of an outage.
+import server/scenarios { wait }
+import ./scenes { with_site }
+
+with scenarios
+
+test "a peer that answers every probe and no challenge stays in one outage, until it echoes" {
+  set_time_limit(5m)
+  with_site(site => {
+    site.keepalive("oslo")
+    board = site.admin.stream("/board")
+    expect board.next(1s).json_at("peers.0.down_since") == "null"
+    while site.status("oslo") != "down" {
+      expect site.admin.get("/peers/oslo").json_at("down_since") == "null"
+      site.answer_probe("oslo")
+      wait(5.5s)
+    }
+
+    var earlier = board.read_for(1s)
+    went_down = earlier.pop() else panic("the board got no change")
+    since = went_down.text_at("at")
+    expect earlier.all(change => change.json_at("down_since") == "null")
+    expect went_down.text_at("status") == "down" and went_down.text_at("down_since") == since
+
+    for _ in 0..60 {
+      site.answer_probe("oslo")
+      for status in ["half-open", "down"] {
+        for shown in [site.admin.get("/peers"), site.snapshot()] {
+          expect shown.text_at("peers.0.status") == status
+          expect shown.text_at("peers.0.down_since") == since
+        }
+
+        change = board.next(1s)
+        expect change.text_at("status") == status and change.text_at("down_since") == since
+        wait(30s)
+      }
+    }
+
+    expect site.mails().size == 1
+    site.bring_alive("oslo")
+    [_, alive] = board.read_for(1s) else panic("the board didn't get two changes")
+    expect alive.text_at("status") == "alive" and alive.json_at("down_since") == "null"
+  })
+}
