@@ -5,12 +5,13 @@ import server/http { Request, Response, SignedIn }
 import server/verbs { Verbs }
 import ./liveness { Peer, Status }
 import ./peers
-import ./state { database }
+import ./state { State, database }
 
 pub fn add_routes(edit router: http.Router<Text>) {
   router.read("GET /peers", list)
   router.read("GET /peers/:name", show)
   router.write("DELETE /peers/:name", remove)
+  router.read("GET /outages", list_outages)
 }
 
 // This leaves out the challenge's token, which only goes to the collector.
@@ -26,6 +27,7 @@ pub data PeerView {
 pub PeerView is Json { writes_null = true }
 
 data PeerList is Json { peers: List<PeerView> }
+data OutageList is Json { outages: List<PeerView> }
 
 pub fn peer_view(name: Str, peer: Peer) -> PeerView {
   PeerView {
@@ -42,6 +44,21 @@ fn list(_: SignedIn<Text>, request: Request) -> PeerList {
   database.read(request, state => {
     PeerList { peers: state.peers.all().to_list().map(((name, peer)) => peer_view(name, peer)) }
   })
+}
+
+fn list_outages(_: SignedIn<Text>, request: Request) -> OutageList {
+  database.read(request, state => OutageList { outages: outages_in(state) })
+}
+
+fn outages_in(state: State) -> List<PeerView> {
+  var dated = List<(Moment, PeerView)>()
+  for row in state.peers.all() {
+    peer = row.value()
+    if peer.down_since is some(since) { dated.push((since, peer_view(row.key(), peer))) }
+  }
+
+  dated.sort_by(((since, view)) => (since, view.peer[..]))
+  dated.map(((_, view)) => view)
 }
 
 fn show(_: SignedIn<Text>, name: Str) -> PeerView {

@@ -29,3 +29,17 @@ test "a peer that's removed and comes back has to answer a new challenge" {
     expect site.echo("oslo", earlier).status() == 409
   })
 }
+
+test "outages that began together are listed by name" {
+  policy = liveness.Policy { max_misses: 1 }
+  silent = liveness.first_heard(Moment.epoch(), policy, 7).peer
+  var state = State()
+  for (name, hours) in [("oslo", 2), ("zagreb", 1), ("alta", 2), ("bergen", 2), ("aarhus", 3)] {
+    state.put_peer(
+      name,
+      liveness.step(silent, :timeout, Moment.epoch() + hours * 1h, policy, 8).peer,
+    )
+  }
+
+  expect outages_in(state).map(view => view.peer) == ["zagreb", "alta", "bergen", "oslo", "aarhus"]
+}

@@ -77,7 +77,7 @@ fn set_up(name: Str) -> Customer {
   Customer {
     people: [admin, operator, site.collector],
     refused: [
-      (operator, "/* except /peers/* /board /mail /login /logout /password /healthz"),
+      (operator, "/* except /peers/* /outages /board /mail /login /logout /password /healthz"),
       (site.collector, "/* except /keepalives /probe-answers /echoes /login /healthz"),
     ],
   }

@@ -1,5 +1,5 @@
 // Tests of what operators are shown of an outage.
-import server/scenarios { wait }
+import server/scenarios { start, wait }
 import ./scenes { with_site }
 
 with scenarios
@@ -30,6 +30,8 @@ test "a peer that answers every probe and no challenge stays in one outage, unti
           expect shown.text_at("peers.0.down_since") == since
         }
 
+        expect site.admin.get("/outages").json_at("outages")
+          == site.admin.get("/peers").json_at("peers")
         change = board.next(1s)
         expect change.text_at("status") == status and change.text_at("down_since") == since
         wait(30s)
@@ -40,5 +42,22 @@ test "a peer that answers every probe and no challenge stays in one outage, unti
     site.bring_alive("oslo")
     [_, alive] = board.read_for(1s) else panic("the board didn't get two changes")
     expect alive.text_at("status") == "alive" and alive.json_at("down_since") == "null"
+    expect site.admin.get("/outages").body == `{"outages":[]}`
+  })
+}
+
+test "outages are listed oldest first, until their peers are removed" {
+  with_site(site => {
+    start(["MAX_MISSES=1", "SILENCE=1h"])
+    site.bring_alive("healthy")
+    for peer in ["zagreb", "alta", "oslo", "bergen"] {
+      site.keepalive(peer)
+      wait(6s)
+    }
+
+    site.keepalive("newcomer")
+    expect site.outages() == ["zagreb", "alta", "oslo", "bergen"]
+    expect site.admin.delete("/peers/alta").status() == 204
+    expect site.outages() == ["zagreb", "oslo", "bergen"]
   })
 }

@@ -40,7 +40,9 @@ test "only an operator sees the peers" {
   with_site(site => {
     site.keepalive("oslo")
     for outsider in [site.collector, anonymous()] {
-      for path in ["/peers", "/peers/oslo"] { expect outsider.get(path).status() == 401 }
+      for path in ["/peers", "/peers/oslo", "/outages"] {
+        expect outsider.get(path).status() == 401
+      }
     }
   })
 }

@@ -99,3 +99,9 @@ pub fn Site.snapshot(self) -> Reply {
   board.close()
   first
 }
+
+// The names in GET /outages.
+pub fn Site.outages(self) -> List<Text> {
+  listed = @admin.get("/outages")
+  List.filled_by(listed.int_at("outages.size"), at => listed.text_at("outages.{at}.peer"))
+}
