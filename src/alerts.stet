@@ -1,4 +1,4 @@
-// Mails the on-call operator when a peer goes down, or the collector goes away.
+// Mails the on-call operator when a peer goes down or comes back, or the collector goes away.
 import json { Json }
 import settings
 import smtp
@@ -8,12 +8,49 @@ import server/mail
 import server/saved_state { Tx }
 import server/verbs { Verbs }
 import ./contact { Failure }
-import ./liveness { Peer }
+import ./letters { Letter }
+import ./news { Item, News }
 import ./state { database }
+
+// A mail of the items from `first` to `last`. `peer` and `down_at` are those of the first.
+data PeerMail { first: Int, last: Int, peer: Text, down_at: Moment }
+PeerMail is Json { is_saved = true }
+
+data PeerMails {}
+
+PeerMails is jobs.Queue {
+  name = "peer_mails"
+  Value = PeerMail
+}
+
+pub fn add(edit news: News, edit tx: Tx, take item: Item) {
+  news.add(item)
+  raise(edit tx, news, news.latest, news.latest)
+  news.mark_raised()
+}
+
+fn raise(edit tx: Tx, news: News, first: Int, last: Int) {
+  Item { peer, down_at, .. } = news.item(first)
+  PeerMails {}.add(edit tx, "{first}", PeerMail { first, last, peer, down_at })
+}
+
+// Whether mail is waiting for just the items after number `earlier`, up to `latest`.
+pub fn is_waiting_for(tx: Tx, earlier: Int, latest: Int) -> Bool {
+  var covered = earlier
+  while covered < latest {
+    job = PeerMails {}.first_for(tx, "{covered + 1}") catch _ { panic("a new job can be read") }
+    mail = job?.value else return false
+    if mail.first != covered + 1 or mail.last < mail.first { return false }
+    covered = mail.last
+  }
+
+  covered == latest
+}
 
 data Outage { peer: Text, down_at: Moment, last_heard: Moment, misses: Int }
 Outage is Json { is_saved = true }
 
+// Nothing is added to this queue. It sends the mail that an earlier build left waiting.
 data Alerts {}
 
 Alerts is jobs.Queue {
@@ -21,17 +58,9 @@ Alerts is jobs.Queue {
   Value = Outage
 }
 
-pub fn add(edit tx: Tx, name: Str, peer: Peer) {
-  outage = Outage { peer: name, down_at: tx.now, last_heard: peer.last_heard, misses: peer.misses }
-  Alerts {}.add(edit tx, owner(name, peer), outage)
+fn Outage.item(self) -> Item {
+  Item { peer: @peer, down_at: @down_at, kind: :down(@last_heard, @misses) }
 }
-
-pub fn is_waiting_for(tx: Tx, name: Str, peer: Peer) -> Bool {
-  Alerts {}.count_for(tx, owner(name, peer)) > 0
-}
-
-// A peer has echoed between any two of its outages, so when it was last heard tells them apart.
-fn owner(name: Str, peer: Peer) -> Text { "{name} {peer.last_heard.ms()}" }
 
 data CollectorOutage { first_failed_at: Moment, away_at: Moment, latest: Failure }
 CollectorOutage is Json { is_saved = true }
@@ -67,10 +96,20 @@ pub fn Addresses.from_settings() -> Addresses {
 const retries = jobs.Options { waits: [1s, 5s, 15s, 1m], give_up: :not_ever }
 
 pub fn run(relay: mail.Relay, addresses: Addresses) {
+  PeerMails {}.run(
+    database,
+    :one_peer,
+    job => send(relay, addresses, job.idempotency_key, job.value.letter(database.state().news)),
+    (state, _, sent, _) => state.news.forget(sent.first, sent.last),
+    retries,
+  )
+}
+
+pub fn run_for_earlier_build(relay: mail.Relay, addresses: Addresses) {
   Alerts {}.run_calls(
     database,
     :one_peer,
-    job => send(relay, addresses, job.idempotency_key, job.value.letter()),
+    job => send(relay, addresses, job.idempotency_key, letters.about_one(job.value.item())),
     retries,
   )
 }
@@ -84,21 +123,7 @@ pub fn run_for_collector(relay: mail.Relay, addresses: Addresses) {
   )
 }
 
-data Letter { subject: Text, text: Text }
-
-fn Outage.letter(self) -> Letter {
-  Letter {
-    subject: "Peer {@peer} is down",
-    text: """
-      Peer {@peer} was declared down at {@down_at}.
-
-      Last heard from: {@last_heard}
-      Unanswered probes and challenges: {@misses}
-
-      The board is still probing it, and won't mail again until it has been alive.
-      """,
-  }
-}
+fn PeerMail.letter(self, news: News) -> Letter { letters.about_one(news.item(@first)) }
 
 fn CollectorOutage.letter(self) -> Letter {
   how: Text = match @latest {
@@ -151,17 +176,20 @@ const max_listed = 100
 fn show_unsent(_: SignedIn<Text>, request: Request) -> Unsent {
   queued = database.jobs()
   database.read(request, _ => {
-    of_collector = queued.stuck(CollectorAlerts {}, most: max_listed).map(job => {
+    var failing = queued.stuck(CollectorAlerts {}, most: max_listed).map(job => {
       FailedMail { peer: none, down_at: job.value.away_at, error: job.last_error }
     })
 
-    of_peers = queued.stuck(Alerts {}, most: max_listed - of_collector.size).map(job => {
+    failing += queued.stuck(Alerts {}, most: max_listed - failing.size).map(job => {
       FailedMail { peer: job.value.peer, down_at: job.value.down_at, error: job.last_error }
     })
 
-    Unsent {
-      waiting: queued.count(CollectorAlerts {}) + queued.count(Alerts {}),
-      failing: of_collector + of_peers,
-    }
+    failing += queued.stuck(PeerMails {}, most: max_listed - failing.size).map(job => {
+      FailedMail { peer: job.value.peer, down_at: job.value.down_at, error: job.last_error }
+    })
+
+    waiting =
+      queued.count(CollectorAlerts {}) + queued.count(Alerts {}) + queued.count(PeerMails {})
+    Unsent { waiting, failing }
   })
 }

@@ -3,19 +3,20 @@ import ./scenes { Site, with_site }
 
 with scenarios
 
-test "the on-call operator gets one mail for each outage" {
+test "the on-call operator gets one mail as each outage begins, and one as it ends" {
   with_site(site => {
-    for earlier in 0..2 {
+    for earlier in [0, 2] {
       site.bring_alive("oslo")
       wait(184s)
       expect site.mails().size == earlier
       wait(2s)
       expect site.mails().size == earlier + 1
-      wait(3m)
+      wait(180.5s)
       expect site.mails().size == earlier + 1
     }
 
-    expect site.mails()[0].header("subject") == "Peer oslo is down"
+    expect site.subjects() == ["Peer oslo is down", "Peer oslo is back", "Peer oslo is down"]
+    expect site.mails()[1].contains("after 181 s")
     expect site.mails()[0].contains("declared down at 2027-03-01T09:03:")
     expect site.mails()[0].contains("Last heard from: 2027-03-01T09:00:")
   })
@@ -56,8 +57,12 @@ test "a second outage gets its own mail, though the first one's is still waiting
     }
 
     set_peer("smtp", :ok)
-    expect becomes_true(6m, () => site.mails().size == 2)
-    expect site.mails()[0].header("message-id") != site.mails()[1].header("message-id")
+    expect becomes_true(6m, () => site.mails().size == 3)
+    expect site.subjects().sorted()
+      == ["Peer oslo is back", "Peer oslo is down", "Peer oslo is down"]
+    expect Set.of(site.mails().map(mail => mail.header("message-id"))).size == 3
+    wait(1s)
+    expect scenarios.stored_rows("news.items").is_empty()
   })
 }
 

@@ -11,9 +11,7 @@ with scenarios
 
 const subject = "The collector is not answering"
 
-fn subjects(site: Site) -> List<Text> { site.mails().map(mail => mail.header("subject")) }
-
-fn mails_about_collector(site: Site) -> Int { subjects(site).count(sent => sent == subject) }
+fn mails_about_collector(site: Site) -> Int { site.subjects().count(sent => sent == subject) }
 
 fn bring_many_alive(site: Site, count: Size) {
   _ = tasks.map_index(count, max_tasks: 64, number => site.keepalive("peer-{number}"))
@@ -32,7 +30,7 @@ test "a collector that dies under 5,000 peers is reported within two minutes" {
     bring_many_alive(site, 5_000)
     set_peer("collector", :stall)
     wait(2m)
-    expect subjects(site) == [subject]
+    expect site.subjects() == [subject]
   })
 }
 
@@ -56,7 +54,7 @@ test "however the collector dies, and under however many peers, it's reported in
     })
 
     wait(2m)
-    expect subjects(site) == [subject]
+    expect site.subjects() == [subject]
   })
 }
 
@@ -128,7 +126,7 @@ test "a collector that keeps refusing is reported once, and again only after it 
     wait(55s)
     expect site.mails().is_empty()
     wait(35s)
-    expect subjects(site) == [subject, "Peer oslo is down"]
+    expect site.subjects() == [subject, "Peer oslo is down"]
 
     mail = site.mails()[0]
     expect mail.contains("The first try failed at: 2027-03-01T09:00:00")
@@ -143,7 +141,7 @@ test "a collector that keeps refusing is reported once, and again only after it 
 
     accept_next_try(site)
     wait(10m)
-    expect subjects(site) == [subject, "Peer oslo is down", subject]
+    expect site.subjects() == [subject, "Peer oslo is down", subject]
   })
 }
 
@@ -225,7 +223,7 @@ test "the mail about the collector waits for a relay that's away" {
 
     set_peer("smtp", :ok)
     wait(10m)
-    expect subjects(site).sorted() == ["Peer oslo is down", subject]
+    expect site.subjects().sorted() == ["Peer oslo is down", subject]
     expect site.admin.get("/mail").int_at("waiting") == 0
   })
 }

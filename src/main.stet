@@ -20,6 +20,7 @@ import ./collector
 import ./collector_keys
 import ./echoes { Echoes }
 import ./feed
+import ./news { News }
 import ./outbox
 import ./peers
 import ./policy
@@ -36,6 +37,9 @@ claim never uses Echoes.note except [collector.echo]
 claim never uses State.put_peer except [peers.apply]
 claim never uses outbox.add except [peers.apply]
 claim never uses outbox.cancel except [outbox.add, peers.remove]
+
+// An item of news is dropped only by the queue that has sent it.
+claim never uses News.forget except [alerts.run]
 
 // Only the board's own tries say whether the collector is away, or raise the mail about it.
 claim never uses State.set_collector except [outbox.count_try]
@@ -60,6 +64,7 @@ fn add_routes(edit router: http.Router<Text>, outside: Outside) {
   router.background(() => peers.recheck_deadlines())
   router.background(() => outbox.run(outside.collector))
   router.background(() => alerts.run(outside.relay, outside.addresses))
+  router.background(() => alerts.run_for_earlier_build(outside.relay, outside.addresses))
   router.background(() => alerts.run_for_collector(outside.relay, outside.addresses))
   router.health("/healthz", () => peers.are_timers_on_time())
 }

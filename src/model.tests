@@ -30,6 +30,7 @@ type Model {
   probes: Int = 0,
   challenges: Int = 0,
   mails: Int = 0,
+  recoveries: Int = 0,
   shown: List<Text> = [],
 }
 
@@ -38,6 +39,7 @@ fn Model.enter(edit self, status: Str, wait: Int) {
   @status = status
   @wait = wait
   @minutes_left = wait
+  if status == "alive" and @is_reported { @recoveries += 1 }
   if status is "alive" | "removed" {
     @misses = 0
     @is_reported = false
@@ -119,6 +121,7 @@ fn expect_agreement(site: Site, name: Name, model: Model) {
   expect site.sent(name.name, "probe").size == model.probes
   expect site.sent(name.name, "challenge").size == model.challenges
   expect site.mails().count(mail => mail.header("subject") == "Peer {name} is down") == model.mails
+  expect site.subjects().count(subject => subject == "Peer {name} is back") == model.recoveries
 }
 
 fn play(actions: [Action]) {

@@ -45,3 +45,10 @@ test "a board gets the changes that were saved" {
       == `{"peer":"oslo","status":"down","at":"2027-01-07T14:50:21.787Z","down_since":null}`
   })
 }
+
+test "an outage that was open counts as mailed, so its end is news" {
+  with_old_site(site => {
+    site.bring_alive("oslo")
+    expect becomes_true(5s, () => site.subjects().has("Peer oslo is back"))
+  })
+}

@@ -43,6 +43,7 @@ test "a peer that answers every probe and no challenge stays in one outage, unti
     [_, alive] = board.read_for(1s) else panic("the board didn't get two changes")
     expect alive.text_at("status") == "alive" and alive.json_at("down_since") == "null"
     expect site.admin.get("/outages").body == `{"outages":[]}`
+    expect site.subjects() == ["Peer oslo is down", "Peer oslo is back"]
   })
 }
 

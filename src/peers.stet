@@ -9,6 +9,7 @@ import ./audit
 import ./callers
 import ./history { Change }
 import ./liveness { Event, Peer, Policy, Step, Token }
+import ./news { Item }
 import ./outbox
 import ./peer_rules
 import ./state { State, database }
@@ -18,23 +19,12 @@ import ./tracking
 pub fn apply(edit state: State, edit tx: Tx, name: Str, event: Event) -> Peer {
   spec was = (old state).peers.row(name)
 
-  // It queues just the message and the mail that the stored change calls for.
+  // It queues just the message that the stored change calls for.
   claim if succeeds { state.peers.row(name) == result }
   claim if succeeds {
     match peer_rules.message_owed(was, result) {
       some(owed) => last outbox.add(_, to, message) returned _ and to == name and message == owed
       none => outbox.add never called
-    }
-  }
-
-  claim if succeeds {
-    if peer_rules.is_mail_owed(was, result) {
-      alerts.add.calls.size == 1
-        and last alerts.add(_, about, peer) returned _
-        and about == name
-        and peer == result
-    } else {
-      alerts.add never called
     }
   }
 
@@ -51,7 +41,13 @@ pub fn apply(edit state: State, edit tx: Tx, name: Str, event: Event) -> Peer {
 
   if step.message is some(:challenge(_)) { state.challenges_issued += 1 }
   if step.message is some(message) { outbox.add(edit tx, name, message) }
-  if step.alerts { alerts.add(edit tx, name, step.peer) }
+  if step.alerts {
+    item = Item { peer: name, down_at: tx.now, kind: :down(step.peer.last_heard, step.peer.misses) }
+    alerts.add(edit state.news, edit tx, item)
+  } else if before?.down_since is some(down_at) and step.peer.phase is :alive {
+    alerts.add(edit state.news, edit tx, Item { peer: name, down_at, kind: :back(tx.now) })
+  }
+
   step.peer
 }
 

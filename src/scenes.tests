@@ -92,6 +92,8 @@ pub fn Site.mails(self) -> List<Reply> {
   @since.outgoing_calls("MAIL pager@example.com").map(call => last_as_reply([call]))
 }
 
+pub fn Site.subjects(self) -> List<Text> { @mails().map(mail => mail.header("subject")) }
+
 // What a new board begins with.
 pub fn Site.snapshot(self) -> Reply {
   board = @admin.stream("/board")

@@ -7,6 +7,7 @@ import ./contact { Contact }
 import ./echoes { Echoes }
 import ./history { Change, History, What }
 import ./liveness { Peer }
+import ./news { News }
 import ./outbox
 import ./peer_rules
 import ./tracking
@@ -40,6 +41,7 @@ pub type State {
   pub challenges_issued: u64 = 0,
 
   pub readonly collector: Contact = :answering,
+  pub news: News = News(),
 }
 
 pub State is store.Tables
@@ -65,7 +67,7 @@ pub State is saved_state.Stored {
 
   // These run after every change, whichever route or timer made it.
   fn rules(before: State, after: State, edit tx: saved_state.Tx) {
-    State { peers, history, echoes, challenges_issued, collector } = after
+    State { peers, history, echoes, challenges_issued, collector, news } = after
     given = tracking.get()
 
     revived_by_echo = peers.all_changes(before.peers, (name, was, is_now) => {
@@ -169,6 +171,26 @@ pub State is saved_state.Stored {
       proved require if before.history.is_complete() { history.is_complete() }
     }
 
+    told = peers.all_changes(before.peers, (name, was, is_now) => {
+      owed = peer_rules.news_owed(name, was, is_now, tx.now) else return true
+      news.latest > before.news.latest and news.items.get(news.latest) == owed
+    })
+
+    kept_told = tx.keeps_rule("an outage's beginning and its end are news", told)
+    proved require kept_told
+
+    is_true = news.items.all_changes(before.news.items, (number, was, is_now) => {
+      item = is_now else return number <= before.news.raised
+      (earlier, peer) = (before.peers.get(item.peer), peers.get(item.peer))
+      was is none
+        and number == news.latest
+        and number == before.news.latest + 1
+        and peer_rules.news_owed(item.peer, earlier, peer, tx.now) == item
+    })
+
+    kept_is_true = tx.keeps_rule("an item is added once, and kept until it's in a mail", is_true)
+    proved require kept_is_true
+
     // A proof can't see into the queues, so these three are only checked. The claims on
     // `peers.apply` and `outbox.count_try` prove that they add those jobs.
     sent = peers.all_changes(before.peers, (name, was, is_now) => {
@@ -178,12 +200,8 @@ pub State is saved_state.Stored {
 
     tx.guard_rule("the collector is sent what a peer has to answer", sent)
 
-    mailed = peers.all_changes(before.peers, (name, was, is_now) => {
-      peer = is_now else return true
-      not peer_rules.is_mail_owed(was, peer) or alerts.is_waiting_for(tx, name, peer)
-    })
-
-    tx.guard_rule("a peer that goes down has mail waiting", mailed)
+    mailed = alerts.is_waiting_for(tx, before.news.raised, news.raised)
+    tx.guard_rule("an item that's raised has mail waiting", mailed)
 
     if collector is :away(since) and collector != before.collector {
       is_mailed = alerts.is_waiting_for_collector(tx, since)

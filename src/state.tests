@@ -1,5 +1,6 @@
 import settings
 import ./liveness { Event, Policy }
+import ./news { Item }
 import ./peers
 import ./tokens
 import ./tracking { Tracking }
@@ -161,32 +162,71 @@ test "a peer can't hold a token other than the one that's queued for it" {
   expect broken_by(State {}, state => add_peer(edit state, "oslo")) == not_sent
 }
 
-// Times out a peer that has one miss left, as a timer would.
-fn broken_by_last_miss(probes: Bool, mails_about: Str?, as_of: Peer? = none) -> Text? {
+// A peer that has one miss left, and whose wait has run out.
+fn failing() -> Peer {
   var peer = challenged(Moment.epoch() - 1h)
   for _ in 0..4 {
     peer = liveness.step(peer, :timeout, peer.due, Policy {}, 8).peer
   }
 
-  down = liveness.step(peer, :timeout, Moment.epoch(), Policy {}, 8).peer
-  broken_with_jobs(state_with(peer), (state, tx) => {
-    save(edit state, "oslo", down)
+  peer
+}
+
+fn gone_down(at: Moment = Moment.epoch()) -> Peer {
+  liveness.step(failing(), :timeout, at, Policy {}, 8).peer
+}
+
+fn down_item(peer: Str, down_at: Moment = Moment.epoch()) -> Item {
+  Item { peer, down_at, kind: :down(failing().last_heard, 5) }
+}
+
+// Times that peer out, as a timer would.
+fn broken_by_last_miss(probes: Bool, tell: fn(edit News, edit saved_state.Tx)) -> Text? {
+  broken_with_jobs(state_with(failing()), (state, tx) => {
+    save(edit state, "oslo", gone_down())
     if probes { outbox.add(edit tx, "oslo", :probe) }
-    if mails_about is some(name) { alerts.add(edit tx, name, as_of else down) }
+    tell(edit state.news, edit tx)
   }, by: "")
 }
 
+fn broken_by_telling(items: [Item], probes: Bool = true) -> Text? {
+  broken_by_last_miss(probes, (news, tx) => {
+    for item in items { alerts.add(edit news, edit tx, item) }
+  })
+}
+
+const not_told = "an outage's beginning and its end are news"
+const not_once = "an item is added once, and kept until it's in a mail"
+
 test "a peer can't go down without its probe and its mail" {
-  expect broken_by_last_miss(true, "oslo") is none
-  expect broken_by_last_miss(false, "oslo") == not_sent
-  expect broken_by_last_miss(true, each(none, some("lima")))
-    == "a peer that goes down has mail waiting"
+  expect broken_by_telling([down_item("oslo")]) is none
+  expect broken_by_telling([down_item("oslo")], probes: false) == not_sent
+  expect broken_by_telling([]) == not_told and broken_by_telling([down_item("lima")]) == not_told
+
+  unqueued = broken_by_last_miss(true, (news, _) => {
+    news.add(down_item("oslo"))
+    news.mark_raised()
+  })
+
+  expect unqueued == "an item that's raised has mail waiting"
 }
 
 test "the mail about an earlier outage doesn't do for a new one" {
-  earlier = challenged(Moment.epoch() - 24h)
-  expect broken_by_last_miss(true, "oslo", as_of: earlier)
-    == "a peer that goes down has mail waiting"
+  expect broken_by_telling([down_item("oslo", Moment.epoch() - 24h)]) == not_told
+}
+
+test "an item isn't repeated, made up or dropped" {
+  expect broken_by_telling([down_item("oslo"), down_item("oslo")]) == not_once
+
+  var before = state_with(gone_down())
+  expect broken_by(before, state => state.news.add(down_item("oslo"))) == not_once
+  before.news.add(down_item("oslo"))
+  expect broken_by(before, state => state.news = News()) == not_once
+}
+
+test "a peer can't come back from an outage unannounced" {
+  answered = liveness.step(gone_down(), :keepalive, Moment.epoch(), Policy {}, 7).peer
+  expect broken_by(state_with(answered), state => revive(edit state, "oslo", 7)) == not_told
 }
 
 // Has the collector go away, with mail about the outage that began at `mailed`, if any.

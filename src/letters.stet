@@ -1,0 +1,34 @@
+// The words of the mail about peers.
+import ./news { Item }
+
+pub data Letter { subject: Text, text: Text }
+
+pub fn about_one(item: Item) -> Letter {
+  Item { peer, down_at, kind } = item
+  match kind {
+    :down(last_heard, misses) => Letter {
+      subject: "Peer {peer} is down",
+      text: """
+        Peer {peer} was declared down at {down_at}.
+
+        Last heard from: {last_heard}
+        Unanswered probes and challenges: {misses}
+
+        The board is still probing it, and won't mail again until it has been alive.
+        """,
+    }
+    :back(at) => Letter {
+      subject: "Peer {peer} is back",
+      text: """
+        Peer {peer} came back at {at} after {whole_seconds(down_at, at)} s.
+
+        It was declared down at {down_at}.
+        """,
+    }
+  }
+}
+
+// An outage can end before the time that it began, if the clock was set back meanwhile.
+fn whole_seconds(down_at: Moment, back_at: Moment) -> Int {
+  if back_at < down_at { 0 } else { (back_at - down_at).ms() / 1_000 }
+}
