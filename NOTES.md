@@ -27,6 +27,8 @@ None.
 - A peer that goes between down and half-open is still in the same outage, which lasts until it's alive or removed.
 - An outage's beginning is an item of news. So is the peer's coming alive, if that beginning was an item. Removal never is, and withdraws nothing.
 - An item is mailed at once if no mail about peers was raised in the last `MAIL_EVERY`. Otherwise it's gathered until that time is up, and all that's gathered goes together, in order, 1,000 to a mail.
+- `MAIL_EVERY` runs from when a mail is raised, whether or not the relay takes it, and goes by the machine's clock and the present setting. If the clock is set back to before the last mail, the next doesn't wait. What's already gathered follows either change within about 10 seconds.
+- Mails that are waiting together may reach the relay in any order, so go by the times in them. An outage's length is given as 0 if the clock was set back to before it began.
 - An outage that begins while its peer is quiet is held back, and becomes an item if it's still going on when the quiet runs out or is ended. Quiet holds back nothing else. Removing the peer drops both.
 - A new peer's first keepalive adds it as half-open, so removing a peer and adding it again is no way around the challenge.
 - An alive peer isn't challenged while its keepalives keep coming.

@@ -2,15 +2,20 @@
 import json { Json }
 import settings
 import smtp
+import tasks
 import server/http { Request, SignedIn }
 import server/jobs
 import server/mail
+import server/rules
 import server/saved_state { Tx }
 import server/verbs { Verbs }
 import ./contact { Failure }
 import ./letters { Letter }
 import ./news { Item, News }
 import ./state { database }
+import ./tracking
+
+const max_items = 1_000  // in one mail
 
 // A mail of the items from `first` to `last`. `peer` and `down_at` are those of the first.
 data PeerMail { first: Int, last: Int, peer: Text, down_at: Moment }
@@ -25,8 +30,41 @@ PeerMails is jobs.Queue {
 
 pub fn add(edit news: News, edit tx: Tx, take item: Item) {
   news.add(item)
-  raise(edit tx, news, news.latest, news.latest)
-  news.mark_raised()
+  raise_when_due(edit news, edit tx)
+}
+
+// Raises all that's gathered, or sets the timer if the last mail was too recent. A job holds only
+// its items' numbers, so this is a small change however many there are.
+fn raise_when_due(edit news: News, edit tx: Tx) {
+  if news.gathered() <= 0 { return }
+  if news.paused_until(tx.now, tracking.get().mail_every) is some(due) { return news.set_due(due) }
+
+  for first in news.raised + 1..=news.latest by max_items {
+    raise(edit tx, news, first, min(first + max_items - 1, news.latest))
+  }
+
+  news.mark_raised(tx.now)
+}
+
+pub fn run_timer() {
+  jobs.when_due(
+    database,
+    state => state.news.timer.times(it => it.due),
+    (state, tx, _) => raise_when_due(edit state.news, edit tx),
+  )
+}
+
+// The timer is left too far off if the clock is set back, or MAIL_EVERY is lowered.
+pub fn recheck_timer() {
+  while tasks.sleep(10s) is :woke {
+    if is_timer_off(database.state().news, Clock.now()) {
+      database.change(rules.no_caller(), (state, tx) => raise_when_due(edit state.news, edit tx))
+    }
+  }
+}
+
+fn is_timer_off(news: News, now: Moment) -> Bool {
+  news.gathered() > 0 and news.due() != news.paused_until(now, tracking.get().mail_every)
 }
 
 fn raise(edit tx: Tx, news: News, first: Int, last: Int) {
@@ -34,13 +72,13 @@ fn raise(edit tx: Tx, news: News, first: Int, last: Int) {
   PeerMails {}.add(edit tx, "{first}", PeerMail { first, last, peer, down_at })
 }
 
-// Whether mail is waiting for just the items after number `earlier`, up to `latest`.
+// Whether the items after number `earlier`, up to `latest`, are waiting in mails of at most 1,000.
 pub fn is_waiting_for(tx: Tx, earlier: Int, latest: Int) -> Bool {
   var covered = earlier
   while covered < latest {
     job = PeerMails {}.first_for(tx, "{covered + 1}") catch _ { panic("a new job can be read") }
     mail = job?.value else return false
-    if mail.first != covered + 1 or mail.last < mail.first { return false }
+    if mail.first != covered + 1 or not 0 <= mail.last - mail.first < 1_000 { return false }
     covered = mail.last
   }
 
@@ -123,7 +161,10 @@ pub fn run_for_collector(relay: mail.Relay, addresses: Addresses) {
   )
 }
 
-fn PeerMail.letter(self, news: News) -> Letter { letters.about_one(news.item(@first)) }
+fn PeerMail.letter(self, news: News) -> Letter {
+  if @first == @last { return letters.about_one(news.item(@first)) }
+  letters.about_several(List.filled_by(@last - @first + 1, at => news.item(@first + at)))
+}
 
 fn CollectorOutage.letter(self) -> Letter {
   how: Text = match @latest {
@@ -168,12 +209,14 @@ pub fn add_routes(edit router: http.Router<Text>) { router.read("GET /mail", sho
 data FailedMail { peer: Text?, down_at: Moment, error: Text }
 FailedMail is Json { writes_null = true }
 
-data Unsent is Json { waiting: Int, failing: List<FailedMail> }
+data Unsent is Json { waiting: Int, failing: List<FailedMail>, gathered: Int }
 
 const max_listed = 100
 
 // Mail can't report that mail isn't going out, so this gives a monitor something to ask.
 fn show_unsent(_: SignedIn<Text>, request: Request) -> Unsent {
+  // This is read first, so that items which are raised just now aren't missing from both counts.
+  gathered = database.state().news.gathered()
   queued = database.jobs()
   database.read(request, _ => {
     var failing = queued.stuck(CollectorAlerts {}, most: max_listed).map(job => {
@@ -190,6 +233,6 @@ fn show_unsent(_: SignedIn<Text>, request: Request) -> Unsent {
 
     waiting =
       queued.count(CollectorAlerts {}) + queued.count(Alerts {}) + queued.count(PeerMails {})
-    Unsent { waiting, failing }
+    Unsent { waiting, failing, gathered }
   })
 }

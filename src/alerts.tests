@@ -53,7 +53,7 @@ test "a second outage gets its own mail, though the first one's is still waiting
     set_peer("smtp", :down)
     for _ in 0..2 {
       site.bring_alive("oslo")
-      wait(190s)
+      wait(250s)
     }
 
     set_peer("smtp", :ok)
@@ -118,7 +118,10 @@ test "an operator can see that mail isn't going out, and why" {
     }
 
     start(["SMTP={scenarios.mail_relay_address("smtp")}"])
-    expect becomes_true(2m, () => site.admin.get("/mail").body == `{"waiting":0,"failing":[]}`)
+    expect becomes_true(
+      2m,
+      () => site.admin.get("/mail").body == `{"waiting":0,"failing":[],"gathered":0}`,
+    )
     expect site.mails().size == 1
   })
 }

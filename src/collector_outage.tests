@@ -58,12 +58,21 @@ test "however the collector dies, and under however many peers, it's reported in
   })
 }
 
+// They go down at different times, so with the least MAIL_EVERY each has a mail of its own.
+fn add_one_by_one(site: Site, count: Size) {
+  for number in 0..count {
+    site.keepalive("peer-{number}")
+    wait(50ms)
+  }
+}
+
 test "the mail about the collector doesn't queue behind the mail about its peers" {
+  set_time_limit(5m)
   with_site(site => {
-    start(["MAX_MISSES=1"])
+    start(["MAX_MISSES=1", "MAIL_EVERY=1ms"])
     set_peer("smtp", :slow(10s))
     set_peer("collector", :status(503))
-    _ = tasks.map_index(200, max_tasks: 64, number => site.keepalive("peer-{number}"))
+    add_one_by_one(site, 200)
     wait(2m)
     expect mails_about_collector(site) == 1 and site.mails().size < 200
   })
@@ -230,9 +239,10 @@ test "the mail about the collector waits for a relay that's away" {
 
 test "the peers' failing mail doesn't crowd the collector's out of the list" {
   with_site(site => {
+    start(["MAIL_EVERY=1ms"])
     set_peer("collector", :status(503))
     set_peer("smtp", :status(550))
-    _ = tasks.map_index(110, max_tasks: 64, number => site.keepalive("peer-{number}"))
+    add_one_by_one(site, 110)
     expect becomes_true(10m, () => site.admin.get("/mail").int_at("failing.size") == 100)
     wait(2m)
 

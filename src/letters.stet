@@ -28,6 +28,21 @@ pub fn about_one(item: Item) -> Letter {
   }
 }
 
+pub fn about_several(items: [Item]) -> Letter {
+  down = items.count(item => item.kind is :down(_, _))
+  Letter {
+    subject: "Peers: {down} down, {items.size - down} back",
+    text: items.map(item => line(item)).join("\n"),
+  }
+}
+
+fn line(item: Item) -> Text {
+  match item.kind {
+    :down(_, _) => "{item.peer} down at {item.down_at}"
+    :back(at) => "{item.peer} back at {at} after {whole_seconds(item.down_at, at)} s"
+  }
+}
+
 // An outage can end before the time that it began, if the clock was set back meanwhile.
 fn whole_seconds(down_at: Moment, back_at: Moment) -> Int {
   if back_at < down_at { 0 } else { (back_at - down_at).ms() / 1_000 }

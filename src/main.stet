@@ -62,6 +62,8 @@ fn add_routes(edit router: http.Router<Text>, outside: Outside) {
   alerts.add_routes(edit router)
   router.background(() => peers.run_timers())
   router.background(() => peers.recheck_deadlines())
+  router.background(() => alerts.run_timer())
+  router.background(() => alerts.recheck_timer())
   router.background(() => outbox.run(outside.collector))
   router.background(() => alerts.run(outside.relay, outside.addresses))
   router.background(() => alerts.run_for_earlier_build(outside.relay, outside.addresses))
@@ -101,6 +103,7 @@ fn main() {
     policy: policy.from_settings(),
     secret: tokens.Secret.random(),
     collector_wait: policy.collector_wait(),
+    mail_every: policy.mail_every(),
   }
 
   outside = Outside {

@@ -5,7 +5,9 @@ import ./scenes { Site, with_site }
 
 with scenarios
 
-const timings: List<Text> = ["SILENCE=2m", "FIRST_WAIT=1m", "MAX_WAIT=3m", "MAX_MISSES=2"]
+const timings: List<Text> = [
+  "SILENCE=2m", "FIRST_WAIT=1m", "MAX_WAIT=3m", "MAX_MISSES=2", "MAIL_EVERY=1ms",
+]
 
 type Name = oslo | lima
 type Minutes = Int where 1 <= it <= 4
@@ -120,8 +122,8 @@ fn expect_agreement(site: Site, name: Name, model: Model) {
 
   expect site.sent(name.name, "probe").size == model.probes
   expect site.sent(name.name, "challenge").size == model.challenges
-  expect site.mails().count(mail => mail.header("subject") == "Peer {name} is down") == model.mails
-  expect site.subjects().count(subject => subject == "Peer {name} is back") == model.recoveries
+  expect site.items().count(item => item == "{name} down") == model.mails
+  expect site.items().count(item => item == "{name} back") == model.recoveries
 }
 
 fn play(actions: [Action]) {

@@ -49,6 +49,6 @@ test "a board gets the changes that were saved" {
 test "an outage that was open counts as mailed, so its end is news" {
   with_old_site(site => {
     site.bring_alive("oslo")
-    expect becomes_true(5s, () => site.subjects().has("Peer oslo is back"))
+    expect becomes_true(2m, () => site.items().has("oslo back"))
   })
 }

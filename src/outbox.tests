@@ -98,8 +98,12 @@ test "every silent peer is reported, though the collector hangs" {
     set_peer("collector", :stall)
     _ = tasks.map_index(100, max_tasks: 32, number => site.keepalive("silent-{number}"))
     wait(2m)
-    expect site.mails().count(mail => mail.header("subject").starts_with("Peer silent-")) == 100
-    expect site.mails().size == 101  // The other is about the collector.
+    expect site.outages().size == 100
+    wait(1m)
+    expect site.items().sorted() == List.filled_by(100, number => "silent-{number} down").sorted()
+
+    // the collector's
+    expect site.subjects().count(subject => not subject.starts_with("Peer")) == 1
   })
 }
 

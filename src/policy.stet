@@ -19,6 +19,10 @@ pub fn collector_wait() -> Duration {
   in_range("COLLECTOR_WAIT", settings.duration("COLLECTOR_WAIT") else 1m)
 }
 
+pub fn mail_every() -> Duration {
+  in_range("MAIL_EVERY", settings.duration("MAIL_EVERY") else 1m)
+}
+
 // The store keeps time in milliseconds, and a deadline has to be a date that JSON can show.
 fn in_range(name: Literal, duration: Duration) -> Duration {
   if not 1ms <= duration <= 24h * 365 { fail settings.invalid(name, "it has to be 1ms to 365d") }

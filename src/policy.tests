@@ -31,6 +31,8 @@ test "a setting that makes no sense stops the server from starting" {
       "MAX_MISSES=0",
       "COLLECTOR_WAIT=0s",
       "COLLECTOR_WAIT=400d",
+      "MAIL_EVERY=0s",
+      "MAIL_EVERY=400d",
       "ON_CALL=nobody",
     )
     ended = run_command(bad)

@@ -107,3 +107,40 @@ pub fn Site.outages(self) -> List<Text> {
   listed = @admin.get("/outages")
   List.filled_by(listed.int_at("outages.size"), at => listed.text_at("outages.{at}.peer"))
 }
+
+// Each item that has been mailed, oldest first, as in "oslo down" or "oslo back".
+pub fn Site.items(self) -> List<Text> { @mails().flat_map(mail => items_in(mail)) }
+
+pub fn items_in(mail: Reply) -> List<Text> {
+  subject = mail.header("subject")
+  if subject.strip_prefix("Peer ") is some(one) { return [one.replace(" is ", " ")] }
+  if not subject.starts_with("Peers: ") { return [] }
+  mail.body.trim().lines().map(line => Text(line.cut_text(" at ").0))
+}
+
+const scene_start = Moment.from_ms(1_803_891_600_000)  // 2027-03-01T09:00:00Z
+
+// A time on a test's own clock, whose zero is ten minutes into the scene.
+pub fn clock(minutes: Int, seconds: Int = 0) -> Moment {
+  scene_start + (10 + minutes) * 1m + seconds * 1s
+}
+
+pub fn wait_until(time: Moment) {
+  left = time - Moment.from_ms(checkpoint().at)
+  expect left >= 0s
+  scenarios.wait(left)
+}
+
+// Adds a peer that stays silent, so that with the default settings it goes down just after `time`.
+pub fn Site.go_down_at(self, peer: Str, time: Moment) {
+  wait_until(time - 80s)
+  @keepalive(peer)
+}
+
+// Expects just these mails so far, each within a second after its time.
+pub fn Site.expect_mails(self, expected: [(Str, Moment)]) {
+  expect @subjects() == expected.map(((subject, _)) => Text(subject))
+  for at, call in @since.outgoing_calls("MAIL") {
+    expect 0s <= scene_start + call.at * 1ms - expected[at].1 < 1s
+  }
+}

@@ -191,6 +191,10 @@ pub State is saved_state.Stored {
     kept_is_true = tx.keeps_rule("an item is added once, and kept until it's in a mail", is_true)
     proved require kept_is_true
 
+    is_paced = is_paced_by(given.mail_every, before.news, news, tx.now)
+    kept_is_paced = tx.keeps_rule("news is gathered for MAIL_EVERY, and no longer", is_paced)
+    proved require kept_is_paced
+
     // A proof can't see into the queues, so these three are only checked. The claims on
     // `peers.apply` and `outbox.count_try` prove that they add those jobs.
     sent = peers.all_changes(before.peers, (name, was, is_now) => {
@@ -214,6 +218,24 @@ pub State is saved_state.Stored {
       message: "The board has no room for another peer.",
     )
   }
+}
+
+fn is_paced_by(mail_every: Duration, before: News, news: News, now: Moment) -> Bool {
+  raises_fairly = if news.raised == before.raised {
+    news.last_raised_at == before.last_raised_at
+  } else {
+    before.raised < news.raised <= news.latest
+      and news.last_raised_at == now
+      and not (before.last_raised_at is some(earlier) and earlier <= now < earlier + mail_every)
+  }
+
+  is_as_before =
+    (news.latest, news.raised, news.due()) == (before.latest, before.raised, before.due())
+  waits_fairly = news.last_raised_at is some(last)
+    and last <= now < last + mail_every
+    and news.due() == last + mail_every
+
+  raises_fairly and (is_as_before or news.latest <= news.raised or waits_fairly)
 }
 
 fn as_shown(stored: Peer?) -> What {

@@ -5,8 +5,12 @@ import ./peers
 import ./tokens
 import ./tracking { Tracking }
 
-with settings.Given =
-  settings.give(Tracking { policy: Policy {}, secret: tokens.Secret.random(), collector_wait: 1m })
+with settings.Given = settings.give(Tracking {
+  policy: Policy {},
+  secret: tokens.Secret.random(),
+  collector_wait: 1m,
+  mail_every: 1m,
+})
 
 test "a peer's name is short and plain" {
   expect PeerName.of(each("a", "7", "oslo-1.eu_west", "fd00::1", "a".repeat(64))) is not none
@@ -205,7 +209,7 @@ test "a peer can't go down without its probe and its mail" {
 
   unqueued = broken_by_last_miss(true, (news, _) => {
     news.add(down_item("oslo"))
-    news.mark_raised()
+    news.mark_raised(Moment.epoch())
   })
 
   expect unqueued == "an item that's raised has mail waiting"
@@ -222,6 +226,23 @@ test "an item isn't repeated, made up or dropped" {
   expect broken_by(before, state => state.news.add(down_item("oslo"))) == not_once
   before.news.add(down_item("oslo"))
   expect broken_by(before, state => state.news = News()) == not_once
+}
+
+const not_paced = "news is gathered for MAIL_EVERY, and no longer"
+
+// Changes the news when one item is gathered, that long after the last mail.
+fn broken_after_mail(ago: Duration, change: fn(edit News)) -> Text? {
+  var before = State {}
+  before.news.mark_raised(Moment.epoch() - ago)
+  before.news.add(down_item("oslo"))
+  broken_by(before, state => change(edit state.news))
+}
+
+test "gathered news is neither mailed early nor left waiting" {
+  expect broken_after_mail(59s, news => news.set_due(Moment.epoch() + 1s)) is none
+  expect broken_after_mail(59s, news => news.mark_raised(Moment.epoch())) == not_paced
+  expect broken_after_mail(each(59s, 1m), news => news.set_due(Moment.epoch() + 2s)) == not_paced
+  expect broken_by_last_miss(true, (news, _) => news.add(down_item("oslo"))) == not_paced
 }
 
 test "a peer can't come back from an outage unannounced" {

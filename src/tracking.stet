@@ -3,6 +3,11 @@ import settings
 import ./liveness { Policy }
 import ./tokens
 
-pub data Tracking { policy: Policy, secret: tokens.Secret, collector_wait: Duration }
+pub data Tracking {
+  policy: Policy,
+  secret: tokens.Secret,
+  collector_wait: Duration,
+  mail_every: Duration,
+}
 
 pub fn get() -> Frozen<Tracking> { settings.Given<Tracking>.get() }
