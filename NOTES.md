@@ -30,6 +30,8 @@ None.
 - `MAIL_EVERY` runs from when a mail is raised, whether or not the relay takes it, and goes by the machine's clock and the present setting. If the clock is set back to before the last mail, the next doesn't wait. What's already gathered follows either change within about 10 seconds.
 - Mails that are waiting together may reach the relay in any order, so go by the times in them. An outage's length is given as 0 if the clock was set back to before it began.
 - An outage that begins while its peer is quiet is held back, and becomes an item if it's still going on when the quiet runs out or is ended. Quiet holds back nothing else. Removing the peer drops both.
+- A quiet runs out at its `until` by the machine's clock, so setting that back makes it last longer. Its event's `at` is when the board ended it, which is later if the board was stopped.
+- A removal that drops a quiet sends boards only `removed`. A `DELETE` of a quiet is logged even if there was none, and a quiet's reason is never logged.
 - A new peer's first keepalive adds it as half-open, so removing a peer and adding it again is no way around the challenge.
 - An alive peer isn't challenged while its keepalives keep coming.
 - A relay on this machine with no login is sent mail without TLS, and needs no setting for it. If it insists on STARTTLS, `GET /mail` shows its refusals.
@@ -51,7 +53,7 @@ None.
 - `COLLECTOR_WAIT` goes by the machine's clock. Setting that back to before the first failed try begins the count again.
 - Mail is tried until the relay takes it, even if the peer has since recovered or been removed, and there's no limit on how many may wait. A crash can make it arrive twice.
 - An operator may have 100 boards open, and one more gets 429. An idle board is sent a comment line every 15 seconds.
-- The history keeps the last 100,000 changes, for all the peers together. A board that reconnects gets a snapshot if its last change is no longer among them.
+- The history keeps the last 100,000 changes of status or quiet, for all the peers together. A board that reconnects gets a snapshot if its last change is no longer among them.
 - Deadlines go by the machine's clock, so setting it forward ends the waits that it skips. If setting it back, or lowering a setting, leaves a deadline further off than a new one could be, it's brought in within about 10 seconds: to `SILENCE` for an alive peer, and for any other to five minutes plus its wait, up to `MAX_WAIT`.
 - While the disk is full or failing, no change can be saved, so the board goes on showing the last statuses that were, and raises no new mail.
 - Any operator may remove a peer. A collector's key works until it's revoked, and may report on any peer.

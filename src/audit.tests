@@ -44,6 +44,10 @@ test "each change by an operator leaves one line that says who did what, and to 
     key = site.admin.post("/keys", `{"label":"spare","password":"admin password"}`)
     expect site.admin.delete("/keys/{key.text_at("id")}").status() == 204
     site.keepalive("oslo")
+    expect logged_in("ann").put("/peers/oslo/quiet", `{"seconds":60,"reason":"work"}`).status()
+      == 200
+    expect site.end_quiet("oslo").status() == 204
+    expect logged_in("ann").delete("/peers/oslo/quiet").status() == 204
     expect logged_in("ann").delete("/peers/oslo").status() == 204
     expect logged_in("ann").post("/logout", "").status() == 204
     expect logged_in("ann")
@@ -56,6 +60,9 @@ test "each change by an operator leaves one line that says who did what, and to 
       "{admin} added operator {ann} named ann",
       "{admin} added key {key.text_at("id")}",
       "{admin} removed key {key.text_at("id")}",
+      "{ann} made peer oslo quiet",
+      "{admin} ended any quiet of peer oslo",
+      "{ann} ended any quiet of peer oslo",
       "{ann} removed peer oslo",
       "{ann} logged out",
       "{ann} changed the password of operator {ann} named ann",

@@ -6,6 +6,7 @@ import server/slots
 import server/verbs { Verbs }
 import ./history { Change, History }
 import ./liveness { Status }
+import ./quiet { Quiet }
 import ./state { State, database }
 
 const batch_size = 100
@@ -85,6 +86,9 @@ spec fn are_changes(events: [Event], history: History, last: Int) -> Bool {
 data ChangeView { peer: Text, status: Status, at: Moment, down_since: Moment? }
 ChangeView is Json { writes_null = true }
 
+data QuietView { peer: Text, quiet: Quiet?, at: Moment }
+QuietView is Json { writes_null = true }
+
 data RemovalView is Json { peer: Text, at: Moment }
 
 fn change_event(number: Int, change: Change) -> Event {
@@ -93,12 +97,13 @@ fn change_event(number: Int, change: Change) -> Event {
     :became(status, down_since) =>
       ("change", json.encode(ChangeView { peer, status, at, down_since }))
     :removed => ("removed", json.encode(RemovalView { peer, at }))
+    :quiet(quiet) => ("quiet", json.encode(QuietView { peer, quiet, at }))
   }
 
   Event { name, id: event_id(number, change), data }
 }
 
-data PeerStatus { peer: Text, status: Status, down_since: Moment? }
+data PeerStatus { peer: Text, status: Status, down_since: Moment?, quiet: Quiet? }
 PeerStatus is Json { writes_null = true }
 
 data Snapshot is Json { peers: List<PeerStatus> }
@@ -107,8 +112,9 @@ data Snapshot is Json { peers: List<PeerStatus> }
 fn snapshot_event(state: State) -> Event {
   var peers = List<PeerStatus>()
   for row in state.peers.all() {
-    peer = row.value()
-    peers.push(PeerStatus { peer: row.key(), status: peer.status(), down_since: peer.down_since })
+    (name, peer) = (row.key(), row.value())
+    quiet = state.quiet_of(name)
+    peers.push(PeerStatus { peer: name, status: peer.status(), down_since: peer.down_since, quiet })
   }
 
   latest = state.history.latest

@@ -12,7 +12,8 @@ test "a board begins with every peer, and then gets each change" with scenarios 
     board = site.admin.stream("/board")
     snapshot = board.next(1s)
     expect snapshot.header("event") == "snapshot"
-    expect snapshot.body == `{"peers":[{"peer":"oslo","status":"alive","down_since":null}]}`
+    expect snapshot.body
+      == `{"peers":[{"peer":"oslo","status":"alive","down_since":null,"quiet":null}]}`
 
     wait(190s)
     site.bring_alive("oslo")

@@ -1,9 +1,10 @@
-// The latest changes of every peer's status, numbered in the order that they happened. Boards read
-// these and not the peers' rows, where they would miss a status that didn't last.
+// The latest changes of every peer's status and quiet, numbered in the order that they happened.
+// Boards read these and not the peers' rows, where they would miss a status that didn't last.
 import server/store
 import ./liveness { Peer, Status }
+import ./quiet { Quiet }
 
-pub type What = became(Status, down_since: Moment?) | removed
+pub type What = became(Status, down_since: Moment?) | removed | quiet(Quiet?)
 
 pub data Change { peer: Text, what: What, at: Moment }
 

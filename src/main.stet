@@ -25,6 +25,7 @@ import ./outbox
 import ./peers
 import ./policy
 import ./privacy
+import ./quiet
 import ./state { State, database }
 import ./tokens
 import ./tracking { Tracking }
@@ -62,6 +63,7 @@ fn add_routes(edit router: http.Router<Text>, outside: Outside) {
   alerts.add_routes(edit router)
   router.background(() => peers.run_timers())
   router.background(() => peers.recheck_deadlines())
+  router.background(() => quiet.run_timers())
   router.background(() => alerts.run_timer())
   router.background(() => alerts.recheck_timer())
   router.background(() => outbox.run(outside.collector))

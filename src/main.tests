@@ -74,6 +74,7 @@ fn set_up(name: Str) -> Customer {
   site = Site { admin, collector: scenes.new_collector(admin), since: checkpoint() }
   site.bring_alive("{name}-peer")
   site.answer_probe("{name}-peer")
+  site.make_quiet("{name}-peer", 600)
   Customer {
     people: [admin, operator, site.collector],
     refused: [

@@ -12,6 +12,7 @@ import ./liveness { Event, Peer, Policy, Step, Token }
 import ./news { Item }
 import ./outbox
 import ./peer_rules
+import ./quiet
 import ./state { State, database }
 import ./tracking
 
@@ -34,6 +35,7 @@ pub fn apply(edit state: State, edit tx: Tx, name: Str, event: Event) -> Peer {
   fresh = given.secret.token(name, state.challenges_issued)
   before = state.peers.get(name)
   step = step_for(before, event, tx.now, given.policy, fresh)
+  quiet.end_if_run_out(edit state, edit tx, name)
   state.put_peer(name, step.peer)
   if before?.status() != step.peer.status() {
     state.history.add(Change.of_status(name, step.peer, tx.now))
@@ -72,14 +74,19 @@ pub fn step_for(before: Peer?, event: Event, now: Moment, policy: Policy, fresh:
   liveness.step(peer, event, now, policy, fresh)
 }
 
-// Mail that's waiting is still sent, since the peer did go down.
+// News that's gathered or waiting is still sent, since the peer did go down.
 pub fn remove(edit state: State, edit tx: Tx, name: Str) {
-  if not callers.is_operator(tx) { fail error.forbidden() }
-  if not state.peers.has(name) { fail no_such_peer() }
+  check_operator_and_peer(state, tx, name)
+  quiet.end_if_run_out(edit state, edit tx, name)
   state.remove_peer(name)
   state.history.add(Change { peer: name, what: :removed, at: tx.now })
   outbox.cancel(edit tx, name)
   audit.record(edit tx, "removed peer {name}")
+}
+
+pub fn check_operator_and_peer(state: State, tx: Tx, name: Str) {
+  if not callers.is_operator(tx) { fail error.forbidden() }
+  if not state.peers.has(name) { fail no_such_peer() }
 }
 
 fn no_such_peer() -> error.Error { error.not_found("there's no such peer") }

@@ -6,6 +6,7 @@ import ./board
 import ./collector
 import ./liveness { Event, Peer, Policy, Token }
 import ./peers
+import ./quiet { Quiet }
 
 // The reply to a report, and what an operator is then shown of that peer.
 type Outcome = accepted(http.Response, board.PeerView) | refused(error.Error)
@@ -13,13 +14,14 @@ type Outcome = accepted(http.Response, board.PeerView) | refused(error.Error)
 fn outcome(
   name: Str,
   peer: Peer?,
+  quiet: Quiet?,
   event: Event,
   now: Moment,
   policy: Policy,
   fresh: Token,
 ) -> Outcome {
   step = peers.step_for(peer, event, now, policy, fresh) catch refusal { return :refused(refusal) }
-  :accepted(collector.receipt(name, step.peer), board.peer_view(name, step.peer))
+  :accepted(collector.receipt(name, step.peer), board.peer_view(name, step.peer, quiet))
 }
 
 // The two peers may hold different tokens, and be about to get different ones. Only an echo of one
@@ -28,6 +30,7 @@ pub fn no_reply_depends_on_a_token(
   name: Str,
   one: Peer?,
   other: Peer?,
+  quiet: Quiet?,
   event: Event,
   now: Moment,
   policy: Policy,
@@ -44,8 +47,8 @@ pub fn no_reply_depends_on_a_token(
     return proof_only(true)
   }
 
-  first = outcome(name, one, event, now, policy, fresh.0)
-  second = outcome(name, other, event, now, policy, fresh.1)
+  first = outcome(name, one, quiet, event, now, policy, fresh.0)
+  second = outcome(name, other, quiet, event, now, policy, fresh.1)
   proof_only(identical(first, second))
 }
 

@@ -68,6 +68,20 @@ pub fn Site.echo(self, peer: Str, token: Str) -> ignorable Reply {
   @collector.post("/echoes", json.object().put("peer", peer).put("token", token).finish())
 }
 
+pub fn Site.make_quiet(
+  self,
+  peer: Str,
+  seconds: Int,
+  reason: Str = "new router",
+) -> ignorable Reply {
+  @admin.put(
+    "/peers/{peer}/quiet",
+    json.object().put("seconds", seconds).put("reason", reason).finish(),
+  )
+}
+
+pub fn Site.end_quiet(self, peer: Str) -> ignorable Reply { @admin.delete("/peers/{peer}/quiet") }
+
 // The requests of one kind that the collector has been sent for a peer, oldest first.
 pub fn Site.sent(self, peer: Str, kind: Str) -> List<Reply> {
   @since.outgoing_calls("POST /send").map(call => last_as_reply([call])).filter(sent => {

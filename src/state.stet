@@ -10,6 +10,7 @@ import ./liveness { Peer }
 import ./news { News }
 import ./outbox
 import ./peer_rules
+import ./quiet { Quiet, Spell, SpellIndexes }
 import ./tracking
 
 // A name goes into paths, mail and the log, so it's kept to characters that are harmless there.
@@ -42,6 +43,7 @@ pub type State {
 
   pub readonly collector: Contact = :answering,
   pub news: News = News(),
+  pub quiets: store.Table<Text, Spell, store.InMemory, SpellIndexes> = store.Table(),
 }
 
 pub State is store.Tables
@@ -54,7 +56,10 @@ pub fn State.put_peer(edit self, name: Str, peer: Peer) { @peers.put(name, peer)
 pub fn State.remove_peer(edit self, name: Str) {
   @peers.remove(name)
   @echoes.forget(name)
+  @quiets.remove(name)
 }
+
+pub fn State.quiet_of(self, name: Str) -> Quiet? { @quiets.get(name)?.quiet }
 
 // main.stet proves that only `outbox.count_try` calls this, so the collector's reports don't count.
 pub fn State.set_collector(edit self, take contact: Contact) { @collector = contact }
@@ -67,7 +72,7 @@ pub State is saved_state.Stored {
 
   // These run after every change, whichever route or timer made it.
   fn rules(before: State, after: State, edit tx: saved_state.Tx) {
-    State { peers, history, echoes, challenges_issued, collector, news } = after
+    State { peers, history, echoes, challenges_issued, collector, news, quiets } = after
     given = tracking.get()
 
     revived_by_echo = peers.all_changes(before.peers, (name, was, is_now) => {
@@ -101,6 +106,25 @@ pub State is saved_state.Stored {
       by_right_caller,
     )
     proved require kept_by_right_caller
+
+    quieted_by_operator = quiets.all_changes(before.quiets, (name, was, is_now) => {
+      was?.quiet == is_now?.quiet
+        or (callers.is_operator(tx) and (is_now is none or peers.has(name)))
+        or (is_now is none and was is some(spell) and spell.quiet.until <= tx.now)
+    })
+
+    kept_quieted_by_operator =
+      tx.keeps_rule("only an operator sets a quiet, or ends one early", quieted_by_operator)
+    proved require kept_quieted_by_operator
+
+    quiet_is_dropped = peers.all_changes(before.peers, (name, _, is_now) => {
+      spell = quiets.get(name) else return true
+      is_now is not none and tx.now < spell.quiet.until
+    })
+
+    kept_quiet_is_dropped =
+      tx.keeps_rule("a quiet outlasts neither its time nor its peer", quiet_is_dropped)
+    proved require kept_quiet_is_dropped
 
     backs_off = peers.all_changes(before.peers, (_, was, is_now) => {
       peer_rules.backs_off(was, is_now else return true, tx.now, given.policy)
@@ -146,14 +170,21 @@ pub State is saved_state.Stored {
     kept_recorded = tx.keeps_rule("each change of status goes at the end of the history", recorded)
     proved require kept_recorded
 
+    quiet_recorded = quiets.all_changes(before.quiets, (name, was, is_now) => {
+      if was?.quiet == is_now?.quiet or not peers.has(name) { return true }
+      number = if is_now is none { before.history.latest + 1 } else { history.latest }
+      history.latest > before.history.latest
+        and history.changes.get(number)
+          == Change { peer: name, what: :quiet(is_now?.quiet), at: tx.now }
+    })
+
+    kept_quiet_recorded = tx.keeps_rule("each change of quiet goes in the history", quiet_recorded)
+    proved require kept_quiet_recorded
+
     // A row may leave the history, but it's never edited or put in among the others.
     truthful = history.changes.all_changes(before.history.changes, (number, was, is_now) => {
       change = is_now else return true
-      was is none
-        and number == history.latest
-        and number == before.history.latest + 1
-        and change.what == as_shown(peers.get(change.peer))
-        and before.peers.get(change.peer)?.status() != peers.get(change.peer)?.status()
+      was is none and has_just_happened(before, after, number, change, tx.now)
     })
 
     kept_truthful = tx.keeps_rule("the history gains only what has just happened", truthful)
@@ -236,6 +267,28 @@ fn is_paced_by(mail_every: Duration, before: News, news: News, now: Moment) -> B
     and news.due() == last + mail_every
 
   raises_fairly and (is_as_before or news.latest <= news.raised or waits_fairly)
+}
+
+// A change adds one row to the history, or two if it first ends a quiet that has run out.
+fn has_just_happened(
+  before: State,
+  after: State,
+  number: Int,
+  change: Change,
+  now: Moment,
+) -> Bool {
+  name = change.peer
+  is_first = number == before.history.latest + 1
+  is_last = number == after.history.latest and (is_first or number == before.history.latest + 2)
+  match change.what {
+    :quiet(none) => is_first
+      and before.quiet_of(name) is some(ended)
+      and (after.quiet_of(name) is none or ended.until <= now)
+    :quiet(some(quiet)) => is_last and after.quiet_of(name) == quiet
+    :became(_, _) | :removed => is_last
+      and change.what == as_shown(after.peers.get(name))
+      and before.peers.get(name)?.status() != after.peers.get(name)?.status()
+  }
 }
 
 fn as_shown(stored: Peer?) -> What {

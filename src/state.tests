@@ -2,6 +2,7 @@ import settings
 import ./liveness { Event, Policy }
 import ./news { Item }
 import ./peers
+import ./quiet
 import ./tokens
 import ./tracking { Tracking }
 
@@ -276,6 +277,64 @@ test "the history and the peers change together" {
   }
 
   expect broken_by(before, state => state.history.add(made_up))
+    == "the history gains only what has just happened"
+}
+
+fn quiet_for(time: Duration) -> Quiet { Quiet { until: Moment.epoch() + time, reason: "work" } }
+
+fn save_quiet(edit state: State, name: Str, wanted: Quiet?) {
+  if wanted is some(quiet) {
+    state.quiets.put(name, Spell { quiet })
+  } else {
+    state.quiets.remove(name)
+  }
+
+  state.history.add(Change { peer: name, what: :quiet(wanted), at: Moment.epoch() })
+}
+
+fn quiet_state(peer: Peer, left: Duration) -> State {
+  var state = state_with(peer)
+  save_quiet(edit state, "oslo", quiet_for(left))
+  state
+}
+
+test "only an operator sets a peer's quiet, or ends it early" {
+  refusal = "only an operator sets a quiet, or ends one early"
+  before = quiet_state(challenged(), 1s)
+  wanted = each(none, some(quiet_for(1h)))
+  expect broken_by(before, state => save_quiet(edit state, "oslo", wanted), by: "ann") is none
+  expect broken_by(before, state => save_quiet(edit state, "oslo", wanted), by: each("", "key:hub"))
+    == refusal
+  expect broken_by(before, state => save_quiet(edit state, "lima", quiet_for(1h)), by: "ann")
+    == refusal
+  expect broken_by(
+    quiet_state(challenged(), 0s),
+    state => save_quiet(edit state, "oslo", none),
+    by: "",
+  ) is none
+}
+
+test "a quiet outlasts neither its time nor its peer" {
+  refusal = "a quiet outlasts neither its time nor its peer"
+  expect broken_by(
+    quiet_state(challenged(), 1h),
+    state => remove_peer(edit state, "oslo"),
+    by: "ann",
+  ) == refusal
+  expect broken_by(quiet_state(challenged(), 0s), state => revive(edit state, "oslo", 7)) == refusal
+}
+
+test "the history and the quiets change together" {
+  expect broken_by(quiet_state(challenged(), 1h), state => state.quiets.remove("oslo"), by: "ann")
+    == "each change of quiet goes in the history"
+
+  made_up = Change {
+    peer: "oslo",
+    what: :quiet(each(none, some(quiet_for(1h)))),
+    at: Moment.epoch(),
+  }
+
+  expect broken_by(state_with(challenged()), state => state.history.add(made_up), by: "ann")
     == "the history gains only what has just happened"
 }
 
