@@ -30,6 +30,7 @@ None.
 - `MAIL_EVERY` runs from when a mail is raised, whether or not the relay takes it, and goes by the machine's clock and the present setting. If the clock is set back to before the last mail, the next doesn't wait. What's already gathered follows either change within about 10 seconds.
 - Mails that are waiting together may reach the relay in any order, so go by the times in them. An outage's length is given as 0 if the clock was set back to before it began.
 - An outage that begins while its peer is quiet is held back, and becomes an item if it's still going on when the quiet runs out or is ended. Quiet holds back nothing else. Removing the peer drops both.
+- The mail about an outage that was held back gives when it began, and the peer's last-heard time and misses as of the quiet's end.
 - A quiet runs out at its `until` by the machine's clock, so setting that back makes it last longer. Its event's `at` is when the board ended it, which is later if the board was stopped.
 - A removal that drops a quiet sends boards only `removed`. A `DELETE` of a quiet is logged even if there was none, and a quiet's reason is never logged.
 - A new peer's first keepalive adds it as half-open, so removing a peer and adding it again is no way around the challenge.

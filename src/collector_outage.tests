@@ -238,6 +238,7 @@ test "the mail about the collector waits for a relay that's away" {
 }
 
 test "the peers' failing mail doesn't crowd the collector's out of the list" {
+  set_time_limit(5m)
   with_site(site => {
     start(["MAIL_EVERY=1ms"])
     set_peer("collector", :status(503))

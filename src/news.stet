@@ -1,11 +1,17 @@
 // What the on-call operator is told about peers, numbered in the order that it became news. An item
 // stays here until the relay has taken its mail.
 import server/store
+import ./liveness { Peer }
 
 pub type Kind = down(last_heard: Moment, misses: Int) | back(at: Moment)
 
 // `down_at` is when the outage began.
 pub data Item { peer: Text, down_at: Moment, kind: Kind }
+
+pub fn Item.of_outage(name: Str, peer: Peer) -> Item {
+  down_at = peer.down_since else panic("the peer is in an outage")
+  Item { peer: name, down_at, kind: :down(peer.last_heard, peer.misses) }
+}
 
 pub data TimerIndexes { due: store.Due }
 

@@ -1,23 +1,11 @@
 // How one change may take a stored peer from `was` to `peer`. State.rules applies these to every
 // row. They don't call the state machine, so that a slip there can't change them too.
 import ./liveness { Message, Peer, Policy }
-import ./news { Item }
 
 // What the collector has to be sent, since the peer will be judged by its answer.
 pub fn message_owed(was: Peer?, peer: Peer) -> Message? {
   if not starts_wait(was, peer) { return none }
   if peer.phase is :half_open(token) { :challenge(token) } else { :probe }
-}
-
-// What the on-call operator has to be told. A removal is never news.
-pub fn news_owed(name: Str, was: Peer?, is_now: Peer?, now: Moment) -> Item? {
-  peer = try is_now
-  if was?.down_since is some(down_at) {
-    return if peer.phase is :alive { Item { peer: name, down_at, kind: :back(now) } } else { none }
-  }
-
-  if peer.phase is not :down { return none }
-  Item { peer: name, down_at: now, kind: :down(peer.last_heard, peer.misses) }
 }
 
 // Whether the change gives the peer a new probe or challenge to answer.

@@ -4,7 +4,6 @@ import tasks
 import server/jobs
 import server/rules
 import server/saved_state { Tx }
-import ./alerts
 import ./audit
 import ./callers
 import ./history { Change }
@@ -44,10 +43,9 @@ pub fn apply(edit state: State, edit tx: Tx, name: Str, event: Event) -> Peer {
   if step.message is some(:challenge(_)) { state.challenges_issued += 1 }
   if step.message is some(message) { outbox.add(edit tx, name, message) }
   if step.alerts {
-    item = Item { peer: name, down_at: tx.now, kind: :down(step.peer.last_heard, step.peer.misses) }
-    alerts.add(edit state.news, edit tx, item)
+    quiet.tell_or_hold(edit state, edit tx, Item.of_outage(name, step.peer))
   } else if before?.down_since is some(down_at) and step.peer.phase is :alive {
-    alerts.add(edit state.news, edit tx, Item { peer: name, down_at, kind: :back(tx.now) })
+    quiet.tell_or_hold(edit state, edit tx, Item { peer: name, down_at, kind: :back(tx.now) })
   }
 
   step.peer

@@ -4,15 +4,17 @@ import json { Json }
 import server/jobs
 import server/saved_state { Tx }
 import server/store
+import ./alerts
 import ./audit
 import ./history { Change }
+import ./news { Item }
 import ./peers
 import ./state { State, database }
 
 pub data Quiet is Json { until: Moment, reason: Text }
 
-// A peer's row in `State.quiets`.
-pub data Spell { quiet: Quiet }
+// A peer's row in `State.quiets`. `holds_outage` says that it's in an outage that isn't yet news.
+pub data Spell { quiet: Quiet, holds_outage: Bool = false }
 
 pub data SpellIndexes { ends: store.Due }
 
@@ -20,11 +22,12 @@ pub SpellIndexes is store.Indexes<Text, Spell> {
   fn add_keys(edit self, _name: Text, spell: Spell) { @ends.add(spell.quiet.until) }
 }
 
-// This replaces any quiet that the peer has.
+// This replaces any quiet that the peer has, and goes on holding what that did.
 pub fn set(edit state: State, edit tx: Tx, name: Str, quiet: Quiet) {
   peers.check_operator_and_peer(state, tx, name)
   end_if_run_out(edit state, edit tx, name)
-  state.quiets.put(name, Spell { quiet })
+  holds_outage = state.quiets.get(name)?.holds_outage == true
+  state.quiets.put(name, Spell { quiet, holds_outage })
   state.history.add(Change { peer: name, what: :quiet(quiet), at: tx.now })
   audit.record(edit tx, "made peer {name} quiet until {quiet.until}")
 }
@@ -43,9 +46,23 @@ pub fn end_if_run_out(edit state: State, edit tx: Tx, name: Str) {
 }
 
 fn end(edit state: State, edit tx: Tx, name: Str) {
-  if not state.quiets.has(name) { return }
+  spell = state.quiets.get(name) else return
   state.quiets.remove(name)
   state.history.add(Change { peer: name, what: :quiet(none), at: tx.now })
+  if spell.holds_outage {
+    peer = state.peers.get(name) else panic("a quiet goes with its peer")
+    alerts.add(edit state.news, edit tx, Item.of_outage(name, peer))
+  }
+}
+
+// Makes news of an outage's beginning or end, unless the peer has been quiet for all of it so far.
+pub fn tell_or_hold(edit state: State, edit tx: Tx, item: Item) {
+  begins = item.kind is :down(_, _)
+  if state.quiets.get(item.peer) is some(spell) and (begins or spell.holds_outage) {
+    state.quiets.put(item.peer, Spell { ..spell, holds_outage: begins })
+  } else {
+    alerts.add(edit state.news, edit tx, item)
+  }
 }
 
 pub fn run_timers() {

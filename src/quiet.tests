@@ -1,5 +1,5 @@
-import server/scenarios { Reply, anonymous, kill, set_disk_fault, start, wait }
-import ./scenes { clock, wait_until, with_site }
+import server/scenarios { OpenStream, Reply, anonymous, kill, set_disk_fault, start, wait }
+import ./scenes { Site, clock, wait_until, with_site }
 
 with scenarios
 
@@ -83,5 +83,154 @@ test "a quiet that has run out ends before the peer's next change, however late 
     events = site.admin.with_header("last-event-id", id).stream("/board").read_for(2m)
     expect events.map(event => words(event))
       == ["not quiet", if is_removed { "removed" } else { "quiet" }]
+  })
+}
+
+// oslo is alive when it's made quiet for ten minutes, and then falls silent and goes down at 4:00.
+fn fail_while_quiet(site: Site) -> OpenStream {
+  wait_until(clock(0, -5))
+  site.bring_alive("oslo")
+  board = site.admin.stream("/board")
+  expect board.next(1s).header("event") == "snapshot"
+  wait_until(clock(0))
+  site.make_quiet("oslo", 600)
+  for seconds in [20, 40, 55] {
+    wait_until(clock(0, seconds))
+    site.keepalive("oslo")
+  }
+
+  wait_until(clock(3, 59))
+  expect site.outages().is_empty()
+  wait_until(clock(4, 1))
+  board
+}
+
+test "an outage that begins and ends in a quiet is shown, and never mailed" {
+  with_site(site => {
+    board = fail_while_quiet(site)
+    wait_until(clock(8))
+    site.bring_alive("oslo")
+    for round in 1..=9 {
+      wait_until(clock(8, 20 * round))
+      site.keepalive("oslo")
+    }
+
+    events = board.read_for(1s)
+    expect events.map(event => words(event))
+      == ["quiet", "suspect", "down", "half-open", "alive", "not quiet"]
+    expect events[5].text_at("at").starts_with("2027-03-01T09:20:00")
+
+    again = site.admin.with_header("last-event-id", events[0].header("id")).stream("/board")
+    expect again.read_for(1s).map(event => event.body) == events[1..].map(event => event.body)
+    expect site.mails().is_empty() and site.admin.get("/mail").int_at("gathered") == 0
+  })
+}
+
+type Ending = runs_out | deleted | extended | while_stopped
+
+test "an outage that outlasts its quiet is mailed as the quiet ends" {
+  with_site(site => {
+    _ = fail_while_quiet(site)
+    listed = site.admin.get("/outages")
+    expect listed.text_at("outages.0.quiet.reason") == "new router"
+    expect site.admin.get("/mail").body == `{"waiting":0,"failing":[],"gathered":0}`
+
+    mailed_at = match each(Ending.all) {
+      :runs_out => clock(10)
+      :deleted => {
+        wait_until(clock(6))
+        site.end_quiet("oslo")
+        clock(6)
+      }
+      :extended => {
+        wait_until(clock(9))
+        site.make_quiet("oslo", 600)
+        clock(19)
+      }
+      :while_stopped => {
+        wait_until(clock(9))
+        kill()
+        wait_until(clock(30))
+        start([])
+        clock(30)
+      }
+    }
+
+    wait_until(mailed_at + 5s)
+    wait(15m)
+    site.expect_mails([("Peer oslo is down", mailed_at)])
+    expect site.mails()[0].contains("declared down at 2027-03-01T09:14:00")
+  })
+}
+
+test "quiet holds back neither a gathered item nor the end of an outage that was news" {
+  with_site(site => {
+    site.go_down_at("oslo", clock(0))
+    site.go_down_at("bergen", clock(0, 10))
+    wait_until(clock(0, 20))
+    for peer in ["oslo", "bergen"] { site.make_quiet(peer, 600) }
+    wait_until(clock(3))
+    site.bring_alive("oslo")
+    for _ in 0..30 {
+      wait(20s)
+      site.keepalive("oslo")
+    }
+
+    site.expect_mails([
+      ("Peer oslo is down", clock(0)),
+      ("Peer bergen is down", clock(1)),
+      ("Peer oslo is back", clock(3)),
+    ])
+  })
+}
+
+test "removing a peer drops its quiet, and the outage that was held back" {
+  with_site(site => {
+    site.keepalive("oslo")
+    site.make_quiet("oslo", 3_600)
+    wait_until(clock(0))
+    expect site.outages() == ["oslo"] and site.admin.delete("/peers/oslo").status() == 204
+
+    comes_back = each(true, false)
+    if comes_back {
+      site.keepalive("oslo")
+      shown = site.admin.get("/peers/oslo")
+      expect shown.json_at("quiet") == "null" and shown.json_at("down_since") == "null"
+    }
+
+    wait(2m)
+    wait(1h)
+    if comes_back {
+      site.expect_mails([("Peer oslo is down", clock(1, 20))])
+    } else {
+      site.expect_mails([])
+    }
+  })
+}
+
+type Next = echo | removal | new_quiet
+
+test "an outage that outlasts its quiet is mailed, whatever comes before a late timer" {
+  with_site(site => {
+    site.keepalive("oslo")
+    site.make_quiet("oslo", 120)
+    wait(90s)
+    start(["FIRST_WAIT=1h", "MAX_WAIT=1h", "SILENCE=1h"])
+    token = site.get_challenged("oslo")
+    set_disk_fault(:full)
+    wait(10m)
+    set_disk_fault(:ok)
+    expect site.admin.get("/peers/oslo").json_at("quiet") != "null"
+
+    next = each(Next.all)
+    _ = match next {
+      :echo => site.echo("oslo", token)
+      :removal => site.admin.delete("/peers/oslo")
+      :new_quiet => site.make_quiet("oslo", 600)
+    }
+
+    wait(3m)
+    expect site.items().join(", ")
+      == if next is :echo { "oslo down, oslo back" } else { "oslo down" }
   })
 }

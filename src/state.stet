@@ -8,6 +8,7 @@ import ./echoes { Echoes }
 import ./history { Change, History, What }
 import ./liveness { Peer }
 import ./news { News }
+import ./news_rules
 import ./outbox
 import ./peer_rules
 import ./quiet { Quiet, Spell, SpellIndexes }
@@ -202,27 +203,28 @@ pub State is saved_state.Stored {
       proved require if before.history.is_complete() { history.is_complete() }
     }
 
-    told = peers.all_changes(before.peers, (name, was, is_now) => {
-      owed = peer_rules.news_owed(name, was, is_now, tx.now) else return true
-      news.latest > before.news.latest and news.items.get(news.latest) == owed
-    })
-
+    told =
+      peers.all_changes(before.peers, (name, _, _) => news_rules.tells(before, after, name, tx.now))
     kept_told = tx.keeps_rule("an outage's beginning and its end are news", told)
     proved require kept_told
 
+    holds = quiets.all_changes(
+      before.quiets,
+      (name, _, _) => news_rules.holds_fairly(before, after, name, tx.now),
+    )
+    kept_holds =
+      tx.keeps_rule("an outage is held back for just as long as its peer is quiet", holds)
+    proved require kept_holds
+
     is_true = news.items.all_changes(before.news.items, (number, was, is_now) => {
       item = is_now else return number <= before.news.raised
-      (earlier, peer) = (before.peers.get(item.peer), peers.get(item.peer))
-      was is none
-        and number == news.latest
-        and number == before.news.latest + 1
-        and peer_rules.news_owed(item.peer, earlier, peer, tx.now) == item
+      was is none and news_rules.is_owed(before, after, number, item, tx.now)
     })
 
     kept_is_true = tx.keeps_rule("an item is added once, and kept until it's in a mail", is_true)
     proved require kept_is_true
 
-    is_paced = is_paced_by(given.mail_every, before.news, news, tx.now)
+    is_paced = news_rules.is_paced_by(given.mail_every, before.news, news, tx.now)
     kept_is_paced = tx.keeps_rule("news is gathered for MAIL_EVERY, and no longer", is_paced)
     proved require kept_is_paced
 
@@ -249,24 +251,6 @@ pub State is saved_state.Stored {
       message: "The board has no room for another peer.",
     )
   }
-}
-
-fn is_paced_by(mail_every: Duration, before: News, news: News, now: Moment) -> Bool {
-  raises_fairly = if news.raised == before.raised {
-    news.last_raised_at == before.last_raised_at
-  } else {
-    before.raised < news.raised <= news.latest
-      and news.last_raised_at == now
-      and not (before.last_raised_at is some(earlier) and earlier <= now < earlier + mail_every)
-  }
-
-  is_as_before =
-    (news.latest, news.raised, news.due()) == (before.latest, before.raised, before.due())
-  waits_fairly = news.last_raised_at is some(last)
-    and last <= now < last + mail_every
-    and news.due() == last + mail_every
-
-  raises_fairly and (is_as_before or news.latest <= news.raised or waits_fairly)
 }
 
 // A change adds one row to the history, or two if it first ends a quiet that has run out.

@@ -324,6 +324,34 @@ test "a quiet outlasts neither its time nor its peer" {
   expect broken_by(quiet_state(challenged(), 0s), state => revive(edit state, "oslo", 7)) == refusal
 }
 
+const not_held = "an outage is held back for just as long as its peer is quiet"
+
+fn set_held(edit state: State, holds_outage: Bool) {
+  _ = state.quiets.update("oslo", spell => { spell.holds_outage = holds_outage })
+}
+
+test "an outage is held back if it begins while its peer is quiet, and not otherwise" {
+  (holds, tells) = (each(true, false), each(true, false))
+  broken = broken_with_jobs(quiet_state(failing(), 1h), (state, tx) => {
+    save(edit state, "oslo", gone_down())
+    outbox.add(edit tx, "oslo", :probe)
+    set_held(edit state, holds)
+    if tells { alerts.add(edit state.news, edit tx, down_item("oslo")) }
+  })
+
+  expect broken
+    == if not holds { some(Text(not_told)) } else if tells { some(Text(not_once)) } else { none }
+  expect broken_by(quiet_state(gone_down(), 1h), state => set_held(edit state, true)) == not_held
+}
+
+test "an outage that's held back is neither forgotten nor held past its quiet" {
+  var before = quiet_state(gone_down(), each(0s, 1h))
+  set_held(edit before, true)
+  expect broken_by(before, state => set_held(edit state, false)) == not_held
+  expect broken_by(before, state => save_quiet(edit state, "oslo", none), by: "ann") == not_held
+  expect broken_by(before, state => state.news.add(down_item("oslo"))) == not_once
+}
+
 test "the history and the quiets change together" {
   expect broken_by(quiet_state(challenged(), 1h), state => state.quiets.remove("oslo"), by: "ann")
     == "each change of quiet goes in the history"
