@@ -40,6 +40,51 @@ test "whatever fails, an acknowledged echo is kept, and a wrong one revives nobo
   })
 }
 
+// A mail that's sent again has the same id, and isn't a second one.
+fn items_of_distinct_mails(site: Site) -> List<Text> {
+  var mails = site.mails().sorted_by(mail => mail.header("message-id"))
+  mails.dedup_by(mail => mail.header("message-id"))
+  mails.flat_map(mail => scenes.items_in(mail)).sorted()
+}
+
+test "whatever fails, each item is in one mail, whether it's sent at once, gathered or held back" {
+  set_time_limit(5m)
+  with_site(site => {
+    start(["FIRST_WAIT=2s", "MAX_MISSES=1", "MAIL_EVERY=2s", scenes.relay_login])
+    for peer in ["alta", "bergen", "lima", "oslo"] { site.keepalive(peer) }
+    site.make_quiet("lima", 3)
+    site.make_quiet("oslo", 604_800)
+    wait(1s)
+    simulate(() => wait(4s))
+
+    expect becomes_true(20m, () => items_of_distinct_mails(site).size >= 3)
+    wait(1m)
+    expect items_of_distinct_mails(site) == ["alta down", "bergen down", "lima down"]
+  })
+}
+
+test "however operators, an echo and a quiet's end fall together, a recovery follows its outage" {
+  set_time_limit(5m)
+  with_site(site => {
+    start(["FIRST_WAIT=2s", "MAX_MISSES=1", "MAIL_EVERY=1s"])
+    site.keepalive("oslo")
+    site.make_quiet("oslo", 600)
+    wait(3s)
+    token = site.get_challenged("oslo")
+    id = site.snapshot().header("id")
+    _ = simulate(only: [], () => tasks.map_index(4, at => match at {
+      0 => site.echo("oslo", token)
+      1 => site.make_quiet("oslo", 600)
+      else => site.end_quiet("oslo")
+    }))
+
+    events = site.admin.with_header("last-event-id", id).stream("/board").read_for(5s)
+    first = events.map(event => scenes.words(event)).first_where(word => word != "quiet")
+    expect site.status("oslo") == "alive"
+    expect site.items().join(", ") == if first == "alive" { "" } else { "oslo down, oslo back" }
+  })
+}
+
 test "the health check fails while a full disk keeps a dead peer alive" {
   with_site(site => {
     site.bring_alive("oslo")

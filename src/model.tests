@@ -1,12 +1,12 @@
 // Runs generated reports on the server and on a plain model of SPEC.md and NOTES.md. The model
 // shares no code with the server, and counts time in whole minutes.
 import server/scenarios { kill, start, wait }
-import ./scenes { Site, with_site }
+import ./scenes { Site, with_site, words }
 
 with scenarios
 
 const timings: List<Text> = [
-  "SILENCE=2m", "FIRST_WAIT=1m", "MAX_WAIT=3m", "MAX_MISSES=2", "MAIL_EVERY=1ms",
+  "SILENCE=2m", "FIRST_WAIT=1m", "MAX_WAIT=3m", "MAX_MISSES=2", "MAIL_EVERY=150s",
 ]
 
 type Name = oslo | lima
@@ -18,6 +18,8 @@ type Action =
   | echo_latest(Name)
   | echo_earlier(Name)
   | remove(Name)
+  | make_quiet(Name, Minutes)
+  | end_quiet(Name)
   | pass(Minutes)
   | crash
 
@@ -28,11 +30,12 @@ type Model {
   minutes_left: Int = 0,
   wait: Int = 0,
   misses: Int = 0,
+  is_in_outage: Bool = false,
   is_reported: Bool = false,
+  quiet_minutes: Int = 0,  // A quiet runs out halfway through its last minute.
   probes: Int = 0,
   challenges: Int = 0,
-  mails: Int = 0,
-  recoveries: Int = 0,
+  news: List<Text> = [],
   shown: List<Text> = [],
 }
 
@@ -41,11 +44,29 @@ fn Model.enter(edit self, status: Str, wait: Int) {
   @status = status
   @wait = wait
   @minutes_left = wait
-  if status == "alive" and @is_reported { @recoveries += 1 }
+  if status == "alive" and @is_reported { @news.push("back") }
+  if status == "removed" { @quiet_minutes = 0 }
+  if status == "down" { @is_in_outage = true }
   if status is "alive" | "removed" {
     @misses = 0
+    @is_in_outage = false
     @is_reported = false
   }
+
+  @report()
+}
+
+fn Model.report(edit self) {
+  if @is_in_outage and not @is_reported and @quiet_minutes == 0 {
+    @is_reported = true
+    @news.push("down")
+  }
+}
+
+fn Model.end_quiet(edit self) {
+  if @quiet_minutes > 0 { @shown.push("not quiet") }
+  @quiet_minutes = 0
+  @report()
 }
 
 fn Model.challenge(edit self) {
@@ -54,16 +75,13 @@ fn Model.challenge(edit self) {
 }
 
 fn Model.pass_minute(edit self) {
+  if @quiet_minutes > 1 { @quiet_minutes -= 1 } else { @end_quiet() }
   @minutes_left -= 1
   if @status == "removed" or @minutes_left > 0 { return }
   @probes += 1
   if @status != "alive" { @misses += 1 }
   wait = if @status is "suspect" | "down" { min(2 * @wait, 3) } else { 1 }
   @enter(if @misses >= 2 { "down" } else { "suspect" }, wait)
-  if @status == "down" and not @is_reported {
-    @is_reported = true
-    @mails += 1
-  }
 }
 
 // Echoes the challenge that's `back` from the peer's latest, if it has had that many.
@@ -97,6 +115,21 @@ fn act(site: Site, edit models: [Model], action: Action) {
         == if model.status == "removed" { 404 } else { 204 }
       model.enter("removed", 0)
     }
+    :make_quiet(name, minutes) => {
+      edit model = models[Int(name)]
+      is_known = model.status != "removed"
+      expect site.make_quiet(name.name, minutes * 60 - 30).status()
+        == if is_known { 200 } else { 404 }
+      if is_known {
+        model.quiet_minutes = minutes
+        model.shown.push("quiet")
+      }
+    }
+    :end_quiet(name) => {
+      edit model = models[Int(name)]
+      expect site.end_quiet(name.name).status() == if model.status == "removed" { 404 } else { 204 }
+      model.end_quiet()
+    }
     :pass(minutes) => {
       wait(minutes * 1m)
       for _ in 0..minutes {
@@ -118,12 +151,28 @@ fn expect_agreement(site: Site, name: Name, model: Model) {
     expect reply.status() == 404
   } else {
     expect reply.text_at("status") == model.status and reply.int_at("misses") == model.misses
+    expect (reply.json_at("down_since") != "null") == model.is_in_outage
+    expect (reply.json_at("quiet") != "null") == (model.quiet_minutes > 0)
   }
 
   expect site.sent(name.name, "probe").size == model.probes
   expect site.sent(name.name, "challenge").size == model.challenges
-  expect site.items().count(item => item == "{name} down") == model.mails
-  expect site.items().count(item => item == "{name} back") == model.recoveries
+  expect site.outages().has(name.name) == model.is_in_outage
+
+  mailed = site.items().filter_map(item => item.strip_prefix("{name} ").map(word => Text(word)))
+  expect mailed == model.news.first_items(mailed.size)
+}
+
+// Mails are MAIL_EVERY apart, and whatever isn't in one is gathered behind a recent one.
+fn expect_pacing(site: Site, models: [Model]) {
+  gathered = site.admin.get("/mail").int_at("gathered")
+  expect site.items().size + gathered == models.sum(model => model.news.size)
+
+  times = site.mail_times()
+  for at in 1..times.size { expect times[at] - times[at - 1] > 149.9s }
+  if gathered > 0 {
+    expect times.last() is some(last) and scenes.now() - last < 150s
+  }
 }
 
 fn play(actions: [Action]) {
@@ -137,14 +186,12 @@ fn play(actions: [Action]) {
     for action in actions {
       act(site, edit models, action)
       for name in Name.all { expect_agreement(site, name, models[Int(name)]) }
+      expect_pacing(site, models)
     }
 
     events = site.admin.with_header("last-event-id", first_id).stream("/board").read_for(1s)
     for name in Name.all {
-      shown = events.filter(event => event.text_at("peer") == name.name).map(event => {
-        if event.header("event") == "removed" { Text("removed") } else { event.text_at("status") }
-      })
-
+      shown = events.filter(event => event.text_at("peer") == name.name).map(event => words(event))
       expect shown == models[Int(name)].shown
     }
   })
@@ -179,5 +226,33 @@ test "the server agrees with the model through two outages and a removal" {
     :echo_latest(:oslo),
     :keepalive(:oslo),
     :pass(2),
+  ])
+}
+
+test "the server agrees with the model through outages in and out of quiet" {
+  play([
+    :make_quiet(:oslo, 4),
+    :keepalive(:lima),
+    :pass(2),
+    :make_quiet(:lima, 2),
+    :keepalive(:oslo),
+    :echo_latest(:oslo),
+    :keepalive(:lima),
+    :echo_latest(:lima),
+    :make_quiet(:oslo, 4),
+    :pass(3),
+    :make_quiet(:oslo, 3),
+    :crash,
+    :pass(2),
+    :make_quiet(:oslo, 2),
+    :pass(2),
+    :keepalive(:oslo),
+    :echo_latest(:oslo),
+    :remove(:lima),
+    :keepalive(:lima),
+    :make_quiet(:lima, 4),
+    :pass(3),
+    :end_quiet(:lima),
+    :pass(4),
   ])
 }

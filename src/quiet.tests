@@ -1,16 +1,7 @@
-import server/scenarios { OpenStream, Reply, anonymous, kill, set_disk_fault, start, wait }
-import ./scenes { Site, clock, wait_until, with_site }
+import server/scenarios { OpenStream, anonymous, kill, set_disk_fault, start, wait }
+import ./scenes { Site, clock, wait_until, with_site, words }
 
 with scenarios
-
-// An event in a word or two, as in "down" or "not quiet".
-fn words(event: Reply) -> Text {
-  match event.header("event") {
-    "change" => event.text_at("status")
-    "quiet" if event.json_at("quiet") == "null" => "not quiet"
-    else => event.header("event")
-  }
-}
 
 test "a quiet is shown everywhere, replaced and ended" {
   with_site(site => {

@@ -139,8 +139,10 @@ pub fn clock(minutes: Int, seconds: Int = 0) -> Moment {
   scene_start + (10 + minutes) * 1m + seconds * 1s
 }
 
+pub fn now() -> Moment { Moment.from_ms(checkpoint().at) }
+
 pub fn wait_until(time: Moment) {
-  left = time - Moment.from_ms(checkpoint().at)
+  left = time - now()
   expect left >= 0s
   scenarios.wait(left)
 }
@@ -154,7 +156,18 @@ pub fn Site.go_down_at(self, peer: Str, time: Moment) {
 // Expects just these mails so far, each within a second after its time.
 pub fn Site.expect_mails(self, expected: [(Str, Moment)]) {
   expect @subjects() == expected.map(((subject, _)) => Text(subject))
-  for at, call in @since.outgoing_calls("MAIL") {
-    expect 0s <= scene_start + call.at * 1ms - expected[at].1 < 1s
+  for at, time in @mail_times() { expect 0s <= time - expected[at].1 < 1s }
+}
+
+pub fn Site.mail_times(self) -> List<Moment> {
+  @since.outgoing_calls("MAIL").map(call => scene_start + call.at * 1ms)
+}
+
+// An event in a word or two, as in "down" or "not quiet".
+pub fn words(event: Reply) -> Text {
+  match event.header("event") {
+    "change" => event.text_at("status")
+    "quiet" if event.json_at("quiet") == "null" => "not quiet"
+    else => event.header("event")
   }
 }
