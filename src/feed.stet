@@ -14,7 +14,10 @@ const heartbeat = 15s
 const id_before_any_change = "0"
 const boards_per_operator = slots.Limit { name: "boards", max_per_key: 100 }
 
-pub fn add_routes(edit router: http.Router<Text>) { router.stream("GET /board", watch) }
+// With the longest reason for every peer's quiet, a snapshot takes nearly the usual CPU limit.
+pub fn add_routes(edit router: http.Router<Text>) {
+  router.with(http.Options { cpu: 1s }, group => group.stream("GET /board", watch))
+}
 
 fn watch(caller: SignedIn<Text>, edit out: http.Stream, request: Request) {
   seen = resume_after(database.state().history, request.header("last-event-id") else "")

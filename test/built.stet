@@ -1,0 +1,95 @@
+// What the scripts share: starting the built server, and calling it.
+import exec
+import json { Json }
+import net
+import settings
+import tasks
+import web
+
+pub const peer_count = 20_000
+
+data Session is Json { token: Text }
+data Key is Json { key: Text }
+pub data Quiet is Json { reason: Text }
+pub data Peer is Json { peer: Text, status: Text, quiet: Quiet? }
+pub data Peers is Json { peers: List<Peer> }
+pub data FailedMail is Json { peer: Text? }
+pub data Unsent is Json { waiting: Int, failing: List<FailedMail>, gathered: Int }
+
+// Each name is as long as a name can be.
+pub fn report(number: Int) -> Text { json.object().put("peer", number.zero_pad(64)).finish() }
+
+// Starts the server, and waits until it says that it's ready. No wait ends during the run, however
+// slow the machine is, unless it's given a short one.
+pub fn start(
+  collector_port: net.Port,
+  patience: Setting = "1h",
+  first_wait: Setting = "5m",
+  max_misses: Setting = "5",
+  mail_every: Setting = "1h",
+) -> exec.Child {
+  program = settings.program("PROGRAM") else panic("PROGRAM isn't set")
+  options = exec.Start {
+    output: :pipe,
+    overrides: exec.any_environment(),
+    env: [
+      exec.Variable {
+        name: "COLLECTOR_URL",
+        value: "http://127.0.0.1:{collector_port.number()}/send",
+      },
+    ],
+    settings: [
+      exec.EnvVar { name: "ADMIN_NAME", value: "admin" },
+      exec.EnvVar { name: "ADMIN_PASSWORD", value: "a long password" },
+      exec.EnvVar { name: "COLLECTOR_TOKEN", value: "board-to-collector" },
+      exec.EnvVar { name: "COLLECTOR_WAIT", value: patience },
+      exec.EnvVar { name: "SMTP", value: "127.0.0.1:1" },  // Mail stays where GET /mail shows it.
+      exec.EnvVar { name: "MAIL_FROM", value: "board@example.com" },
+      exec.EnvVar { name: "ON_CALL", value: "pager@example.com" },
+      exec.EnvVar { name: "SILENCE", value: patience },
+      exec.EnvVar { name: "FIRST_WAIT", value: first_wait },
+      exec.EnvVar { name: "MAX_MISSES", value: max_misses },
+      exec.EnvVar { name: "MAIL_EVERY", value: mail_every },
+    ],
+  }
+
+  :started(server) = exec.start(program, options) else panic("the server didn't start")
+  if Exec.stream(server, :output)?.next() is none { panic("the server didn't start") }
+  server
+}
+
+fn signed_in(url: Url, token: Str) -> web.Client {
+  web.Client { site: web.site(url), auth: web.bearer_from_secret(copy token, url) }
+}
+
+// Returns the admin, and a collector.
+pub fn log_in(url: Url) -> (web.Client, web.Client) {
+  login = `{"name":"admin","password":"a long password"}`
+  admin =
+    signed_in(url, web.Client { site: web.site(url) }.post_json<Session>("/login", login).token)
+  key = admin.post_json<Key>("/keys", `{"label":"hub","password":"a long password"}`).key
+  (admin, signed_in(url, key))
+}
+
+pub fn read_snapshot(admin: web.Client) -> Peers {
+  var call = admin.open("/board", web.Request { max_body: 1 << 26 }, time_limit: 30s)
+  var received = List<u8>(), piece = List<u8>()
+  while call.next(edit piece) {
+    received.extend(piece)
+    if not piece.has('\n') { continue }
+    if received.cut_bytes("data: ").1?.cut('\n') is some((line, some(_))) {
+      return json.decode<Peers>(line)
+    }
+  }
+
+  panic("the board ended before its snapshot")
+}
+
+pub fn await_true<E>(what: Str, condition: fn() -> Bool fails E) {
+  for _ in 0..240 {
+    if condition() { return }
+    _ = tasks.sleep(500ms)
+  }
+
+  panic("it never happened that {what}")
+}
