@@ -28,22 +28,39 @@ PeerMails is jobs.Queue {
   Value = PeerMail
 }
 
-pub fn add(edit news: News, edit tx: Tx, take item: Item) {
-  news.add(item)
-  raise_when_due(edit news, edit tx)
-}
-
 // Raises all that's gathered, or sets the timer if the last mail was too recent. A job holds only
 // its items' numbers, so this is a small change however many there are.
-fn raise_when_due(edit news: News, edit tx: Tx) {
+pub fn raise_when_due(edit news: News, edit tx: Tx) {
+  // Whatever it marks as raised has been queued, once.
+  claim raise_gathered.calls.size == if news.raised == (old news).raised { 0 } else { 1 }
+
   if news.gathered() <= 0 { return }
   if news.paused_until(tx.now, tracking.get().mail_every) is some(due) { return news.set_due(due) }
+  raise_gathered(edit tx, news)
+  news.mark_raised(tx.now)
+}
 
-  for first in news.raised + 1..=news.latest by max_items {
-    raise(edit tx, news, first, min(first + max_items - 1, news.latest))
+fn raise_gathered(edit tx: Tx, news: News) {
+  // Each item is in one mail, in order, and every mail but the last has 1,000.
+  claim news.latest <= news.raised + 1_000 * raise.calls.size
+  claim before raise(_, _, first, last) {
+    first == news.raised + 1_000 * raise.calls.size + 1
+      and first <= last
+      and last == min(first + 999, news.latest)
   }
 
-  news.mark_raised(tx.now)
+  var first = news.raised + 1
+  while first <= news.latest {
+    invariant first == news.raised + 1_000 * raise.calls.size + 1
+
+    raise(edit tx, news, first, min(first + max_items - 1, news.latest))
+    first += max_items
+  }
+}
+
+fn raise(edit tx: Tx, news: News, first: Int, last: Int) {
+  Item { peer, down_at, .. } = news.item(first)
+  PeerMails {}.add(edit tx, "{first}", PeerMail { first, last, peer, down_at })
 }
 
 pub fn run_timer() {
@@ -65,11 +82,6 @@ pub fn recheck_timer() {
 
 fn is_timer_off(news: News, now: Moment) -> Bool {
   news.gathered() > 0 and news.due() != news.paused_until(now, tracking.get().mail_every)
-}
-
-fn raise(edit tx: Tx, news: News, first: Int, last: Int) {
-  Item { peer, down_at, .. } = news.item(first)
-  PeerMails {}.add(edit tx, "{first}", PeerMail { first, last, peer, down_at })
 }
 
 // Whether the items after number `earlier`, up to `latest`, are waiting in mails of at most 1,000.

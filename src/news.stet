@@ -46,6 +46,9 @@ pub fn News.gathered(self) -> Int { @latest - @raised }
 // Returns when the next mail may be raised, unless that's now. If the clock has been set back to
 // before the last one, there's no telling how long ago that was, so the next doesn't wait.
 pub fn News.paused_until(self, now: Moment, mail_every: Duration) -> Moment? {
+  // Whatever the clock has done, no item is told to wait longer than `mail_every`.
+  claim if result is some(until) { now < until <= now + mail_every }
+
   raised_at = try @last_raised_at
   if raised_at <= now < raised_at + mail_every { raised_at + mail_every } else { none }
 }
@@ -66,7 +69,7 @@ pub fn News.item(self, number: Int) -> Item {
   @items.get(number) else panic("an item is kept until its mail has gone")
 }
 
-// main.stet proves that this is only called once the relay has taken these items' mail.
+// main.stet proves that only the queue that has sent these items calls this.
 pub fn News.forget(edit self, first: Int, last: Int) {
   require last <= @raised
 

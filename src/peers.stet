@@ -9,6 +9,7 @@ import ./callers
 import ./history { Change }
 import ./liveness { Event, Peer, Policy, Step, Token }
 import ./news { Item }
+import ./news_rules
 import ./outbox
 import ./peer_rules
 import ./quiet
@@ -19,6 +20,13 @@ import ./tracking
 pub fn apply(edit state: State, edit tx: Tx, name: Str, event: Event) -> Peer {
   spec was = (old state).peers.row(name)
 
+  // The peer is what the state machine makes of it, and that's told nothing of quiet or of mail.
+  claim if succeeds {
+    last step_for(stepped, on, now, _, _) returned taken
+      and (stepped, on, now) == (was, event, tx.now)
+      and result == taken.peer
+  }
+
   // It queues just the message that the stored change calls for.
   claim if succeeds { state.peers.row(name) == result }
   claim if succeeds {
@@ -28,13 +36,16 @@ pub fn apply(edit state: State, edit tx: Tx, name: Str, event: Event) -> Peer {
     }
   }
 
+  // State.rules asks this of every change, and its proof is much shorter here.
+  claim if succeeds { news_rules.holds_fairly(old state, state, name, tx.now) }
+
   is_report = event is not :timeout | :sent | :recheck
   if is_report and not callers.is_collector(tx) { fail error.forbidden() }
   given = tracking.get()
   fresh = given.secret.token(name, state.challenges_issued)
   before = state.peers.get(name)
   step = step_for(before, event, tx.now, given.policy, fresh)
-  quiet.end_if_run_out(edit state, edit tx, name)
+  quiet.end_if_run_out(edit state, name, tx.now)
   state.put_peer(name, step.peer)
   if before?.status() != step.peer.status() {
     state.history.add(Change.of_status(name, step.peer, tx.now))
@@ -43,9 +54,9 @@ pub fn apply(edit state: State, edit tx: Tx, name: Str, event: Event) -> Peer {
   if step.message is some(:challenge(_)) { state.challenges_issued += 1 }
   if step.message is some(message) { outbox.add(edit tx, name, message) }
   if step.alerts {
-    quiet.tell_or_hold(edit state, edit tx, Item.of_outage(name, step.peer))
+    quiet.tell_or_hold(edit state, Item.of_outage(name, step.peer))
   } else if before?.down_since is some(down_at) and step.peer.phase is :alive {
-    quiet.tell_or_hold(edit state, edit tx, Item { peer: name, down_at, kind: :back(tx.now) })
+    quiet.tell_or_hold(edit state, Item { peer: name, down_at, kind: :back(tx.now) })
   }
 
   step.peer
@@ -75,7 +86,7 @@ pub fn step_for(before: Peer?, event: Event, now: Moment, policy: Policy, fresh:
 // News that's gathered or waiting is still sent, since the peer did go down.
 pub fn remove(edit state: State, edit tx: Tx, name: Str) {
   check_operator_and_peer(state, tx, name)
-  quiet.end_if_run_out(edit state, edit tx, name)
+  quiet.end_if_run_out(edit state, name, tx.now)
   state.remove_peer(name)
   state.history.add(Change { peer: name, what: :removed, at: tx.now })
   outbox.cancel(edit tx, name)

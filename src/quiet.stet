@@ -4,7 +4,6 @@ import json { Json }
 import server/jobs
 import server/saved_state { Tx }
 import server/store
-import ./alerts
 import ./audit
 import ./history { Change }
 import ./news { Item }
@@ -24,8 +23,10 @@ pub SpellIndexes is store.Indexes<Text, Spell> {
 
 // This replaces any quiet that the peer has, and goes on holding what that did.
 pub fn set(edit state: State, edit tx: Tx, name: Str, quiet: Quiet) {
+  claim identical(state.peers, (old state).peers)
+
   peers.check_operator_and_peer(state, tx, name)
-  end_if_run_out(edit state, edit tx, name)
+  end_if_run_out(edit state, name, tx.now)
   holds_outage = state.quiets.get(name)?.holds_outage == true
   state.quiets.put(name, Spell { quiet, holds_outage })
   state.history.add(Change { peer: name, what: :quiet(quiet), at: tx.now })
@@ -33,38 +34,46 @@ pub fn set(edit state: State, edit tx: Tx, name: Str, quiet: Quiet) {
 }
 
 pub fn cancel(edit state: State, edit tx: Tx, name: Str) {
+  claim identical(state.peers, (old state).peers)
+
   peers.check_operator_and_peer(state, tx, name)
-  end(edit state, edit tx, name)
+  end(edit state, name, tx.now)
   audit.record(edit tx, "ended any quiet of peer {name}")
 }
 
 // The timer may run late, so every change to a peer or its quiet begins with this.
-pub fn end_if_run_out(edit state: State, edit tx: Tx, name: Str) {
-  if state.quiets.get(name) is some(spell) and spell.quiet.until <= tx.now {
-    end(edit state, edit tx, name)
+pub fn end_if_run_out(edit state: State, name: Str, now: Moment) {
+  claim identical(state.peers, (old state).peers)
+
+  if state.quiets.get(name) is some(spell) and spell.quiet.until <= now {
+    end(edit state, name, now)
   }
 }
 
-fn end(edit state: State, edit tx: Tx, name: Str) {
+fn end(edit state: State, name: Str, now: Moment) {
   spell = state.quiets.get(name) else return
   state.quiets.remove(name)
-  state.history.add(Change { peer: name, what: :quiet(none), at: tx.now })
+  state.history.add(Change { peer: name, what: :quiet(none), at: now })
   if spell.holds_outage {
     peer = state.peers.get(name) else panic("a quiet goes with its peer")
-    alerts.add(edit state.news, edit tx, Item.of_outage(name, peer))
+    state.news.add(Item.of_outage(name, peer))
   }
 }
 
 // Makes news of an outage's beginning or end, unless the peer has been quiet for all of it so far.
-pub fn tell_or_hold(edit state: State, edit tx: Tx, item: Item) {
+pub fn tell_or_hold(edit state: State, item: Item) {
   begins = item.kind is :down(_, _)
   if state.quiets.get(item.peer) is some(spell) and (begins or spell.holds_outage) {
     state.quiets.put(item.peer, Spell { ..spell, holds_outage: begins })
   } else {
-    alerts.add(edit state.news, edit tx, item)
+    state.news.add(item)
   }
 }
 
 pub fn run_timers() {
-  jobs.when_due(database, state => state.quiets.times(it => it.ends), end_if_run_out)
+  jobs.when_due(
+    database,
+    state => state.quiets.times(it => it.ends),
+    (state, tx, name) => end_if_run_out(edit state, name, tx.now),
+  )
 }

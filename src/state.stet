@@ -71,6 +71,11 @@ pub State is saved_state.Stored {
   keeps_members = true
   keeps_jobs = true
 
+  // News is mailed or gathered in the change that makes it.
+  fn add_to_change(before: State, edit after: State, edit tx: saved_state.Tx) {
+    if after.news.latest != before.news.latest { alerts.raise_when_due(edit after.news, edit tx) }
+  }
+
   // These run after every change, whichever route or timer made it.
   fn rules(before: State, after: State, edit tx: saved_state.Tx) {
     State { peers, history, echoes, challenges_issued, collector, news, quiets } = after
@@ -229,7 +234,7 @@ pub State is saved_state.Stored {
     proved require kept_is_paced
 
     // A proof can't see into the queues, so these three are only checked. The claims on
-    // `peers.apply` and `outbox.count_try` prove that they add those jobs.
+    // `peers.apply`, `alerts.raise_when_due` and `outbox.count_try` prove that they add those jobs.
     sent = peers.all_changes(before.peers, (name, was, is_now) => {
       owed = peer_rules.message_owed(was, is_now else return true) else return true
       outbox.waiting_for(tx, name) == owed

@@ -196,7 +196,7 @@ fn broken_by_last_miss(probes: Bool, tell: fn(edit News, edit saved_state.Tx)) -
 
 fn broken_by_telling(items: [Item], probes: Bool = true) -> Text? {
   broken_by_last_miss(probes, (news, tx) => {
-    for item in items { alerts.add(edit news, edit tx, item) }
+    for item in items { news.add(item) }
   })
 }
 
@@ -243,7 +243,11 @@ test "gathered news is neither mailed early nor left waiting" {
   expect broken_after_mail(59s, news => news.set_due(Moment.epoch() + 1s)) is none
   expect broken_after_mail(59s, news => news.mark_raised(Moment.epoch())) == not_paced
   expect broken_after_mail(each(59s, 1m), news => news.set_due(Moment.epoch() + 2s)) == not_paced
-  expect broken_by_last_miss(true, (news, _) => news.add(down_item("oslo"))) == not_paced
+
+  // A change can't get this far, since `add_to_change` would raise the item first.
+  var unraised = News()
+  unraised.add(down_item("oslo"))
+  expect not news_rules.is_paced_by(1m, News(), unraised, Moment.epoch())
 }
 
 test "a peer can't come back from an outage unannounced" {
@@ -336,7 +340,7 @@ test "an outage is held back if it begins while its peer is quiet, and not other
     save(edit state, "oslo", gone_down())
     outbox.add(edit tx, "oslo", :probe)
     set_held(edit state, holds)
-    if tells { alerts.add(edit state.news, edit tx, down_item("oslo")) }
+    if tells { state.news.add(down_item("oslo")) }
   })
 
   expect broken
