@@ -1,6 +1,6 @@
 // Tests of how news about peers is gathered into mails.
 import tasks
-import server/scenarios { becomes_true, kill, move_clock, set_peer, start, wait }
+import server/scenarios { becomes_true, kill, move_clock, set_disk_fault, set_peer, start, wait }
 import ./scenes { Site, clock, wait_until, with_site }
 
 with scenarios
@@ -153,5 +153,21 @@ test "a higher setting applies to what's already gathered" {
     start(["MAIL_EVERY=5m"])
     wait(6m)
     site.expect_mails([("Peer oslo is down", clock(0)), ("Peer bergen is down", clock(5))])
+  })
+}
+
+test "what's gathered waits out a disk that's full or failing" {
+  with_site(site => {
+    hurry()
+    take_down(site, ["oslo", "bergen", "alta"])
+    fault: scenarios.DiskFault = each(:full, :error)
+    set_disk_fault(fault)
+    wait(3m)
+    if fault is :full { expect site.admin.get("/mail").int_at("gathered") == 2 }
+
+    set_disk_fault(:ok)
+    wait(2m)
+    expect site.subjects() == ["Peer oslo is down", "Peers: 2 down, 0 back"]
+    expect site.since.exit_codes().all(code => code == 0)
   })
 }
