@@ -8,7 +8,7 @@ None.
 2. An echo counts only if it matches the peer's most recent challenge, and nobody can work a token out from earlier ones.
 3. The wait between probes doubles after each unanswered probe, never passes the cap, and resets when the peer answers.
 4. A board gets each peer's state changes in the order that they happened, and one that falls behind is brought up to date.
-5. A peer that has fallen silent and echoes no challenge ends up down, even if it answers probes, and the on-call operator gets mail about it, unless it's quiet.
+5. A peer that has fallen silent and echoes no challenge ends up down, even if it answers probes, and the on-call operator gets mail about it, unless it was quiet for the whole outage.
 6. Only a collector's key can report on a peer, and only an operator can see the board, remove a peer, or set or end its quiet.
 7. Only an echo clears a failing peer's misses, unless an operator removes it.
 8. A peer's probe or challenge, and the news of its outage, are saved in the same change as the peer. No reply shows a token.

@@ -1,6 +1,6 @@
 # Tunnel Peer Liveness Board
 
-An HTTP service that tracks which tunnel peers are really reachable. A collector posts each keepalive that it receives. The board probes a peer that falls silent, challenges it when it answers, streams each change to operators, and mails the on-call operator when a peer goes down or the collector stops answering.
+An HTTP service that tracks which tunnel peers are really reachable. A collector posts each keepalive that it receives. The board probes a peer that falls silent, challenges it when it answers, streams each change to operators, and mails the on-call operator when a peer goes down or comes back, or the collector stops answering.
 
 | Status | Means |
 |-|-|
@@ -8,6 +8,8 @@ An HTTP service that tracks which tunnel peers are really reachable. A collector
 | `suspect` | It fell silent or missed a challenge, and is being probed |
 | `half-open` | It has been heard from, and has a challenge to echo |
 | `down` | It has missed too many probes and challenges. It's still probed |
+
+A peer's **outage** begins when it first goes down, and lasts until it's alive or removed, even while it's half-open. Its `down_since` is when that began, or null.
 
 An alive peer isn't challenged while its keepalives keep coming. So a tunnel that starts to drop traffic, but never misses its keepalives, stays alive.
 
@@ -39,6 +41,7 @@ No collector is listening here, so oslo never gets its challenge. It's suspect a
 | `FIRST_WAIT`, `MAX_WAIT` | `5s`, `5m` | The first wait between probes, and the cap. A challenge has `FIRST_WAIT` to be echoed, from when it's posted to the collector |
 | `MAX_MISSES` | `5` | How many unanswered probes and challenges make a peer down |
 | `COLLECTOR_WAIT` | `1m` | How long posts to the collector may go on failing before the on-call operator is mailed |
+| `MAIL_EVERY` | `1m` | How long news about peers is gathered after a mail about them |
 | `HOST`, `PORT`, `HOSTS`, `DATA` | `127.0.0.1`, `8080`, none, `data` | Where it listens, the names that it answers to, and its data folder |
 
 ## Routes
@@ -49,6 +52,8 @@ Bodies are JSON, and a session's token or a key is sent as a bearer token.
 | Collector | `POST /keepalives`, `POST /probe-answers` | `peer` |
 | Collector | `POST /echoes` | `peer`, `token`. A wrong, used or late token gets 409 |
 | Operator | `GET /board`, `GET /peers`, `GET /peers/:name`, `DELETE /peers/:name`, `GET /mail` | |
+| Operator | `GET /outages`, which lists the peers that are in one, oldest outage first and then by name | |
+| Operator | `PUT /peers/:name/quiet`, `DELETE /peers/:name/quiet` | `seconds` (1 to 604800) and `reason` (1 to 200 characters) for the first |
 | Operator | `POST /logout`, `PUT /password` | `password`, `new_password` for the second |
 | Admin | `GET /operators`, `POST /operators`, `DELETE /operators/:id` | `name`, `password` to add one |
 | Admin | `GET /keys`, `POST /keys`, `DELETE /keys/:id` | `label` and the admin's `password` to add one |
@@ -58,20 +63,26 @@ Bodies are JSON, and a session's token or a key is sent as a bearer token.
 
 **If the collector dies,** the on-call operator gets one mail, `The collector is not answering`. A try at posting to it fails if it gets no 2xx. The collector is away once a try fails `COLLECTOR_WAIT` or more after an earlier one did, with none accepted in between, and it's back at the next accepted try. Its reports don't count either way, and a board that has nothing to post notices nothing. Peers that are reported down meanwhile may be healthy.
 
-**Mail** is tried until the relay takes it. `GET /mail` says how many are `waiting`, and lists up to 100 that are `failing`, each with its last `error`. For mail about the collector, `peer` is null and `down_at` is when it was declared away. Have a monitor ask it, since a relay that doesn't work can't be reported by mail.
+**News about peers.** An outage's beginning is an item of news, and so is the peer's coming back, if that beginning was. An item is mailed at once if no mail about peers was raised in the last `MAIL_EVERY`. Otherwise it's gathered until that time is up, and all that's gathered goes together, 1,000 items to a mail. A mail of one item is `Peer oslo is down` or `Peer oslo is back`. Any other is like `Peers: 2 down, 1 back`, with a line for each, such as `oslo back at TIME after 40 s`. Mail about the collector is never gathered or quieted.
+
+**Quiet** is for planned work. A quiet peer is probed, challenged and shown as ever, and its `quiet` has `until` and `reason` in place of null. An outage that begins meanwhile is held back, and becomes news only if it's still going on when the quiet runs out or is ended. Nothing else is held back. A new `PUT` replaces the quiet, and removing the peer drops it, with any outage that it held.
+
+**Mail** is tried until the relay takes it. `GET /mail` says how many are `waiting`, and lists up to 100 that are `failing`, each with its last `error`, and its first item's `peer` and the beginning of that outage as `down_at`. `gathered` is the number of items that aren't yet in a mail. For mail about the collector, `peer` is null and `down_at` is when it was declared away. Have a monitor ask it, since a relay that doesn't work can't be reported by mail.
 
 **Health.** `GET /healthz` gets 503 while any peer's deadline is over a minute overdue, as when the disk is full. The board is then out of date and can't say so by mail, so have the monitor ask this too.
 
-**The log** goes to standard error, and has no line for an accepted keepalive, probe answer or echo. Removing a peer, adding or removing an operator or a key, and changing a password each leave one that begins with the id of whoever did it, as in `audit: m0668… removed peer oslo`. Callers with a bad token or key are logged too.
+**The log** goes to standard error, and has no line for an accepted keepalive, probe answer or echo. Removing a peer, setting or ending its quiet, adding or removing an operator or a key, and changing a password each leave one that begins with the id of whoever did it, as in `audit: m0668… removed peer oslo`. Callers with a bad token or key are logged too.
 
-**The board** is a stream of server-sent events. A `snapshot` lists every peer's `status`, and replaces whatever the client was showing. Then each `change` has a `peer`, its `status` and the time it changed `at`, and `removed` says that a peer has gone. A client that reconnects with `Last-Event-ID` gets what it missed, or a new snapshot if that's no longer kept.
+**The board** is a stream of server-sent events. A `snapshot` lists every peer's `status`, `down_since` and `quiet`, and replaces whatever the client was showing. Then each `change` has a `peer`, its `status` and `down_since`, and the time it changed `at`. A `quiet` event has `peer`, `quiet` and `at`, and comes when a quiet is set, is ended or runs out. `removed` says that a peer has gone. A client that reconnects with `Last-Event-ID` gets what it missed, or a new snapshot if that's no longer kept.
+
+**Data from before `down_since`** opens as it is, and its waiting mail is sent. An outage that was open counts as mailed, and its `down_since` is the peer's `last_heard` at the upgrade, since the time that it went down wasn't kept with it. The length in its recovery's mail runs from then. A `change` from before the upgrade is replayed with a `down_since` of null. An older build refuses the upgraded data, so going back takes a backup.
 
 ## What's proved
 Of one peer's state machine, for any events at any times:
 - A peer comes alive only by echoing the last challenge that it was sent, which was sent since it was last alive. That echo always revives it if it comes in time.
 - The wait doubles after each unanswered probe, never passes the cap, and resets when the peer answers. It runs from when the message is sent, or has queued for five minutes.
-- A new or newly suspect peer has the first wait and no misses, and nothing but that echo clears a miss. A peer is down once it has too many, and an alert is raised the first time in each outage.
-- Whatever a failing peer sends, it gets only so many more deadlines before it's either alive or reported.
+- A new or newly suspect peer has the first wait and no misses, and nothing but that echo clears a miss. A peer is down once it has too many, which begins an outage if it isn't in one. The outage keeps that time until the peer is alive.
+- Whatever a failing peer sends, it gets only so many more deadlines before it's either alive or in an outage.
 - It turns down only a wrong or late echo, or a report other than a keepalive about an unknown peer.
 
 Of the collector, for any tries that are counted, at any times:
@@ -85,10 +96,14 @@ Of the stored data, whichever route or timer changes it. These are also checked 
 - Only a change that's made with a key adds a peer or hears from one, and only a signed-in caller who isn't using a key removes one.
 - A deadline moves only as the backoff says, and no peer is timed out early. Each miss counts until the peer is alive or removed, and it's down at `MAX_MISSES`.
 - Each new token is derived from the secret, the peer and a count that goes up with it.
-- Every change of status is added at the end of the history, and nothing else is. None is dropped until 100,000 have come after it.
+- Every change of status or quiet is added at the end of the history, and nothing else is, except that a removal doesn't record the quiet that it drops. None is dropped until 100,000 have come after it.
+- Only a signed-in caller who isn't using a key sets a quiet or ends one early. A quiet goes with its peer, and one that has run out ends with the peer's next change at the latest.
+- An outage's beginning becomes one item, in the same change, unless its peer is quiet. If it is, the beginning becomes one item as that quiet ends, unless the outage has ended in time. Coming alive is an item just when that beginning was. Nothing else is, and no item is edited, or dropped before it's in a mail.
+- Mail about peers isn't raised within `MAIL_EVERY` of the last, unless the clock has been set back to before that. An item is left gathered only within that time, and with a timer set for its end.
 
 Of what's sent:
-- The function that saves a peer for every route and timer also queues its probe or its challenge, with the stored token, and one mail if an outage has just taken it down. The proof stops where the job is handed to the queue, and wouldn't see a second way to edit the peers that was added to src/state.stet.
+- The function that saves a peer for every route and timer also queues its probe or its challenge, with the stored token. What it saves comes from the state machine, which isn't told of quiet or mail, and setting or ending a quiet changes no peer. The proof stops where the job is handed to the queue, and wouldn't see a second way to edit the peers that was added to src/state.stet.
+- The function that raises mail puts each gathered item in one mail, in order, with 1,000 in all but the last. This too stops at the queue. Only the code that runs that queue drops an item.
 - An open board's next events are the changes that follow its last one, in order, or else a snapshot. They're never a snapshot if it's at most 100,000 changes behind. The proof stops at which changes are picked. It follows the history from an empty store, so it takes on trust one that an older build saved.
 - The reply to a report, a wrong echo's refusal and what `GET /peers/:name` shows are the same whatever token the peer holds, unless the report echoes that token. This is proved of the functions that make those replies, and says nothing of timing.
 
@@ -97,7 +112,7 @@ The proofs assume that the store works as its authors say, and don't cover a cal
 ## What's only checked as it runs
 A change that breaks one of these isn't saved:
 - When a peer starts a wait, the one message that's waiting for it is its probe, or a challenge with its token.
-- When an outage takes a peer down, mail about that outage is waiting.
+- When items are raised, mails with just those items are waiting, at most 1,000 to each.
 - When the collector goes away, mail about that outage is waiting.
 - There are at most 20,000 peers.
 
@@ -105,10 +120,12 @@ A change that breaks one of these isn't saved:
 - That the routes give the state machine the right event, that a fair report is saved, and that the timers run. The whole server is compared with a plain model.
 - That a wait starts when its message is really sent, and not while it queues behind others.
 - That a dead peer is still reported soon after the clock is set back or the waits are lowered.
+- What the mail about peers says, that gathered news and a quiet's end come on time, and that no restart or crash loses an item or raises it again.
+- What `GET /outages` and `GET /mail` show, the limits on a quiet, and that older data opens.
 - That each try at the collector is counted, against `COLLECTOR_WAIT`, even if it hangs. That its mail goes out within two minutes, ahead of the peers', and what it says.
 - What the log has and leaves out, and that no token gets into it or into mail when the collector's error repeats one.
 - That the health check fails while the timers are stopped.
 - That queued probes, challenges and mail go out, through outages, crashes and a full disk, and when mail needs TLS.
 - What a snapshot and each event say, that they reach the client, and where a board that reconnects resumes.
 - Who may call each route, that the stored rules tell a key from a session, and that a token goes only to the collector and shows in no other reply. That tokens can't be guessed rests on SipHash.
-- That the built server holds 20,000 peers, takes 120,000 keepalives that have idempotency keys, has every peer after a kill, and reports a collector that then hangs.
+- That the built server holds 20,000 peers, takes 120,000 keepalives that have idempotency keys, has every peer after a kill, and reports a collector that then hangs. That it holds back, lists and mails the outages of 20,000 quiet peers.
