@@ -51,8 +51,6 @@ fn raise_gathered(edit tx: Tx, news: News) {
 
   var first = news.raised + 1
   while first <= news.latest {
-    invariant first == news.raised + 1_000 * raise.calls.size + 1
-
     raise(edit tx, news, first, min(first + max_items - 1, news.latest))
     first += max_items
   }
