@@ -96,10 +96,10 @@ Of the stored data, whichever route or timer changes it. These are also checked 
 - Only a change that's made with a key adds a peer or hears from one, and only a signed-in caller who isn't using a key removes one.
 - A deadline moves only as the backoff says, and no peer is timed out early. Each miss counts until the peer is alive or removed, and it's down at `MAX_MISSES`.
 - Each new token is derived from the secret, the peer and a count that goes up with it.
-- Every change of status or quiet is added at the end of the history, and nothing else is, except that a removal doesn't record the quiet that it drops. None is dropped until 100,000 have come after it.
+- Every change of status or quiet is added at the end of the history, except a quiet that's dropped with its peer. Nothing else is, except a quiet that's set again as it was. None is dropped until 100,000 have come after it.
 - Only a signed-in caller who isn't using a key sets a quiet or ends one early. A quiet goes with its peer, and one that has run out ends with the peer's next change at the latest.
-- An outage's beginning becomes one item, in the same change, unless its peer is quiet. If it is, the beginning becomes one item as that quiet ends, unless the outage has ended in time. Coming alive is an item just when that beginning was. Nothing else is, and no item is edited, or dropped before it's in a mail.
-- Mail about peers isn't raised within `MAIL_EVERY` of the last, unless the clock has been set back to before that. An item is left gathered only within that time, and with a timer set for its end.
+- An outage's beginning becomes one item, in the same change, unless its peer is quiet. If it is, the beginning becomes one item as that quiet ends, unless the outage ended first. Coming alive is an item just when that beginning was. Nothing else is, and no item is edited, or dropped before it's in a mail.
+- Mail about peers isn't raised within `MAIL_EVERY` of the last, unless the clock has been set back to before that. A change that makes news leaves it gathered only within that time, and with a timer set for its end.
 
 Of what's sent:
 - The function that saves a peer for every route and timer also queues its probe or its challenge, with the stored token. What it saves comes from the state machine, which isn't told of quiet or mail, and setting or ending a quiet changes no peer. The proof stops where the job is handed to the queue, and wouldn't see a second way to edit the peers that was added to src/state.stet.
