@@ -6,19 +6,21 @@ None.
 ## What must always hold
 1. A peer that is suspect, half-open or down is never shown as alive until it has echoed a challenge that was issued after it left the alive state.
 2. An echo counts only if it matches the peer's most recent challenge, and nobody can work a token out from earlier ones.
-3. The wait between probes doubles after each unanswered probe, never passes the cap, and resets when the peer answers.
+3. The wait between probes doubles after each unanswered probe, never passes the cap, and resets when the peer answers. A check's probe is an extra one, which has no wait of its own.
 4. A board gets each peer's state changes in the order that they happened, and one that falls behind is brought up to date.
-5. A peer that has fallen silent and echoes no challenge ends up down, even if it answers probes, and the on-call operator gets mail about it, unless it was quiet for the whole outage.
-6. Only a collector's key can report on a peer, and only an operator can see the board, remove a peer, or set or end its quiet.
+5. A peer that has fallen silent and echoes no challenge ends up down, even if it answers probes and however often it's checked, and the on-call operator gets mail about it, unless it was quiet for the whole outage.
+6. Only a collector's key can report on a peer, and only an operator can see the board, check or remove a peer, or set or end its quiet.
 7. Only an echo clears a failing peer's misses, unless an operator removes it.
 8. A peer's probe or challenge, and the news of its outage, are saved in the same change as the peer. No reply shows a token.
 9. A peer that has been silent for too long has to echo a challenge, even if it's heard from before its timer has run.
 10. A peer isn't charged a miss for the time that its message queues behind others, up to five minutes.
-11. Removing a peer, setting or ending its quiet, adding or removing an operator or a key, and changing a password each leave a line in the log that says who did what, and to which. A caller who's refused for a bad token or key is logged too.
+11. Checking or removing a peer, setting or ending its quiet, adding or removing an operator or a key, and changing a password each leave a line in the log that says who did what, and to which. A caller who's refused for a bad token or key is logged too.
 12. If the collector accepts nothing for `COLLECTOR_WAIT` while the board keeps trying, the on-call operator is mailed, once, however many peers there are.
 13. No mail, log line or reply shows a challenge's token or `COLLECTOR_TOKEN`, even if the collector's error repeats one.
 14. Every outage's beginning is mailed, as one item, unless its peer was quiet for the whole outage. No restart or crash loses an item or raises it again.
 15. Neither quiet nor gathering changes any peer's status, waits or misses.
+16. An alive peer that's checked isn't shown as alive again until it has echoed a challenge issued by that check or after it.
+17. A check isn't word from the peer, and is never an item of news.
 
 ## Other rules
 - The board is an event stream, and has no page.
@@ -34,7 +36,10 @@ None.
 - A quiet runs out at its `until` by the machine's clock, so setting that back makes it last longer. Its event's `at` is when the board ended it, which is later if the board was stopped.
 - A removal that drops a quiet sends boards only `removed`. A `DELETE` of a quiet is logged even if there was none, and a quiet's reason is never logged.
 - A new peer's first keepalive adds it as half-open, so removing a peer and adding it again is no way around the challenge.
-- An alive peer isn't challenged while its keepalives keep coming.
+- An alive peer isn't challenged while its keepalives keep coming, unless it's checked. A check challenges it even if its silence has run out and its timer is late.
+- A check leaves a half-open, suspect or down peer's deadline, wait and misses as they were. So a challenge that's sent again has only the rest of its time, and a check's probe that goes unanswered isn't a miss.
+- If a peer's message is still queued for its first try, a check shares it, so that checks can't keep sending it to the back of the queue. Once it has been tried, a check replaces it with one that has a new `idempotency-key`.
+- A check's own `idempotency-key` header is ignored, so a repeated request is another check.
 - A relay on this machine with no login is sent mail without TLS, and needs no setting for it. If it insists on STARTTLS, `GET /mail` shows its refusals.
 - An accepted keepalive, probe answer or echo gets no line of its own in the log.
 - A logout, a refused echo and a refused try at making a key or changing a password are logged. Any other write that a route refuses, such as a keepalive for one peer too many, isn't.
