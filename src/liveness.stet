@@ -43,6 +43,9 @@ pub type Peer {
 
   // When its outage began, which is when it first went down since it was last alive.
   pub readonly down_since: Moment? = none,
+
+  // Whether its latest message is still waiting for its first try.
+  pub readonly is_queued: Bool = false,
 }
   claim if @phase is :alive { @misses == 0 and @down_since is none }
   claim if @phase is :down { @down_since is not none }
@@ -107,10 +110,11 @@ pub fn first_heard(now: Moment, policy: Policy, fresh: Token) -> Step {
   claim result.peer.wait == policy.first_wait
   claim result.peer.due == now + max_queued + policy.first_wait
   claim result.peer.misses == 0 and result.peer.down_since is none and not result.alerts
-  claim result.peer.last_heard == now
+  claim result.peer.last_heard == now and result.peer.is_queued
 
   wait = policy.first_wait
-  peer = Peer { phase: :half_open(fresh), last_heard: now, due: due_if_unsent(now, wait), wait }
+  due = due_if_unsent(now, wait)
+  peer = Peer { phase: :half_open(fresh), last_heard: now, due, wait, is_queued: true }
   Step { peer, message: :challenge(fresh) }
 }
 
@@ -147,6 +151,11 @@ pub fn step(peer: Peer, event: Event, now: Moment, policy: Policy, fresh: Token)
   claim (result.message is some(:challenge(_))) == answered
   claim if answered {
     result.message == :challenge(fresh) and next.phase == :half_open(fresh)
+  }
+
+  // A message counts as queued from when it's issued until its first try.
+  claim if next.phase is not :alive {
+    next.is_queued == (result.message is not none or (peer.is_queued and event is not :sent))
   }
 
   // The wait doubles after an unanswered probe, up to the cap, and resets at an answer.
@@ -195,7 +204,9 @@ pub fn step(peer: Peer, event: Event, now: Moment, policy: Policy, fresh: Token)
     (:timeout, :suspect | :down) => miss(peer, now, policy, min(peer.wait * 2, policy.max_wait))
 
     (:sent, :alive) => Step { peer }
-    (:sent, _) => Step { peer: Peer { ..peer, due: min(peer.due, now + peer.wait) } }
+    (:sent, _) => Step {
+      peer: Peer { ..peer, due: min(peer.due, now + peer.wait), is_queued: false },
+    }
     (:recheck, _) => Step {
       peer: Peer { ..peer, due: min(peer.due, peer.latest_due(now, policy)) },
     }
@@ -234,8 +245,9 @@ fn alive_from(now: Moment, policy: Policy) -> Step {
 
 fn challenge(peer: Peer, now: Moment, policy: Policy, token: Token) -> Step {
   wait = policy.first_wait
+  due = due_if_unsent(now, wait)
   Step {
-    peer: Peer { ..peer, phase: :half_open(token), due: due_if_unsent(now, wait), wait },
+    peer: Peer { ..peer, phase: :half_open(token), due, wait, is_queued: true },
     message: :challenge(token),
   }
 }
@@ -244,7 +256,7 @@ fn challenge(peer: Peer, now: Moment, policy: Policy, token: Token) -> Step {
 // has been stopped doesn't count misses for probes that it never sent.
 fn suspect(last_heard: Moment, now: Moment, wait: Duration) -> Step {
   due = due_if_unsent(now, wait)
-  Step { peer: Peer { phase: :suspect, last_heard, due, wait }, message: :probe }
+  Step { peer: Peer { phase: :suspect, last_heard, due, wait, is_queued: true }, message: :probe }
 }
 
 fn miss(peer: Peer, now: Moment, policy: Policy, wait: Duration) -> Step {
@@ -253,8 +265,9 @@ fn miss(peer: Peer, now: Moment, policy: Policy, wait: Duration) -> Step {
   phase: Phase = if is_down { :down } else { :suspect }
   alerts = is_down and not peer.is_in_outage()
   down_since = if alerts { some(now) } else { peer.down_since }
+  due = due_if_unsent(now, wait)
   Step {
-    peer: Peer { ..peer, phase, due: due_if_unsent(now, wait), wait, misses, down_since },
+    peer: Peer { ..peer, phase, due, wait, misses, down_since, is_queued: true },
     message: :probe,
     alerts,
   }

@@ -113,3 +113,13 @@ test "a wait runs from the first try at sending its message, or from five minute
   run.on(:sent)
   expect run.time_out() == 4s and run.peer.misses == 1
 }
+
+test "each message is queued until its first try" {
+  var peer = first_heard(Moment.epoch(), Policy {}, 1).peer
+  for event in [Event.timeout, :probe_answer, :timeout, :timeout] {
+    expect peer.is_queued
+    peer = step(peer, :sent, Moment.epoch(), Policy {}, 2).peer
+    expect not peer.is_queued
+    peer = step(peer, event, peer.due, Policy {}, 2).peer
+  }
+}
