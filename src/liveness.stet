@@ -3,9 +3,11 @@
 //     from              on                         to
 //     (unknown)         a keepalive                half-open, and it's challenged
 //     alive             silence                    suspect, and it's probed
+//     alive             a check                    half-open, and it's challenged
 //     suspect, down     a keepalive or an answer   half-open, and it's challenged
 //     half-open         the echo of its challenge  alive
 //     any but alive     the end of its wait        suspect or down, and it's probed
+//     any but alive     a check                    the same, and its message is sent again
 //
 // A wait runs from when its message is sent, which is later than when it's issued if other peers'
 // are ahead of it. An alive peer whose silence has run out is treated as suspect, even if the
@@ -96,9 +98,10 @@ pub fn Peer.status(self) -> Status {
   }
 }
 
+// `check` is when an operator asks for the peer to be sent a message now.
 // `sent` is when the board begins a try at giving the collector the peer's latest message.
 // `recheck` is when its deadline may be too far off, as after the clock has been set back.
-pub type Event = keepalive | probe_answer | echo(Token) | timeout | sent | recheck
+pub type Event = keepalive | probe_answer | echo(Token) | check | timeout | sent | recheck
 pub type Message = probe | challenge(Token)
 
 // The peer after an event, what to send it, and whether to mail the on-call operator.
@@ -125,17 +128,20 @@ pub fn step(peer: Peer, event: Event, now: Moment, policy: Policy, fresh: Token)
   spec is_silent = peer.phase is :alive and peer.due <= now
   spec answered =
     event is :keepalive | :probe_answer and (peer.phase is :suspect | :down or is_silent)
+  spec challenged = answered or (event is :check and peer.phase is :alive)
+  spec repeated = event is :check and peer.phase is not :alive and not peer.is_queued
   spec echoed = event is :echo(token) and peer.phase == :half_open(token) and now < peer.due
 
   // Only the echo of its open challenge revives a peer, and only silence makes it suspect.
-  // Apart from timeouts and answers, nothing else changes its phase or puts off its deadline.
-  // Sending its message starts its wait, and a recheck leaves it no longer than a new one would be.
+  // Apart from timeouts and new challenges, nothing else changes its phase or puts off its
+  // deadline. Sending its message starts its wait, and a recheck leaves it no longer than a new one
+  // would be.
   claim (next.phase is :alive)
-    == if peer.phase is :alive { not timed_out and not answered } else { echoed }
+    == if peer.phase is :alive { not timed_out and not challenged } else { echoed }
   claim if peer.phase is :alive and timed_out { next.phase is :suspect }
   claim if echoed or (peer.phase is :alive and event is :keepalive and not is_silent) {
     next.due == now + policy.silence
-  } else if not timed_out and not answered {
+  } else if not timed_out and not challenged {
     latest = match (event, peer.phase) {
       (:sent, :suspect | :half_open(_) | :down) => now + peer.wait
       (:recheck, :alive) => now + policy.silence
@@ -146,12 +152,16 @@ pub fn step(peer: Peer, event: Event, now: Moment, policy: Policy, fresh: Token)
     next.due == min(peer.due, latest) and next.wait == peer.wait and next.phase == peer.phase
   }
 
-  // A peer is probed at each timeout and challenged when it answers, and nothing else is sent.
-  claim (result.message == :probe) == timed_out
-  claim (result.message is some(:challenge(_))) == answered
-  claim if answered {
+  // A peer is probed at each timeout, and challenged when it answers or is checked while alive.
+  // Any other check repeats its message, unless that's still queued. Nothing else is sent.
+  claim (result.message == :probe) == (timed_out or (repeated and peer.phase is :suspect | :down))
+  claim (result.message is some(:challenge(_)))
+    == (challenged or (repeated and peer.phase is :half_open(_)))
+  claim if challenged {
     result.message == :challenge(fresh) and next.phase == :half_open(fresh)
   }
+
+  claim if repeated and peer.phase is :half_open(token) { result.message == :challenge(token) }
 
   // A message counts as queued from when it's issued until its first try.
   claim if next.phase is not :alive {
@@ -159,13 +169,13 @@ pub fn step(peer: Peer, event: Event, now: Moment, policy: Policy, fresh: Token)
   }
 
   // The wait doubles after an unanswered probe, up to the cap, and resets at an answer.
-  claim if result.message is not none {
+  claim if timed_out or challenged {
     next.due == now + max_queued + next.wait and next.wait <= policy.max_wait
   }
 
   claim if timed_out and peer.phase is :suspect | :down {
     next.wait == min(peer.wait + peer.wait, policy.max_wait)
-  } else if timed_out or answered {
+  } else if timed_out or challenged {
     next.wait == policy.first_wait
   }
 
@@ -192,7 +202,7 @@ pub fn step(peer: Peer, event: Event, now: Moment, policy: Policy, fresh: Token)
     next.down_since == if result.alerts { some(now) } else { peer.down_since }
   }
 
-  // Neither a timeout nor a wrong echo counts as hearing from the peer.
+  // No timeout, check or wrong echo counts as hearing from the peer.
   claim next.last_heard
     == if event is :keepalive | :probe_answer or echoed { now } else { peer.last_heard }
 
@@ -210,6 +220,13 @@ pub fn step(peer: Peer, event: Event, now: Moment, policy: Policy, fresh: Token)
     (:recheck, _) => Step {
       peer: Peer { ..peer, due: min(peer.due, peer.latest_due(now, policy)) },
     }
+
+    // A failing peer keeps its deadline, or a stream of checks could put that off for ever. And a
+    // message that's queued keeps its place, or they could keep it from being sent.
+    (:check, :alive) => challenge(peer, now, policy, fresh)
+    (:check, _) if peer.is_queued => Step { peer }
+    (:check, :half_open(token)) => repeat(peer, :challenge(token))
+    (:check, :suspect | :down) => repeat(peer, :probe)
 
     (:echo(token), _) if peer.accepts(token, now) => alive_from(now, policy)
     (:echo(_), _) => Step { peer }
@@ -250,6 +267,10 @@ fn challenge(peer: Peer, now: Moment, policy: Policy, token: Token) -> Step {
     peer: Peer { ..peer, phase: :half_open(token), due, wait, is_queued: true },
     message: :challenge(token),
   }
+}
+
+fn repeat(peer: Peer, message: Message) -> Step {
+  Step { peer: Peer { ..peer, is_queued: true }, message }
 }
 
 // Here and in `miss`, the wait runs from now and not from the last deadline, so that a board that
@@ -305,7 +326,8 @@ spec fn sent_after(taken: Step, sent: Token?) -> Token? {
 }
 
 // No mix of events keeps a failing peer from being reported. Until it's revived or reported, each
-// message, and each deadline that passes or is put off, uses up one of a fixed number of chances.
+// message that no check asked for, and each deadline that passes or is put off, uses up one of a
+// fixed number of chances.
 pub proof fn a_failing_peer_runs_out_of_chances(
   peer: Peer,
   event: Event,
@@ -316,7 +338,7 @@ pub proof fn a_failing_peer_runs_out_of_chances(
   require peer.phase is not :alive and not peer.is_in_outage()
   claim {
     taken = step(peer, event, now, policy, fresh)
-    uses_one = taken.message is not none
+    uses_one = (taken.message is not none and event is not :check)
       or taken.peer.due > peer.due
       or (event is :timeout and peer.due <= now)
     left = chances(taken.peer, policy)

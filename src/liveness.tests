@@ -123,3 +123,32 @@ test "each message is queued until its first try" {
     peer = step(peer, event, peer.due, Policy {}, 2).peer
   }
 }
+
+test "an alive peer that's checked has to echo the new challenge, whatever else it sends" {
+  var run = alive_peer()
+  run.now += each(0s, 29s, 1h)
+  run.on(:check)
+  expect run.peer.last_heard == Moment.epoch() and run.peer.due == run.now + 5s
+  for event in [Event.keepalive, :probe_answer, :echo(1), :check] {
+    run.on(event)
+    expect run.peer.phase == :half_open(run.challenge())
+  }
+
+  run.on(:echo(run.challenge()))
+  expect run.peer.phase == :alive
+}
+
+test "checking a failing peer repeats its message, and changes nothing else" {
+  var run = alive_peer()
+  for _ in 0..each(1, 3, 9) { run.time_out() }
+  if each(true, false) { run.on(:probe_answer) }
+  (before, sent) = (run.peer, copy run.sent)
+  run.now += each(0s, 4s, 1h)
+  run.on(:check)
+  expect run.peer == before and run.sent == sent + sent.last_items(1)
+}
+
+test "a check shares a message that's still queued" {
+  peer = first_heard(Moment.epoch(), Policy {}, 1).peer
+  expect step(peer, :check, Moment.epoch() + 1m, Policy {}, 2) == Step { peer }
+}
