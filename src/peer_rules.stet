@@ -4,13 +4,26 @@ import ./liveness { Message, Peer, Policy }
 
 // What the collector has to be sent, since the peer will be judged by its answer.
 pub fn message_owed(was: Peer?, peer: Peer) -> Message? {
-  if not starts_wait(was, peer) { return none }
+  if not starts_wait(was, peer) and not repeats_message(was, peer) { return none }
   if peer.phase is :half_open(token) { :challenge(token) } else { :probe }
 }
 
 // Whether the change gives the peer a new probe or challenge to answer.
 fn starts_wait(was: Peer?, peer: Peer) -> Bool {
   peer.phase is not :alive and not is_same_wait(was, peer)
+}
+
+// Whether the change queues a message again, after it has been tried.
+fn repeats_message(was: Peer?, peer: Peer) -> Bool {
+  peer.phase is not :alive
+    and is_same_wait(was, peer)
+    and was?.is_queued == false
+    and peer.is_queued
+}
+
+// Whether the change challenges an alive peer without having heard from it.
+pub fn challenges_unheard(was: Peer?, peer: Peer) -> Bool {
+  was?.phase == :alive and peer.phase is :half_open(_) and was?.last_heard == peer.last_heard
 }
 
 fn is_same_wait(was: Peer?, peer: Peer) -> Bool {
@@ -35,7 +48,11 @@ pub fn backs_off(was: Peer?, peer: Peer, now: Moment, policy: Policy) -> Bool {
 // Returns none if no wait may start now.
 fn next_wait(was: Peer?, peer: Peer, now: Moment, policy: Policy) -> Duration? {
   if peer.phase is :half_open(_) {
-    return if may_be_challenged(was, now) { policy.first_wait } else { none }
+    return if may_be_challenged(was, now) or challenges_unheard(was, peer) {
+      policy.first_wait
+    } else {
+      none
+    }
   }
 
   earlier = try was
@@ -71,4 +88,11 @@ pub fn counts_misses(was: Peer?, peer: Peer, now: Moment, policy: Policy) -> Boo
 pub fn needs_report(was: Peer?, peer: Peer) -> Bool {
   was?.last_heard != peer.last_heard
     or (peer.phase is :alive | :half_open(_) and not is_same_wait(was, peer))
+}
+
+// Whether the change sends the peer a message that only a check calls for.
+pub fn needs_check(was: Peer?, peer: Peer, now: Moment) -> Bool {
+  earlier = was else return false
+  repeats_message(was, peer)
+    or (earlier.phase is :alive and now < earlier.due and peer.phase is :half_open(_))
 }

@@ -35,10 +35,22 @@ test "only a peer that's new or being probed is challenged, and it gets the firs
   expect not backs_off(none, missed_once(), at(305), usual)
 }
 
-test "an alive peer is challenged only once its silence has run out" {
+test "word from an alive peer gets it challenged only once its silence has run out" {
   alive = stepped(new_peer(), :echo(7), 1)
   expect backs_off(alive, stepped(alive, each(:keepalive, :probe_answer), 31), at(31), usual)
   expect not backs_off(alive, liveness.first_heard(at(30), usual, 8).peer, at(30), usual)
+}
+
+test "a check gives an alive peer the first wait, and owes a failing one its message again" {
+  alive = stepped(new_peer(), :echo(7), 1)
+  expect backs_off(alive, stepped(alive, :check, 2), at(2), usual)
+  expect not backs_off(alive, stepped(alive, :check, 2), at(2), Policy { first_wait: 4s })
+
+  for (queued, message) in [(new_peer(), Message.challenge(7)), (missed_once(), Message.probe)] {
+    sent = stepped(queued, :sent, 306)
+    expect message_owed(sent, stepped(sent, :check, 307)) == message
+    expect message_owed(queued, stepped(queued, :check, 307)) is none
+  }
 }
 
 test "sending a message leaves the peer its whole wait, and owes it no other" {

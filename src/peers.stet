@@ -39,8 +39,16 @@ pub fn apply(edit state: State, edit tx: Tx, name: Str, event: Event) -> Peer {
   // State.rules asks this of every change, and its proof is much shorter here.
   claim if succeeds { news_rules.holds_fairly(old state, state, name, tx.now) }
 
-  is_report = event is not :timeout | :sent | :recheck
-  if is_report and not callers.is_collector(tx) { fail error.forbidden() }
+  // This covers a check that shares a queued message too, which leaves State.rules nothing to see.
+  claim if succeeds and event is :check { callers.is_operator(tx) }
+
+  is_allowed = match event {
+    :keepalive | :probe_answer | :echo(_) => callers.is_collector(tx)
+    :check => callers.is_operator(tx)
+    :timeout | :sent | :recheck => true
+  }
+
+  if not is_allowed { fail error.forbidden() }
   given = tracking.get()
   fresh = given.secret.token(name, state.challenges_issued)
   before = state.peers.get(name)

@@ -104,7 +104,9 @@ pub State is saved_state.Stored {
 
     by_right_caller = peers.all_changes(before.peers, (_, was, is_now) => {
       peer = is_now else return was is none or callers.is_operator(tx)
-      callers.is_collector(tx) or not peer_rules.needs_report(was, peer)
+      callers.is_collector(tx)
+        or not peer_rules.needs_report(was, peer)
+        or (callers.is_operator(tx) and peer_rules.challenges_unheard(was, peer))
     })
 
     kept_by_right_caller = tx.keeps_rule(
@@ -112,6 +114,13 @@ pub State is saved_state.Stored {
       by_right_caller,
     )
     proved require kept_by_right_caller
+
+    checked_by_operator = peers.all_changes(before.peers, (_, was, is_now) => {
+      callers.is_operator(tx) or not peer_rules.needs_check(was, is_now else return true, tx.now)
+    })
+
+    kept_checked_by_operator = tx.keeps_rule("only an operator checks a peer", checked_by_operator)
+    proved require kept_checked_by_operator
 
     quieted_by_operator = quiets.all_changes(before.quiets, (name, was, is_now) => {
       was?.quiet == is_now?.quiet

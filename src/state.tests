@@ -167,6 +167,47 @@ test "a peer can't hold a token other than the one that's queued for it" {
   expect broken_by(State {}, state => add_peer(edit state, "oslo")) == not_sent
 }
 
+// A peer that's alive, half-open or suspect, and has no message queued.
+fn each_checkable() -> Peer {
+  suspect = after_event(:timeout, Moment.epoch() + lapse)
+  peer = each(after_event(:echo(7), Moment.epoch() - 1s), challenged(), suspect)
+  liveness.step(peer, :sent, Moment.epoch(), Policy {}, 8).peer
+}
+
+fn broken_by_check(peer: Peer, by: Str, queues: Bool = true) -> Text? {
+  fresh = tracking.get().secret.token("oslo", 0)
+  step = liveness.step(peer, :check, Moment.epoch(), Policy {}, fresh)
+  broken_with_jobs(state_with(peer), (state, tx) => {
+    if peer.phase is :alive {
+      save(edit state, "oslo", step.peer)
+      state.challenges_issued += 1
+    } else {
+      state.peers.put("oslo", step.peer)
+    }
+
+    if queues {
+      outbox.add(edit tx, "oslo", step.message else panic("nothing was queued"))
+    }
+  }, by)
+}
+
+test "only an operator checks a peer, and not without its message" {
+  peer = each_checkable()
+  expect broken_by_check(peer, by: "ann") is none
+  expect broken_by_check(peer, by: "ann", queues: false) == not_sent
+  expect broken_by_check(peer, by: "key:hub") == "only an operator checks a peer"
+  expect broken_by_check(peer, by: "")
+    == if peer.phase is :alive { wrong_caller } else { "only an operator checks a peer" }
+}
+
+test "an operator can neither answer for a peer, nor have a check count as word from it" {
+  peer =
+    each(after_event(:echo(7), Moment.epoch() - 1h), after_event(:timeout, Moment.epoch() + lapse))
+  answered = liveness.step(peer, :probe_answer, Moment.epoch(), Policy {}, 8).peer
+  expect broken_by(state_with(peer), state => save(edit state, "oslo", answered), by: "ann")
+    == wrong_caller
+}
+
 // A peer that has one miss left, and whose wait has run out.
 fn failing() -> Peer {
   var peer = challenged(Moment.epoch() - 1h)
