@@ -11,7 +11,7 @@ An HTTP service that tracks which tunnel peers are really reachable. A collector
 
 A peer's **outage** begins when it first goes down, and lasts until it's alive or removed, even while it's half-open. Its `down_since` is when that began, or null.
 
-An alive peer isn't challenged while its keepalives keep coming. So a tunnel that starts to drop traffic, but never misses its keepalives, stays alive.
+An alive peer isn't challenged while its keepalives keep coming. So a tunnel that starts to drop traffic, but never misses its keepalives, stays alive until an operator checks it.
 
 ## Running it
 Build it with `stet build`, and start it:
@@ -53,6 +53,7 @@ Bodies are JSON, and a session's token or a key is sent as a bearer token.
 | Collector | `POST /echoes` | `peer`, `token`. A wrong, used or late token gets 409 |
 | Operator | `GET /board`, `GET /peers`, `GET /peers/:name`, `DELETE /peers/:name`, `GET /mail` | |
 | Operator | `GET /outages`, which lists the peers that are in one, oldest outage first and then by name | |
+| Operator | `POST /peers/:name/check`, which sends the peer a challenge or a probe now | |
 | Operator | `PUT /peers/:name/quiet`, `DELETE /peers/:name/quiet` | `seconds` (1 to 604800) and `reason` (1 to 200 characters) for the first |
 | Operator | `POST /logout`, `PUT /password` | `password`, `new_password` for the second |
 | Admin | `GET /operators`, `POST /operators`, `DELETE /operators/:id` | `name`, `password` to add one |
@@ -60,6 +61,8 @@ Bodies are JSON, and a session's token or a key is sent as a bearer token.
 | Anyone | `POST /login`, `GET /healthz` | `name`, `password` for the first |
 
 **The collector** is posted `{"peer":"oslo","kind":"probe"}` or `{"peer":"oslo","kind":"challenge","token":"…"}`, up to 64 at a time, and should reply with a 2xx at once. A call is cut off after 5 seconds. It has to send a challenge through the tunnel as traffic, or the echo shows nothing. A message that arrives twice has the same `idempotency-key` header.
+
+**A check** has the collector posted a message for that peer at once, with an `idempotency-key` of its own. An alive peer gets a fresh challenge, and is half-open until it echoes that or misses it. A half-open peer is sent its open challenge again, with the same token, and a suspect or down one gets a probe. Those three keep their deadline and their misses, so checking often neither hastens nor delays a peer's going down. If the peer's message is still queued for its first try, the check shares that one. The reply is the peer as `GET /peers/:name` then shows it, or 404, and doesn't wait for the peer's answer. A check leaves `last_heard` and any quiet as they were, isn't news, and sends boards a `change` only if the status changes.
 
 **If the collector dies,** the on-call operator gets one mail, `The collector is not answering`. A try at posting to it fails if it gets no 2xx. The collector is away once a try fails `COLLECTOR_WAIT` or more after an earlier one did, with none accepted in between, and it's back at the next accepted try. Its reports don't count either way, and a board that has nothing to post notices nothing. Peers that are reported down meanwhile may be healthy.
 
@@ -71,7 +74,7 @@ Bodies are JSON, and a session's token or a key is sent as a bearer token.
 
 **Health.** `GET /healthz` gets 503 while any peer's deadline is over a minute overdue, as when the disk is full. The board is then out of date and can't say so by mail, so have the monitor ask this too.
 
-**The log** goes to standard error, and has no line for an accepted keepalive, probe answer or echo. Removing a peer, setting or ending its quiet, adding or removing an operator or a key, and changing a password each leave one that begins with the id of whoever did it, as in `audit: m0668… removed peer oslo`. Callers with a bad token or key are logged too.
+**The log** goes to standard error, and has no line for an accepted keepalive, probe answer or echo. Checking or removing a peer, setting or ending its quiet, adding or removing an operator or a key, and changing a password each leave one that begins with the id of whoever did it, as in `audit: m0668… removed peer oslo`. Callers with a bad token or key are logged too.
 
 **The board** is a stream of server-sent events. A `snapshot` lists every peer's `status`, `down_since` and `quiet`, and replaces whatever the client was showing. Then each `change` has a `peer`, its `status` and `down_since`, and the time it changed `at`. A `quiet` event has `peer`, `quiet` and `at`, and comes when a quiet is set, is ended or runs out. `removed` says that a peer has gone. A client that reconnects with `Last-Event-ID` gets what it missed, or a new snapshot if that's no longer kept.
 

@@ -44,6 +44,7 @@ test "each change by an operator leaves one line that says who did what, and to 
     key = site.admin.post("/keys", `{"label":"spare","password":"admin password"}`)
     expect site.admin.delete("/keys/{key.text_at("id")}").status() == 204
     site.keepalive("oslo")
+    expect logged_in("ann").post("/peers/oslo/check", "").status() == 200
     expect logged_in("ann").put("/peers/oslo/quiet", `{"seconds":60,"reason":"work"}`).status()
       == 200
     expect site.end_quiet("oslo").status() == 204
@@ -60,6 +61,7 @@ test "each change by an operator leaves one line that says who did what, and to 
       "{admin} added operator {ann} named ann",
       "{admin} added key {key.text_at("id")}",
       "{admin} removed key {key.text_at("id")}",
+      "{ann} checked peer oslo",
       "{ann} made peer oslo quiet",
       "{admin} ended any quiet of peer oslo",
       "{ann} ended any quiet of peer oslo",

@@ -1,7 +1,8 @@
-// The routes by which operators look at peers, make them quiet, and retire them.
+// The routes by which operators look at peers, check them, make them quiet, and retire them.
 import error
 import json { Json }
 import server/http { Request, Response, SignedIn }
+import server/rules
 import server/verbs { Verbs }
 import ./liveness { Peer, Status }
 import ./peers
@@ -12,6 +13,7 @@ pub fn add_routes(edit router: http.Router<Text>) {
   router.read("GET /peers", list)
   router.read("GET /peers/:name", show)
   router.write("DELETE /peers/:name", remove)
+  router.write("POST /peers/:name/check", check)
   router.write("PUT /peers/:name/quiet", make_quiet)
   router.write("DELETE /peers/:name/quiet", end_quiet)
   router.read("GET /outages", list_outages)
@@ -81,6 +83,15 @@ fn remove(caller: SignedIn<Text>, request: Request, name: Str) -> Response {
   database.write(request, caller, (state, tx) => {
     peers.remove(edit state, edit tx, name)
     http.empty(204)
+  })
+}
+
+// A check is harmless to repeat, and the reply to an earlier one could be out of date. And a script
+// may send more in a day than the store would keep idempotency keys for.
+fn check(caller: SignedIn<Text>, request: Request, name: Str) -> Response {
+  database.write(request, rules.caller(caller).ignore_idempotency_key(), (state, tx) => {
+    peers.check(edit state, edit tx, name)
+    http.json_of(200, view_of(state, name))
   })
 }
 

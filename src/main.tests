@@ -120,6 +120,7 @@ fn set_up(name: Str) -> Customer {
   site.bring_alive("{name}-peer")
   site.answer_probe("{name}-peer")
   site.make_quiet("{name}-peer", 600)
+  site.check("{name}-peer")
   Customer {
     people: [admin, operator, site.collector],
     refused: [

@@ -91,6 +91,11 @@ pub fn step_for(before: Peer?, event: Event, now: Moment, policy: Policy, fresh:
   liveness.step(peer, event, now, policy, fresh)
 }
 
+pub fn check(edit state: State, edit tx: Tx, name: Str) {
+  _ = apply(edit state, edit tx, name, :check)
+  audit.record(edit tx, "checked peer {name}")
+}
+
 // News that's gathered or waiting is still sent, since the peer did go down.
 pub fn remove(edit state: State, edit tx: Tx, name: Str) {
   check_operator_and_peer(state, tx, name)

@@ -68,6 +68,8 @@ pub fn Site.echo(self, peer: Str, token: Str) -> ignorable Reply {
   @collector.post("/echoes", json.object().put("peer", peer).put("token", token).finish())
 }
 
+pub fn Site.check(self, peer: Str) -> ignorable Reply { @admin.post("/peers/{peer}/check", "") }
+
 pub fn Site.make_quiet(
   self,
   peer: Str,

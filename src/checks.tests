@@ -1,0 +1,162 @@
+// Tests of POST /peers/:name/check.
+import server/scenarios { OpenStream, Reply, anonymous, checkpoint, wait }
+import ./scenes { Site, clock, wait_until, with_site, words }
+
+with scenarios
+
+fn open_board(site: Site) -> OpenStream {
+  board = site.admin.stream("/board")
+  expect board.next(1s).header("event") == "snapshot"
+  board
+}
+
+fn checks_logged(site: Site) -> Int {
+  admin = site.admin.get("/operators").text_at("operators.0.id")
+  site.since.log_lines().count(line => line.contains("audit: {admin} checked peer oslo"))
+}
+
+fn distinct_keys(sent: [Reply]) -> Int {
+  Set.of(sent.map(message => message.header("idempotency-key"))).size
+}
+
+test "a healthy peer that's checked is half-open until it echoes a new challenge" {
+  with_site(site => {
+    used = site.get_challenged("oslo")
+    expect site.echo("oslo", used).text_at("status") == "alive"
+    last_heard = site.admin.get("/peers/oslo").text_at("last_heard")
+    board = open_board(site)
+    wait(10s)
+
+    reply = site.check("oslo")
+    expect reply.status() == 200 and reply.text_at("status") == "half-open"
+    expect reply.int_at("misses") == 0 and reply.json_at("down_since") == "null"
+    expect reply.text_at("last_heard") == last_heard
+
+    wait(1s)
+    [_, challenge] = site.sent("oslo", "challenge") else panic("there isn't one new challenge")
+    token = challenge.text_at("token")
+    expect token != used and not reply.contains(token) and not reply.contains("token")
+    expect site.echo("oslo", used).status() == 409
+    expect site.keepalive("oslo").text_at("status") == "half-open"
+    expect site.echo("oslo", token).text_at("status") == "alive"
+
+    expect board.read_for(20s).map(event => words(event)) == ["half-open", "alive"]
+    expect site.sent("oslo", "probe").is_empty() and site.mails().is_empty()
+    expect checks_logged(site) == 1 and site.since.places_reached(token) == [:peer("collector")]
+  })
+}
+
+// oslo has to be alive, and is checked at 0:00. It goes on sending keepalives and answering probes,
+// but echoes nothing. Returns the check's reply.
+fn check_a_peer_that_drops_traffic(site: Site) -> Reply {
+  board = open_board(site)
+  wait_until(clock(0))
+  reply = site.check("oslo")
+  for misses in 1..=5 {
+    expect words(board.next(1s)) == "half-open"
+    if misses % 2 == 1 { site.keepalive("oslo") }
+    expect words(board.next(6s)) == if misses < 5 { "suspect" } else { "down" }
+    expect 0s <= scenes.now() - clock(0, 5 * misses) < 1s
+    wait(20ms)
+    expect site.admin.get("/peers/oslo").int_at("misses") == misses
+    expect site.sent("oslo", "probe").size == misses
+    if misses < 5 { site.answer_probe("oslo") }
+  }
+
+  reply
+}
+
+test "one check gets a peer that drops traffic reported" {
+  with_site(site => {
+    wait_until(clock(0, -5))
+    site.bring_alive("oslo")
+    expect check_a_peer_that_drops_traffic(site).json_at("quiet") == "null"
+    wait(5m)
+    site.expect_mails([("Peer oslo is down", clock(0, 25))])
+  })
+}
+
+test "a quiet peer is checked like any other, and stays quiet" {
+  with_site(site => {
+    wait_until(clock(-1, -1))
+    site.bring_alive("oslo")
+    wait_until(clock(-1))
+    quiet = site.make_quiet("oslo", 600).json_at("quiet")
+    for seconds in [20, 40] {
+      wait_until(clock(-1, seconds))
+      site.keepalive("oslo")
+    }
+
+    expect check_a_peer_that_drops_traffic(site).json_at("quiet") == quiet
+    wait_until(clock(10))
+    site.expect_mails([("Peer oslo is down", clock(9))])
+  })
+}
+
+test "a down peer that has been mended is probed at once" {
+  with_site(site => {
+    site.go_down_at("oslo", clock(1, 20))
+    wait_until(clock(6))
+    (shown, probes) = (site.admin.get("/peers/oslo"), site.sent("oslo", "probe").size)
+    reply = site.check("oslo")
+    expect reply.body == shown.body and reply.text_at("status") == "down"
+    expect reply.int_at("misses") == 7
+    expect reply.text_at("down_since").starts_with("2027-03-01T09:11:20")
+
+    wait(100ms)
+    expect site.sent("oslo", "probe").size == probes + 1
+    expect distinct_keys(site.sent("oslo", "probe")) == probes + 1
+    site.answer_probe("oslo")
+    wait(100ms)
+    token = site.sent("oslo", "challenge")[1].text_at("token")
+    expect site.echo("oslo", token).text_at("status") == "alive"
+    wait(1s)
+    site.expect_mails([("Peer oslo is down", clock(1, 20)), ("Peer oslo is back", clock(6))])
+  })
+}
+
+test "a challenge that was lost is sent again, under another key" {
+  with_site(site => {
+    token = site.get_challenged("oslo")
+    board = open_board(site)
+    wait(2s)
+    shown = site.admin.get("/peers/oslo")
+    expect site.check("oslo").body == shown.body
+    expect board.read_for(1s).is_empty()
+
+    sent = site.sent("oslo", "challenge")
+    expect sent.map(message => message.text_at("token")) == [token, token]
+    expect distinct_keys(sent) == 2
+    expect site.echo("oslo", token).text_at("status") == "alive"
+    expect site.admin.get("/peers/oslo").int_at("misses") == 0
+  })
+}
+
+test "a check that's refused does nothing" {
+  with_site(site => {
+    site.bring_alive("oslo")
+    board = open_board(site)
+    (before, since) = (site.admin.get("/peers").body, checkpoint())
+
+    expect site.check("lima").status() == 404
+    for outsider in [site.collector, anonymous()] {
+      expect outsider.post("/peers/oslo/check", "").status() == 401
+    }
+
+    expect board.read_for(5s).is_empty() and site.admin.get("/peers").body == before
+    expect since.outgoing_calls("POST").is_empty() and not since.was_logged("checked peer")
+  })
+}
+
+test "a request that repeats an idempotency key is another check" {
+  with_site(site => {
+    site.bring_alive("oslo")
+    script = site.admin.with_header("idempotency-key", "the only key")
+    for round in 1..=2 {
+      expect script.post("/peers/oslo/check", "").status() == 200
+      wait(1s)
+      expect site.status("oslo") == "half-open" and checks_logged(site) == round
+      site.echo("oslo", site.sent("oslo", "challenge")[round].text_at("token"))
+    }
+  })
+}
