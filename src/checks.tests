@@ -1,5 +1,8 @@
 // Tests of POST /peers/:name/check.
-import server/scenarios { OpenStream, Reply, anonymous, checkpoint, wait }
+import tasks
+import server/scenarios {
+  OpenStream, Reply, anonymous, becomes_true, checkpoint, set_peer, start, wait,
+}
 import ./scenes { Site, clock, wait_until, with_site, words }
 
 with scenarios
@@ -158,5 +161,93 @@ test "a request that repeats an idempotency key is another check" {
       expect site.status("oslo") == "half-open" and checks_logged(site) == round
       site.echo("oslo", site.sent("oslo", "challenge")[round].text_at("token"))
     }
+  })
+}
+
+test "a dead peer that's checked every second goes down on time, whatever the collector does" {
+  with_site(site => {
+    is_working = each(true, false)
+    if not is_working { set_peer("collector", each(:stall, :status(503), :down)) }
+    site.go_down_at("oslo", clock(0))
+    for seconds in -79..0 {
+      wait_until(clock(0, seconds))
+      expect site.check("oslo").json_at("down_since") == "null"
+    }
+
+    wait_until(clock(0, 1))
+    expect site.admin.get("/peers/oslo").int_at("misses") == 5 and site.items() == ["oslo down"]
+    expect site.subjects().has("The collector is not answering") == not is_working
+    expect checks_logged(site) == 79
+  })
+}
+
+test "a check doesn't wait for a call that hangs, or for a refused message's next try" {
+  with_site(site => {
+    start(["FIRST_WAIT=5m"])
+    set_peer("collector", each(:stall, :status(503)))
+    site.keepalive("oslo")
+    wait(each(1s, 20s))
+    set_peer("collector", :ok)
+    since = checkpoint()
+    site.check("oslo")
+    wait(100ms)
+    expect since.outgoing_calls("POST").size == 1
+    wait(1m)
+    expect since.outgoing_calls("POST").size == 1
+  })
+}
+
+test "a stream of checks doesn't keep a peer's message at the back of a busy queue" {
+  with_site(site => {
+    start(["SILENCE=1h"])
+    site.bring_alive("oslo")
+    set_peer("collector", :stall)
+    _ = tasks.map_index(200, max_tasks: 32, number => site.keepalive("hung-{number}"))
+
+    // 64 calls are cut off every 5 seconds, so oslo's turn comes after 15.
+    for _ in 0..17 {
+      site.check("oslo")
+      wait(1s)
+    }
+
+    expect site.sent("oslo", "challenge").size > 1
+  })
+}
+
+test "however checks, a keepalive and an old echo fall together, one new token revives the peer" {
+  set_time_limit(5m)
+  with_site(site => {
+    used = site.get_challenged("oslo")
+    site.echo("oslo", used)
+    statuses = simulate(only: [], () => tasks.map_index(4, at => match at {
+      0 => site.keepalive("oslo").status()
+      1 => site.echo("oslo", used).status()
+      else => site.check("oslo").status()
+    }))
+
+    wait(1s)
+    expect statuses == [200, 409, 200, 200] and checks_logged(site) == 2
+    sent = site.sent("oslo", "challenge")
+    token = sent[1].text_at("token")
+    expect token != used and sent[1..].all(message => message.text_at("token") == token)
+    expect distinct_keys(sent) == sent.size and site.status("oslo") == "half-open"
+    expect site.echo("oslo", token).text_at("status") == "alive"
+  })
+}
+
+test "whatever fails, a check that's acknowledged reaches the collector, under a new key" {
+  set_time_limit(5m)
+  with_site(site => {
+    start(["SILENCE=1h", "FIRST_WAIT=1h", "MAX_WAIT=1h"])
+    if each(true, false) { site.bring_alive("oslo") } else { _ = site.get_challenged("oslo") }
+    reply = simulate(() => {
+      checked = site.check("oslo")
+      wait(100ms)
+      checked
+    })
+
+    if reply.end is not :status(200) { expect site.check("oslo").status() == 200 }
+    expect becomes_true(2m, () => distinct_keys(site.sent("oslo", "challenge")) > 1)
+    expect site.status("oslo") == "half-open"
   })
 }

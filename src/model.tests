@@ -17,6 +17,7 @@ type Action =
   | answer_probe(Name)
   | echo_latest(Name)
   | echo_earlier(Name)
+  | check(Name)
   | remove(Name)
   | make_quiet(Name, Minutes)
   | end_quiet(Name)
@@ -35,6 +36,7 @@ type Model {
   quiet_minutes: Int = 0,  // A quiet runs out halfway through its last minute.
   probes: Int = 0,
   challenges: Int = 0,
+  repeats: Int = 0,  // How many times its latest challenge has been sent again.
   news: List<Text> = [],
   shown: List<Text> = [],
 }
@@ -72,6 +74,19 @@ fn Model.end_quiet(edit self) {
 fn Model.challenge(edit self) {
   @enter("half-open", 1)
   @challenges += 1
+  @repeats = 0
+}
+
+fn Model.check(edit self) {
+  match @status {
+    "alive" => @challenge()
+    "half-open" => {
+      @challenges += 1
+      @repeats += 1
+    }
+    "suspect" | "down" => @probes += 1
+    else => {}
+  }
 }
 
 fn Model.pass_minute(edit self) {
@@ -86,7 +101,8 @@ fn Model.pass_minute(edit self) {
 
 // Echoes the challenge that's `back` from the peer's latest, if it has had that many.
 fn echo(site: Site, edit model: Model, name: Name, back: Int) {
-  sent = site.sent(name.name, "challenge").get(model.challenges - 1 - back) else return
+  at = model.challenges - 1 - model.repeats - back
+  sent = site.sent(name.name, "challenge").get(at) else return
   revives = back == 0 and model.status == "half-open"
   expect site.echo(name.name, sent.text_at("token")).status()
     == if revives { 200 } else if model.status == "removed" { 404 } else { 409 }
@@ -109,6 +125,13 @@ fn act(site: Site, edit models: [Model], action: Action) {
     }
     :echo_latest(name) => echo(site, edit models[Int(name)], name, 0)
     :echo_earlier(name) => echo(site, edit models[Int(name)], name, 1)
+    :check(name) => {
+      edit model = models[Int(name)]
+      model.check()
+      reply = site.check(name.name)
+      expect reply.status() == if model.status == "removed" { 404 } else { 200 }
+      if model.status != "removed" { expect reply.text_at("status") == model.status }
+    }
     :remove(name) => {
       edit model = models[Int(name)]
       expect site.admin.delete("/peers/{name}").status()
@@ -253,6 +276,33 @@ test "the server agrees with the model through outages in and out of quiet" {
     :make_quiet(:lima, 4),
     :pass(3),
     :end_quiet(:lima),
+    :pass(4),
+  ])
+}
+
+test "the server agrees with the model through checks of each status" {
+  play([
+    :check(:lima),
+    :check(:oslo),
+    :echo_latest(:oslo),
+    :check(:oslo),
+    :check(:oslo),
+    :crash,
+    :echo_earlier(:oslo),
+    :pass(1),
+    :check(:oslo),
+    :make_quiet(:oslo, 4),
+    :pass(1),
+    :check(:oslo),
+    :pass(1),
+    :check(:oslo),
+    :pass(1),
+    :answer_probe(:oslo),
+    :check(:oslo),
+    :pass(1),
+    :keepalive(:oslo),
+    :check(:oslo),
+    :echo_latest(:oslo),
     :pass(4),
   ])
 }

@@ -52,3 +52,12 @@ test "an outage that was open counts as mailed, so its end is news" {
     expect becomes_true(2m, () => site.items().has("oslo back"))
   })
 }
+
+test "a peer that was saved before there were checks can be checked" {
+  with_old_site(site => {
+    scenarios.wait(2s)
+    probes = site.sent("oslo", "probe").size
+    expect site.check("oslo").text_at("down_since") == oslo_last_heard
+    expect becomes_true(1s, () => site.sent("oslo", "probe").size == probes + 1)
+  })
+}
