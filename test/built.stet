@@ -5,6 +5,9 @@ import net
 import settings
 import tasks
 import web
+import server/auth
+import server/http { Anyone, NoLimit }
+import server/verbs { Verbs }
 
 pub const peer_count = 20_000
 
@@ -69,6 +72,18 @@ pub fn log_in(url: Url) -> (web.Client, web.Client) {
     signed_in(url, web.Client { site: web.site(url) }.post_json<Session>("/login", login).token)
   key = admin.post_json<Key>("/keys", `{"label":"hub","password":"a long password"}`).key
   (admin, signed_in(url, key))
+}
+
+data Sent is Json { peer: Text, kind: Text, token: Text? }
+
+// Plays a collector whose peers are all healthy.
+pub fn echo_challenges(port: net.Port, collector: web.Client) {
+  http.serve("127.0.0.1", port, http.Config {}, auth.no_sign_in, http.coded_errors, router => {
+    router.write("POST /send", (_: Anyone<NoLimit>, sent: Sent) => {
+      echo = json.object().put("peer", sent.peer).put("token", sent.token else "").finish()
+      _ = collector.post("/echoes", :json(echo))
+    })
+  })
 }
 
 pub fn read_snapshot(admin: web.Client) -> Peers {

@@ -3,7 +3,6 @@
 // At the end it hangs, as if its host had died.
 import client
 import exec
-import json { Json }
 import net
 import settings
 import tasks
@@ -11,18 +10,7 @@ import web
 import server/auth
 import server/http { Anyone, NoLimit }
 import server/verbs { Verbs }
-import ./built { Peers, Unsent, peer_count, read_snapshot, report, start }
-
-data Sent is Json { peer: Text, kind: Text, token: Text? }
-
-fn echo_challenges(port: net.Port, collector: web.Client) {
-  http.serve("127.0.0.1", port, http.Config {}, auth.no_sign_in, http.coded_errors, router => {
-    router.write("POST /send", (_: Anyone<NoLimit>, sent: Sent) => {
-      echo = json.object().put("peer", sent.peer).put("token", sent.token else "").finish()
-      _ = collector.post("/echoes", :json(echo))
-    })
-  })
-}
+import ./built { Peers, Unsent, echo_challenges, peer_count, read_snapshot, report, start }
 
 fn count_alive(listed: Peers) -> Int { listed.peers.count(peer => peer.status == "alive") }
 
