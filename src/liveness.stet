@@ -325,6 +325,24 @@ spec fn sent_after(taken: Step, sent: Token?) -> Token? {
   if taken.message is some(:challenge(token)) { token } else { sent }
 }
 
+// An operator can check as often as they like without hiding a dead peer or reporting a sound one.
+// The peer is never left alive, or without a message on its way.
+pub proof fn a_check_only_asks(peer: Peer, now: Moment, policy: Policy, fresh: Token) {
+  claim {
+    taken = step(peer, :check, now, policy, fresh)
+    next = taken.peer
+    (peer.is_queued or taken.message is not none)
+      and not taken.alerts
+      and (next.last_heard, next.misses, next.down_since)
+        == (peer.last_heard, peer.misses, peer.down_since)
+      and if peer.phase is :alive {
+        next.phase == :half_open(fresh) and taken.message == :challenge(fresh)
+      } else {
+        (next.phase, next.due, next.wait) == (peer.phase, peer.due, peer.wait)
+      }
+  }
+}
+
 // No mix of events keeps a failing peer from being reported. Until it's revived or reported, each
 // message that no check asked for, and each deadline that passes or is put off, uses up one of a
 // fixed number of chances.
