@@ -62,7 +62,7 @@ Bodies are JSON, and a session's token or a key is sent as a bearer token.
 
 **The collector** is posted `{"peer":"oslo","kind":"probe"}` or `{"peer":"oslo","kind":"challenge","token":"…"}`, up to 64 at a time, and should reply with a 2xx at once. A call is cut off after 5 seconds. It has to send a challenge through the tunnel as traffic, or the echo shows nothing. A message that arrives twice has the same `idempotency-key` header.
 
-**A check** has the collector posted a message for that peer at once, with an `idempotency-key` of its own. An alive peer gets a fresh challenge, and is half-open until it echoes that or misses it. A half-open peer is sent its open challenge again, with the same token, and a suspect or down one gets a probe. Those three keep their deadline and their misses, so checking often neither hastens nor delays a peer's going down. If the peer's message is still queued for its first try, the check shares that one. The reply is the peer as `GET /peers/:name` then shows it, or 404, and doesn't wait for the peer's answer. A check leaves `last_heard` and any quiet as they were, isn't news, and sends boards a `change` only if the status changes.
+**A check** has the collector posted a message for that peer at once, with an `idempotency-key` of its own. An alive peer gets a fresh challenge, and is half-open until it echoes that or misses it. A half-open peer is sent its open challenge again, with the same token, and a suspect or down one gets a probe. Those three keep their deadline and their misses, so no number of checks keeps a dead peer from going down. If the peer's message is still queued for its first try, the check shares that one. The reply is the peer as `GET /peers/:name` then shows it, or 404, and doesn't wait for the peer's answer. A check leaves `last_heard` and any quiet as they were, isn't news, and sends boards a `change` only if the status changes.
 
 **If the collector dies,** the on-call operator gets one mail, `The collector is not answering`. A try at posting to it fails if it gets no 2xx. The collector is away once a try fails `COLLECTOR_WAIT` or more after an earlier one did, with none accepted in between, and it's back at the next accepted try. Its reports don't count either way, and a board that has nothing to post notices nothing. Peers that are reported down meanwhile may be healthy.
 
@@ -80,13 +80,16 @@ Bodies are JSON, and a session's token or a key is sent as a bearer token.
 
 **Data from before `down_since`** opens as it is, and its waiting mail is sent. An outage that was open counts as mailed, and its `down_since` is the peer's `last_heard` at the upgrade, since the time that it went down wasn't kept with it. The length in its recovery's mail runs from then. A `change` from before the upgrade is replayed with a `down_since` of null. An older build refuses the upgraded data, so going back takes a backup.
 
+**Data from before checks** opens as it is too. A peer's row now says whether its message is queued, and an older build refuses such rows.
+
 ## What's proved
 Of one peer's state machine, for any events at any times:
 - A peer comes alive only by echoing the last challenge that it was sent, which was sent since it was last alive. That echo always revives it if it comes in time.
-- The wait doubles after each unanswered probe, never passes the cap, and resets when the peer answers. It runs from when the message is sent, or has queued for five minutes.
+- The wait doubles after each unanswered probe that no check asked for, never passes the cap, and resets when the peer answers. It runs from when the message is sent, or has queued for five minutes.
+- A check makes an alive peer half-open, with a fresh challenge. Any other keeps its status, token and deadline, and is sent its challenge or a probe unless that's still queued. No check changes `last_heard`, `misses` or `down_since`.
 - A new or newly suspect peer has the first wait and no misses, and nothing but that echo clears a miss. A peer is down once it has too many, which begins an outage if it isn't in one. The outage keeps that time until the peer is alive.
-- Whatever a failing peer sends, it gets only so many more deadlines before it's either alive or in an outage.
-- It turns down only a wrong or late echo, or a report other than a keepalive about an unknown peer.
+- Whatever a failing peer sends, and however often it's checked, it gets only so many more deadlines before it's either alive or in an outage.
+- It turns down only a wrong or late echo, or anything but a keepalive about an unknown peer.
 
 Of the collector, for any tries that are counted, at any times:
 - A try is accepted if it has a 2xx status, and not otherwise.
@@ -96,7 +99,7 @@ Of the collector, for any tries that are counted, at any times:
 Of the stored data, whichever route or timer changes it. These are also checked at every change:
 - A peer becomes alive only from half-open, before its challenge's deadline, and only if that challenge's token was posted for it to `POST /echoes`.
 - Once a peer's silence has run out, no keepalive gives it more time alive, however late its timer is.
-- Only a change that's made with a key adds a peer or hears from one, and only a signed-in caller who isn't using a key removes one.
+- Only a change that's made with a key adds a peer or hears from one, and only a signed-in caller who isn't using a key checks or removes one.
 - A deadline moves only as the backoff says, and no peer is timed out early. Each miss counts until the peer is alive or removed, and it's down at `MAX_MISSES`.
 - Each new token is derived from the secret, the peer and a count that goes up with it.
 - Every change of status or quiet is added at the end of the history, except a quiet that's dropped with its peer. Nothing else is, except a quiet that's set again as it was. None is dropped until 100,000 have come after it.
@@ -108,13 +111,13 @@ Of what's sent:
 - The function that saves a peer for every route and timer also queues its probe or its challenge, with the stored token. What it saves comes from the state machine, which isn't told of quiet or mail, and setting or ending a quiet changes no peer. The proof stops where the job is handed to the queue, and wouldn't see a second way to edit the peers that was added to src/state.stet.
 - The function that raises mail puts each gathered item in one mail, in order, with 1,000 in all but the last. This too stops at the queue. Only the code that runs that queue drops an item.
 - An open board's next events are the changes that follow its last one, in order, or else a snapshot. They're never a snapshot if it's at most 100,000 changes behind. The proof stops at which changes are picked. It follows the history from an empty store, so it takes on trust one that an older build saved.
-- The reply to a report, a wrong echo's refusal and what `GET /peers/:name` shows are the same whatever token the peer holds, unless the report echoes that token. This is proved of the functions that make those replies, and says nothing of timing.
+- The reply to a report or a check, a wrong echo's refusal and what `GET /peers/:name` shows are the same whatever token the peer holds, unless the report echoes that token. This is proved of the functions that make those replies, and says nothing of timing.
 
 The proofs assume that the store works as its authors say, and don't cover a call that panics.
 
 ## What's only checked as it runs
 A change that breaks one of these isn't saved:
-- When a peer starts a wait, the one message that's waiting for it is its probe, or a challenge with its token.
+- When a peer starts a wait, or a check repeats its message, the one message that's waiting for it is its probe, or a challenge with its token.
 - When items are raised, mails with just those items are waiting, at most 1,000 to each.
 - When the collector goes away, mail about that outage is waiting.
 - There are at most 20,000 peers.
@@ -122,6 +125,7 @@ A change that breaks one of these isn't saved:
 ## What's only tested
 - That the routes give the state machine the right event, that a fair report is saved, and that the timers run. The whole server is compared with a plain model.
 - That a wait starts when its message is really sent, and not while it queues behind others.
+- That a check's message goes out at once under a new `idempotency-key`, and that a stream of checks doesn't hold it up in a busy queue.
 - That a dead peer is still reported soon after the clock is set back or the waits are lowered.
 - What the mail about peers says, that gathered news and a quiet's end come on time, and that no restart or crash loses an item or raises it again.
 - What `GET /outages` and `GET /mail` show, the limits on a quiet, and that older data opens.
@@ -131,4 +135,4 @@ A change that breaks one of these isn't saved:
 - That queued probes, challenges and mail go out, through outages, crashes and a full disk, and when mail needs TLS.
 - What a snapshot and each event say, that they reach the client, and where a board that reconnects resumes.
 - Who may call each route, that the stored rules tell a key from a session, and that a token goes only to the collector and shows in no other reply. That tokens can't be guessed rests on SipHash.
-- That the built server holds 20,000 peers, takes 120,000 keepalives that have idempotency keys, has every peer after a kill, and reports a collector that then hangs. That it holds back, lists and mails the outages of 20,000 quiet peers.
+- That the built server holds 20,000 peers, takes 120,000 keepalives that have idempotency keys, has every peer after a kill, and reports a collector that then hangs. That it holds back, lists and mails the outages of 20,000 quiet peers. That all 20,000 can be checked and come alive again, by slow/checked_board.stet, which is run by hand.
