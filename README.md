@@ -83,49 +83,56 @@ Bodies are JSON, and a session's token or a key is sent as a bearer token.
 **Data from before checks** opens as it is too. A peer's row now says whether its message is queued, and an older build refuses such rows.
 
 ## What's proved
-Of one peer's state machine, for any events at any times:
+**One peer's status.** These hold of the state machine, which is the function that decides a peer's status and what to send it, for any events at any times:
 - A peer comes alive only by echoing the last challenge that it was sent, which was sent since it was last alive. That echo always revives it if it comes in time.
-- The wait doubles after each unanswered probe that no check asked for, never passes the cap, and resets when the peer answers. It runs from when the message is sent, or has queued for five minutes.
-- A check makes an alive peer half-open, with a fresh challenge. Any other keeps its status, token and deadline, and is sent its challenge or a probe unless that's still queued. No check changes `last_heard`, `misses` or `down_since`.
-- A new or newly suspect peer has the first wait and no misses, and nothing but that echo clears a miss. A peer is down once it has too many, which begins an outage if it isn't in one. The outage keeps that time until the peer is alive.
-- Whatever a failing peer sends, and however often it's checked, it gets only so many more deadlines before it's either alive or in an outage.
-- It turns down only a wrong or late echo, or anything but a keepalive about an unknown peer.
+- The wait doubles after each unanswered probe, never passes the cap, and resets when the peer answers. A check's probe doesn't count. A wait starts when its message is sent, or once that has queued for five minutes.
+- A check makes an alive peer half-open, with a new challenge. Any other peer keeps its status, token and deadline, and is sent its challenge again or a probe, unless one is still queued. No check changes `last_heard`, `misses` or `down_since`.
+- A peer that's new, or has just stopped being alive, starts with `FIRST_WAIT` and no misses. Only the right echo clears its misses.
+- A peer is down at `MAX_MISSES`. That begins an outage if it isn't in one, and `down_since` then stays the same until it's alive.
+- A peer that isn't alive is either alive again or in an outage within twice `MAX_MISSES` deadlines, whatever it sends and however often it's checked.
+- The state machine refuses just two things: a wrong or late echo, and anything but a keepalive about an unknown peer.
 
-Of the collector, for any tries that are counted, at any times:
-- A try is accepted if it has a 2xx status, and not otherwise.
-- The collector is away once a try fails the whole wait after any earlier one did, with none accepted in between, and never before the wait has passed. The next accepted try brings it back, and nothing else does.
+**The collector.** These hold for any tries at posting to it, at any times:
+- A try is accepted if it gets a 2xx, and not otherwise.
+- The collector is away once a try fails `COLLECTOR_WAIT` or more after an earlier one did, with none accepted in between, and never sooner. The next accepted try brings it back, and nothing else does.
 - One mail is queued as it goes away, and none at any other time. No route can count a try or queue that mail.
 
-Of the stored data, whichever route or timer changes it. These are also checked at every change:
-- A peer becomes alive only from half-open, before its challenge's deadline, and only if that challenge's token was posted for it to `POST /echoes`.
-- Once a peer's silence has run out, no keepalive gives it more time alive, however late its timer is.
-- Only a change that's made with a key adds a peer or hears from one, and only a signed-in caller who isn't using a key checks or removes one.
-- A deadline moves only as the backoff says, and no peer is timed out early. Each miss counts until the peer is alive or removed, and it's down at `MAX_MISSES`.
-- Each new token is derived from the secret, the peer and a count that goes up with it.
-- Every change of status or quiet is added at the end of the history, except a quiet that's dropped with its peer. Nothing else is, except a quiet that's set again as it was. None is dropped until 100,000 have come after it.
-- Only a signed-in caller who isn't using a key sets a quiet or ends one early. A quiet goes with its peer, and one that has run out ends with the peer's next change at the latest.
-- An outage's beginning becomes one item, in the same change, unless its peer is quiet. If it is, the beginning becomes one item as that quiet ends, unless the outage ended first. Coming alive is an item just when that beginning was. Nothing else is, and no item is edited, or dropped before it's in a mail.
-- Mail about peers isn't raised within `MAIL_EVERY` of the last, unless the clock has been set back to before that. A change that makes news leaves it gathered only within that time, and with a timer set for its end.
+**The stored data.** These hold whichever route or timer changes it, and are also checked as it runs:
+- A peer becomes alive only from half-open, before its deadline, and only if its challenge's token was posted for it to `POST /echoes`.
+- Once a peer has been silent for too long, no keepalive gives it more time alive, even if the board hasn't yet marked it suspect.
+- Only a collector adds a peer or reports on one. Only an operator checks or removes one, sets its quiet, or ends that early.
+- A deadline moves only as the rules on waits say, and no peer is timed out early. Each miss counts until the peer is alive or removed, and it's down at `MAX_MISSES`.
+- Each new token comes from one function, which is given the secret, the peer and a count that goes up with each challenge. That it uses all three, so that an old token won't do for a new challenge, is only tested.
+- Every change of status or quiet is added, in order, to the history that boards are sent. Nothing else is, except a peer's removal and a quiet that's set again as it was. The last 100,000 are always kept.
+- Removing a peer drops its quiet, which gets no event of its own. A quiet that has run out ends with the peer's next change at the latest.
+- An outage's beginning becomes one item of news at once. If the peer is quiet, it becomes one when the quiet ends, unless the outage has ended first.
+- A peer's coming back is news just when its outage's beginning was. Nothing else is news, and no item is edited, or dropped before it's in a mail.
+- After a mail about peers, no more is queued for `MAIL_EVERY`, unless the clock is set back to before it. News is gathered only within that time, and a timer is set for its end.
 
-Of what's sent:
-- The function that saves a peer for every route and timer also queues its probe or its challenge, with the stored token. What it saves comes from the state machine, which isn't told of quiet or mail, and setting or ending a quiet changes no peer. The proof stops where the job is handed to the queue, and wouldn't see a second way to edit the peers that was added to src/state.stet.
-- The function that raises mail puts each gathered item in one mail, in order, with 1,000 in all but the last. This too stops at the queue. Only the code that runs that queue drops an item.
-- An open board's next events are the changes that follow its last one, in order, or else a snapshot. They're never a snapshot if it's at most 100,000 changes behind. The proof stops at which changes are picked. It follows the history from an empty store, so it takes on trust one that an older build saved.
-- The reply to a report or a check, a wrong echo's refusal and what `GET /peers/:name` shows are the same whatever token the peer holds, unless the report echoes that token. This is proved of the functions that make those replies, and says nothing of timing.
+**What's sent:**
+- Saving a peer also queues the probe or challenge that it has to answer, with its stored token.
+- Quiet and mail have no say in a peer's status, waits or misses.
+- Each gathered item goes into one mail, in order, with 1,000 in every mail but the last. Only the code that sends the mail drops an item.
+- An open board is next given the changes that follow its last one, in order, or else a snapshot. It's never a snapshot if the board is at most 100,000 changes behind.
+- The reply to a report or a check, and what `GET /peers/:name` shows, are the same whatever token the peer holds, unless the report echoes that token. This is proved of the functions that make those replies, and says nothing of how long they take.
 
-The proofs assume that the store works as its authors say, and don't cover a call that panics.
+**Where the proofs stop:**
+- They end where a message or a mail is queued, or a board's events are picked. Delivering them, and doing so on time, is only tested.
+- Reading the settings, telling a collector's key from an operator's session, and telling the state machine what has happened are only tested.
+- They assume that the store works as its authors say, and that a history saved by an older build has no gaps. They don't cover a call that panics.
+- The first two rules on what's sent wouldn't cover a second way to edit peers, if one were added to src/state.stet.
 
 ## What's only checked as it runs
 A change that breaks one of these isn't saved:
 - When a peer starts a wait, or a check repeats its message, the one message that's waiting for it is its probe, or a challenge with its token.
-- When items are raised, mails with just those items are waiting, at most 1,000 to each.
+- When news is marked as mailed, mails with just those items are waiting, at most 1,000 to each.
 - When the collector goes away, mail about that outage is waiting.
 - There are at most 20,000 peers.
 
 ## What's only tested
 - That the routes give the state machine the right event, that a fair report is saved, and that the timers run. The whole server is compared with a plain model.
 - That a wait starts when its message is really sent, and not while it queues behind others.
-- That a check's message goes out at once under a new `idempotency-key`, and that a stream of checks doesn't hold it up in a busy queue.
+- That a check's message goes out under a new `idempotency-key`, at once unless other peers' messages are queued ahead of it, and that a stream of checks doesn't hold it up further.
 - That a dead peer is still reported soon after the clock is set back or the waits are lowered.
 - What the mail about peers says, that gathered news and a quiet's end come on time, and that no restart or crash loses an item or raises it again.
 - What `GET /outages` and `GET /mail` show, the limits on a quiet, and that older data opens.
@@ -134,5 +141,5 @@ A change that breaks one of these isn't saved:
 - That the health check fails while the timers are stopped.
 - That queued probes, challenges and mail go out, through outages, crashes and a full disk, and when mail needs TLS.
 - What a snapshot and each event say, that they reach the client, and where a board that reconnects resumes.
-- Who may call each route, that the stored rules tell a key from a session, and that a token goes only to the collector and shows in no other reply. That tokens can't be guessed rests on SipHash.
+- Who may call each route, that the stored rules tell a key from a session, and that a token goes only to the collector and shows in no other reply. That each challenge's token differs from the last. That tokens can't be guessed rests on SipHash.
 - That the built server holds 20,000 peers, takes 120,000 keepalives that have idempotency keys, has every peer after a kill, and reports a collector that then hangs. That it holds back, lists and mails the outages of 20,000 quiet peers. That all 20,000 can be checked and come alive again, by slow/checked_board.stet, which is run by hand.
