@@ -10,6 +10,7 @@ import server/http { Anyone, NoLimit }
 import server/verbs { Verbs }
 
 pub const peer_count = 20_000
+pub const log_path: Path = "server.log"
 
 data Session is Json { token: Text }
 data Key is Json { key: Text }
@@ -34,6 +35,7 @@ pub fn start(
   program = settings.program("PROGRAM") else panic("PROGRAM isn't set")
   options = exec.Start {
     output: :pipe,
+    error: :file(log_path, :append),
     overrides: exec.any_environment(),
     env: [
       exec.Variable {

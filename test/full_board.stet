@@ -3,6 +3,7 @@
 // At the end it hangs, as if its host had died.
 import client
 import exec
+import io
 import net
 import settings
 import tasks
@@ -19,16 +20,35 @@ fn fill_board(admin: web.Client, collector: web.Client) {
     collector.post("/keepalives", :json(report(number))).status
   })
 
-  extra =
-    collector.send("/keepalives", web.Request { method: "POST", body: :json(report(peer_count)) })
-  if extra.status() != 409 { panic("a peer past the limit wasn't refused") }
-
   for _ in 0..240 {
     if count_alive(admin.get_json<Peers>("/peers")) == peer_count { return }
     _ = tasks.sleep(500ms)
   }
 
   panic("some peers never came alive")
+}
+
+// This leaves out the line that only a development build writes for every request.
+fn logged_lines() -> Int {
+  _ = tasks.sleep(2s)  // Some lines are written a little late.
+  io.read(built.log_path).utf8_lossy().lines().count(line => not line.contains("Z POST /"))
+}
+
+fn refuse_one_more(collector: web.Client) {
+  earlier = logged_lines()
+  keepalive = web.Request { method: "POST", body: :json(report(peer_count)) }
+  statuses =
+    tasks.map_index(3_000, max_tasks: 32, _ => collector.send("/keepalives", keepalive).status())
+  if statuses.any(status => status != 409) { panic("a peer past the limit wasn't refused") }
+  added = logged_lines() - earlier
+  if added != 0 {
+    panic("the refused keepalives added {added} lines to the log")
+  }
+}
+
+fn replace_a_peer(admin: web.Client, collector: web.Client) {
+  _ = admin.request("/peers/{0.zero_pad(64)}", web.Request { method: "DELETE" })
+  _ = collector.post("/keepalives", :json(report(peer_count)))
 }
 
 // Many HTTP clients give every POST an idempotency key. This is a minute of a full board's reports.
@@ -79,6 +99,7 @@ fn main() {
       },
     )
 
+    refuse_one_more(collector)
     keep_alive_with_keys(collector)
 
     // The peers are really on the disk, and a board gets them all.
@@ -92,6 +113,8 @@ fn main() {
       () => await_mail_about_collector(admin) catch e { panic("a call to the board failed: {e}") },
       () => hang(collector_port) catch e { panic("the collector failed: {e}") },
     )
+
+    replace_a_peer(admin, collector)
   }
 
   if exec.stop(server, :term, 30s) is not :exited(0) { panic("the server didn't stop cleanly") }
