@@ -242,6 +242,10 @@ pub State is saved_state.Stored {
     kept_is_paced = tx.keeps_rule("news is gathered for MAIL_EVERY, and no longer", is_paced)
     proved require kept_is_paced
 
+    fits = peers.size() <= max(max_peers, before.peers.size())
+    kept_fits = tx.keeps_rule("the board never grows past 20,000 peers", fits)
+    proved require kept_fits
+
     // A proof can't see into the queues, so these three are only checked. The claims on
     // `peers.apply`, `alerts.raise_when_due` and `outbox.count_try` prove that they add those jobs.
     sent = peers.all_changes(before.peers, (name, was, is_now) => {
@@ -259,11 +263,6 @@ pub State is saved_state.Stored {
       tx.guard_rule("a collector that goes away has mail waiting", is_mailed)
     }
 
-    tx.guard_rule(
-      "the board has at most 20,000 peers",
-      peers.size() <= max_peers,
-      message: "The board has no room for another peer.",
-    )
   }
 }
 

@@ -427,5 +427,5 @@ test "the board has at most 20,000 peers" {
   expect broken_with_jobs(before, (state, tx) => hear_from(edit state, edit tx, "last")) is none
   add_peer(edit before, "last")
   expect broken_with_jobs(before, (state, tx) => hear_from(edit state, edit tx, "more"))
-    == "The board has no room for another peer."
+    == "the board never grows past 20,000 peers"
 }
