@@ -13,7 +13,7 @@ import ./news_rules
 import ./outbox
 import ./peer_rules
 import ./quiet
-import ./state { State, database }
+import ./state { State, database, max_peers }
 import ./tracking
 
 // Returns the peer as the event leaves it. Only a keepalive adds a peer that isn't known.
@@ -49,6 +49,7 @@ pub fn apply(edit state: State, edit tx: Tx, name: Str, event: Event) -> Peer {
   }
 
   if not is_allowed { fail error.forbidden() }
+  if event is :keepalive { check_room_for(state, name) }
   given = tracking.get()
   fresh = given.secret.token(name, state.challenges_issued)
   before = state.peers.get(name)
@@ -68,6 +69,12 @@ pub fn apply(edit state: State, edit tx: Tx, name: Str, event: Event) -> Peer {
   }
 
   step.peer
+}
+
+fn check_room_for(state: State, name: Str) {
+  if state.peers.size() >= max_peers and not state.peers.has(name) {
+    fail error.conflict("The board has no room for another peer.")
+  }
 }
 
 // Runs the state machine, or refuses the report.

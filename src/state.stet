@@ -26,7 +26,7 @@ fn is_peer_name(name: Str) -> Bool {
 }
 
 // This bounds what a faulty collector can store, and the size of a snapshot of the board.
-const max_peers = 20_000
+pub const max_peers = 20_000
 
 pub data PeerIndexes { due: store.Due }
 
@@ -262,7 +262,6 @@ pub State is saved_state.Stored {
       is_mailed = alerts.is_waiting_for_collector(tx, since)
       tx.guard_rule("a collector that goes away has mail waiting", is_mailed)
     }
-
   }
 }
 

@@ -1,3 +1,4 @@
+import error
 import settings
 import ./liveness { Event, Policy }
 import ./news { Item }
@@ -426,6 +427,13 @@ test "the board has at most 20,000 peers" {
 
   expect broken_with_jobs(before, (state, tx) => hear_from(edit state, edit tx, "last")) is none
   add_peer(edit before, "last")
-  expect broken_with_jobs(before, (state, tx) => hear_from(edit state, edit tx, "more"))
+  expect broken_by(before, state => add_peer(edit state, "more"))
     == "the board never grows past 20,000 peers"
+
+  var tx = saved_state.fake_tx("key:hub", Moment.epoch())
+  expect peers.apply(edit before, edit tx, "more", :keepalive) fails error.Error { status: 409, .. }
+  expect peers.apply(edit before, edit tx, "more", :probe_answer) fails error.Error {
+    status: 404,
+    ..,
+  }
 }
