@@ -1,5 +1,6 @@
-import server/scenarios { anonymous, kill, move_clock, set_disk_fault, start, wait }
-import ./scenes { with_site }
+import tasks
+import server/scenarios { anonymous, kill, move_clock, set_disk_fault, set_peer, start, wait }
+import ./scenes { Site, with_site }
 
 with scenarios
 
@@ -117,5 +118,47 @@ test "a dead peer is reported in ten minutes, whatever the clock or the settings
     move_clock(clock_was_ahead * -1h)
     wait(10m)
     expect site.mails().size == 1 and site.keepalive("oslo").text_at("status") == "half-open"
+  })
+}
+
+test "setting the clock back doesn't let a late echo count" {
+  with_site(site => {
+    token = site.get_challenged("oslo")
+    wait(1s)
+    move_clock(-1h)
+    wait(20s)
+    expect site.status("oslo") == "suspect"
+    wait(99s)
+    expect site.echo("oslo", token).status() == 409 and site.status("oslo") != "alive"
+  })
+}
+
+// Gives the collector so much to do that a message which is issued now queues for 45 seconds.
+fn fill_queue(site: Site) {
+  set_peer("collector", :slow(4s))
+  _ = tasks.map_index(800, max_tasks: 64, number => site.keepalive("peer-{number}"))
+}
+
+test "nor does a check that has queued the challenge again" {
+  set_time_limit(5m)
+  with_site(site => {
+    start(["FIRST_WAIT=20s"])
+    token = site.get_challenged("oslo")
+    fill_queue(site)
+    expect site.check("oslo").text_at("status") == "half-open"
+    move_clock(-1h)
+    wait(35s)
+    expect site.sent("oslo", "challenge").size == 1 and site.echo("oslo", token).status() == 409
+  })
+}
+
+test "a challenge that's still queued when the clock is set back keeps its time to queue" {
+  set_time_limit(5m)
+  with_site(site => {
+    fill_queue(site)
+    site.keepalive("oslo")
+    move_clock(-1h)
+    wait(40s)
+    expect site.sent("oslo", "challenge").is_empty() and site.status("oslo") == "half-open"
   })
 }
