@@ -371,3 +371,31 @@ pub proof fn a_failing_peer_runs_out_of_chances(
 spec fn chances(peer: Peer, policy: Policy) -> Int {
   2 * max(policy.max_misses - peer.misses, 1) - if peer.phase is :half_open(_) { 1 } else { 0 }
 }
+
+// However far the clock is set back, a peer is allowed time for its message to queue only until
+// that's first tried. No check gives it that time again, and nothing else takes it away.
+pub proof fn only_an_untried_message_gets_time_to_queue(
+  peer: Peer,
+  event: Event,
+  now: Moment,
+  set_back_to: Moment,
+  policy: Policy,
+  fresh: Token,
+) {
+  claim first_heard(now, policy, fresh).peer.latest_due(set_back_to, policy)
+    == set_back_to + 5m + policy.first_wait
+  claim {
+    taken = step(peer, event, now, policy, fresh)
+    is_new = taken.message is not none and (event is not :check or peer.phase is :alive)
+    wait = min(taken.peer.wait, policy.max_wait)
+    taken.peer.phase is :alive
+      or taken.peer.latest_due(set_back_to, policy)
+        == if is_new {
+          set_back_to + 5m + wait
+        } else if event is :sent {
+          set_back_to + wait
+        } else {
+          peer.latest_due(set_back_to, policy)
+        }
+  }
+}
