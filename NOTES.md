@@ -60,7 +60,7 @@ None.
 - Mail is tried until the relay takes it, even if the peer has since recovered or been removed, and there's no limit on how many may wait. A crash can make it arrive twice.
 - An operator may have 100 boards open, and one more gets 429. An idle board is sent a comment line every 15 seconds.
 - The history keeps the last 100,000 changes of status or quiet, for all the peers together. A board that reconnects gets a snapshot if its last change is no longer among them.
-- Deadlines go by the machine's clock, so setting it forward ends the waits that it skips. If setting it back, or lowering a setting, leaves a deadline further off than a new one could be, it's brought in within about 10 seconds: to `SILENCE` for an alive peer, and for any other to five minutes plus its wait, up to `MAX_WAIT`.
+- Deadlines go by the machine's clock, so setting it forward ends the waits that it skips. If setting it back, or lowering a setting, leaves a deadline further off than a new one could be, it's brought in within about 10 seconds: to `SILENCE` for an alive peer, and for any other to its wait, up to `MAX_WAIT`. A peer whose message hasn't yet been tried gets five minutes more, but not one whose tried message a check has queued again.
 - While the disk is full or failing, no change can be saved, so the board goes on showing the last statuses that were, and raises no new mail.
 - Any operator may remove a peer. A collector's key works until it's revoked, and may report on any peer.
 - `SILENCE`, `FIRST_WAIT`, `MAX_WAIT`, `COLLECTOR_WAIT` and `MAIL_EVERY` may each be from 1 ms to 365 days. A higher value of the first three applies from each peer's next deadline.

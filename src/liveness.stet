@@ -48,6 +48,9 @@ pub type Peer {
 
   // Whether its latest message is still waiting for its first try.
   pub readonly is_queued: Bool = false,
+
+  // Whether that queued message is a check's repeat of one that has been tried.
+  pub readonly is_repeated: Bool = false,
 }
   claim if @phase is :alive { @misses == 0 and @down_since is none }
   claim if @phase is :down { @down_since is not none }
@@ -113,7 +116,7 @@ pub fn first_heard(now: Moment, policy: Policy, fresh: Token) -> Step {
   claim result.peer.wait == policy.first_wait
   claim result.peer.due == now + max_queued + policy.first_wait
   claim result.peer.misses == 0 and result.peer.down_since is none and not result.alerts
-  claim result.peer.last_heard == now and result.peer.is_queued
+  claim result.peer.last_heard == now and result.peer.is_queued and not result.peer.is_repeated
 
   wait = policy.first_wait
   due = due_if_unsent(now, wait)
@@ -134,8 +137,8 @@ pub fn step(peer: Peer, event: Event, now: Moment, policy: Policy, fresh: Token)
 
   // Only the echo of its open challenge revives a peer, and only silence makes it suspect.
   // Apart from timeouts and new challenges, nothing else changes its phase or puts off its
-  // deadline. Sending its message starts its wait, and a recheck leaves it no longer than a new one
-  // would be.
+  // deadline. Sending its message starts its wait, and a recheck leaves it no more than that wait,
+  // or time to queue as well if the wait hasn't begun.
   claim (next.phase is :alive)
     == if peer.phase is :alive { not timed_out and not challenged } else { echoed }
   claim if peer.phase is :alive and timed_out { next.phase is :suspect }
@@ -145,7 +148,9 @@ pub fn step(peer: Peer, event: Event, now: Moment, policy: Policy, fresh: Token)
     latest = match (event, peer.phase) {
       (:sent, :suspect | :half_open(_) | :down) => now + peer.wait
       (:recheck, :alive) => now + policy.silence
-      (:recheck, _) => now + max_queued + min(peer.wait, policy.max_wait)
+      (:recheck, _) if peer.is_queued and not peer.is_repeated =>
+        now + max_queued + min(peer.wait, policy.max_wait)
+      (:recheck, _) => now + min(peer.wait, policy.max_wait)
       else => peer.due
     }
 
@@ -166,6 +171,11 @@ pub fn step(peer: Peer, event: Event, now: Moment, policy: Policy, fresh: Token)
   // A message counts as queued from when it's issued until its first try.
   claim if next.phase is not :alive {
     next.is_queued == (result.message is not none or (peer.is_queued and event is not :sent))
+  }
+
+  claim if next.phase is not :alive {
+    next.is_repeated
+      == (repeated or (peer.is_repeated and result.message is none and event is not :sent))
   }
 
   // The wait doubles after an unanswered probe, up to the cap, and resets at an answer.
@@ -215,7 +225,12 @@ pub fn step(peer: Peer, event: Event, now: Moment, policy: Policy, fresh: Token)
 
     (:sent, :alive) => Step { peer }
     (:sent, _) => Step {
-      peer: Peer { ..peer, due: min(peer.due, now + peer.wait), is_queued: false },
+      peer: Peer {
+        ..peer,
+        due: min(peer.due, now + peer.wait),
+        is_queued: false,
+        is_repeated: false,
+      },
     }
     (:recheck, _) => Step {
       peer: Peer { ..peer, due: min(peer.due, peer.latest_due(now, policy)) },
@@ -250,7 +265,8 @@ pub fn Peer.accepts(self, token: Token, now: Moment) -> Bool {
 // The furthest off that its deadline should be.
 pub fn Peer.latest_due(self, now: Moment, policy: Policy) -> Moment {
   if @phase is :alive { return now + policy.silence }
-  due_if_unsent(now, min(@wait, policy.max_wait))
+  wait = min(@wait, policy.max_wait)
+  if @is_queued and not @is_repeated { due_if_unsent(now, wait) } else { now + wait }
 }
 
 fn due_if_unsent(now: Moment, wait: Duration) -> Moment { now + max_queued + wait }
@@ -264,13 +280,13 @@ fn challenge(peer: Peer, now: Moment, policy: Policy, token: Token) -> Step {
   wait = policy.first_wait
   due = due_if_unsent(now, wait)
   Step {
-    peer: Peer { ..peer, phase: :half_open(token), due, wait, is_queued: true },
+    peer: Peer { ..peer, phase: :half_open(token), due, wait, is_queued: true, is_repeated: false },
     message: :challenge(token),
   }
 }
 
 fn repeat(peer: Peer, message: Message) -> Step {
-  Step { peer: Peer { ..peer, is_queued: true }, message }
+  Step { peer: Peer { ..peer, is_queued: true, is_repeated: true }, message }
 }
 
 // Here and in `miss`, the wait runs from now and not from the last deadline, so that a board that
@@ -288,7 +304,16 @@ fn miss(peer: Peer, now: Moment, policy: Policy, wait: Duration) -> Step {
   down_since = if alerts { some(now) } else { peer.down_since }
   due = due_if_unsent(now, wait)
   Step {
-    peer: Peer { ..peer, phase, due, wait, misses, down_since, is_queued: true },
+    peer: Peer {
+      ..peer,
+      phase,
+      due,
+      wait,
+      misses,
+      down_since,
+      is_queued: true,
+      is_repeated: false,
+    },
     message: :probe,
     alerts,
   }

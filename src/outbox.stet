@@ -34,7 +34,7 @@ pub fn cancel(edit tx: Tx, peer: Str) { Messages {}.remove_for(edit tx, peer) }
 // Returns the peer's waiting message as the collector will read it, unless there isn't just one.
 pub fn waiting_for(tx: Tx, peer: Str) -> Message? {
   if Messages {}.count_for(tx, peer) != 1 { return none }
-  job = try (Messages {}.first_for(tx, peer) catch _ { panic("a job that holds text can be read") })
+  job = try first_job(tx, peer)
   body = try json.try_decode<Body>(job.value)
   if body.peer != peer { return none }
   match body.kind {
@@ -42,6 +42,16 @@ pub fn waiting_for(tx: Tx, peer: Str) -> Message? {
     "challenge" => :challenge(try tokens.from_text(try body.token))
     else => none
   }
+}
+
+// Returns when the peer's waiting message was issued, unless a try at it has ended.
+pub fn untried_since(tx: Tx, peer: Str) -> Moment? {
+  job = try first_job(tx, peer)
+  if job.earlier_tries == 0 { job.added_at } else { none }
+}
+
+fn first_job(tx: Tx, peer: Str) -> jobs.Job<Text>? {
+  Messages {}.first_for(tx, peer) catch _ { panic("a job that holds text can be read") }
 }
 
 // The pace is exact, and a try is short, so that a message which the collector refuses or sits on

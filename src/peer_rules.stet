@@ -37,9 +37,11 @@ pub fn backs_off(was: Peer?, peer: Peer, now: Moment, policy: Policy) -> Bool {
   if peer.phase is :alive { return peer.due == now + policy.silence }
 
   // A new wait allows five minutes for its message to be sent. A deadline that's brought in still
-  // leaves the whole wait, or the cap if that has been lowered.
+  // leaves the whole wait, or the cap if that has been lowered, and those five minutes until then.
   if is_same_wait(was, peer) {
-    return peer.due == now + peer.wait or peer.due == now + 5m + min(peer.wait, policy.max_wait)
+    capped = min(peer.wait, policy.max_wait)
+    if peer.is_queued and not peer.is_repeated { return peer.due == now + 5m + capped }
+    return peer.due == now + peer.wait or peer.due == now + capped
   }
 
   peer.wait == next_wait(was, peer, now, policy) and peer.due == now + 5m + peer.wait

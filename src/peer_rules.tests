@@ -60,6 +60,14 @@ test "sending a message leaves the peer its whole wait, and owes it no other" {
   expect not backs_off(sent, stepped(new_peer(), :sent, 61), at(61), usual)
 }
 
+test "a deadline that's brought in leaves five more minutes just for a message that's untried" {
+  sent = stepped(new_peer(), :sent, 0)
+  (queued, tried) = (stepped(new_peer(), :recheck, -60), stepped(sent, :recheck, -60))
+  expect backs_off(new_peer(), queued, at(-60), usual) and backs_off(sent, tried, at(-60), usual)
+  expect not backs_off(new_peer(), queued, at(240), usual)
+  expect not backs_off(sent, tried, at(-360), usual)
+}
+
 test "an alive peer gets no more than the silence" {
   alive = stepped(new_peer(), :echo(7), 1)
   expect backs_off(alive, stepped(alive, :keepalive, 2), at(2), usual)

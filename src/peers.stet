@@ -138,11 +138,22 @@ fn time_out(edit state: State, edit tx: Tx, name: Str) {
 pub fn recheck_deadlines() {
   while tasks.sleep(10s) is :woke {
     _ = tasks.map(due_too_late(database.state(), Clock.now()), max_tasks: 64, name => {
-      database.change(rules.no_caller(), (state, tx) => {
-        if state.peers.has(name) { _ = apply(edit state, edit tx, name, :recheck) }
-      })
+      database.change(rules.no_caller(), (state, tx) => recheck(edit state, edit tx, name))
     })
   }
+}
+
+pub fn recheck(edit state: State, edit tx: Tx, name: Str) {
+  peer = state.peers.get(name) else return
+  if not is_queued_unmarked(tx, name, peer) { _ = apply(edit state, edit tx, name, :recheck) }
+}
+
+// A row from before there were checks doesn't say that its message is queued. But its deadline is
+// still the one that the message was issued with, and it mustn't lose its time to queue.
+fn is_queued_unmarked(tx: Tx, name: Str, peer: Peer) -> Bool {
+  not peer.is_queued
+    and outbox.untried_since(tx, name) is some(issued_at)
+    and peer.due == issued_at + liveness.max_queued + peer.wait
 }
 
 fn due_too_late(state: State, now: Moment) -> List<Text> {

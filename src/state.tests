@@ -209,6 +209,19 @@ test "an operator can neither answer for a peer, nor have a check count as word 
     == wrong_caller
 }
 
+test "a row from before checks keeps its time to queue, until its message has been tried" {
+  // As in such a row, it has its whole time left, and isn't marked as queued.
+  unmarked = after_event(:sent, Moment.epoch() + 5m)
+  var state = state_with(unmarked), tx = saved_state.fake_tx("", Moment.epoch())
+  outbox.add(edit tx, "oslo", :challenge(7))
+  peers.recheck(edit state, edit tx, "oslo")
+  expect state.peers.get("oslo")?.due == Moment.epoch() + lapse
+
+  outbox.cancel(edit tx, "oslo")
+  peers.recheck(edit state, edit tx, "oslo")
+  expect state.peers.get("oslo")?.due == Moment.epoch() + 5s
+}
+
 // A peer that has one miss left, and whose wait has run out.
 fn failing() -> Peer {
   var peer = challenged(Moment.epoch() - 1h)
