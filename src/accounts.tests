@@ -1,5 +1,5 @@
 import json
-import server/scenarios { Reply, anonymous, as_user, start }
+import server/scenarios { Reply, TestClient, anonymous, as_user, start }
 import ./scenes { logged_in, with_server, with_site }
 
 with scenarios
@@ -80,5 +80,68 @@ test "a new admin takes the board back from a stolen account" {
     restart_as("admin3")
     expect admin2.delete("/operators/{id_of("admin3")}").status() == 403
     expect logged_in("admin3").delete("/operators/{second}").status() == 204
+  })
+}
+
+type Name = admin | ann | bo | cy
+type Deed = start_as(Name) | add_operator(by: Name, new: Name) | remove(by: Name, other: Name)
+type Deeds = List<Deed> where it.size <= 12
+
+// `rank` is 0 for an operator, and counts the admins up from 1 in the order that they were added.
+type Account { id: Text, client: TestClient, rank: Int }
+type Roster { accounts: Map<Name, Account> = Map(), admins_added: Set<Name> = Set() }
+
+fn Roster.add(edit self, name: Name, rank: Int) {
+  @accounts[name] = Account { id: id_of(name.name), client: logged_in(name.name), rank }
+}
+
+fn Roster.act(edit self, deed: Deed) {
+  match deed {
+    :start_as(name) => {
+      restart_as(name.name)
+      if not @accounts.has(name) and @admins_added.add(name) { @add(name, @admins_added.size) }
+    }
+    :add_operator(by, new) => {
+      caller = @accounts.get(by) else return
+      body = json.object().put("name", new.name).put("password", "{new} password").finish()
+      status = caller.client.post("/operators", body).status()
+      expect status == if caller.rank == 0 { 403 } else if @accounts.has(new) { 409 } else { 201 }
+      if status == 201 { @add(new, 0) }
+    }
+    :remove(by, other) => {
+      (some(caller), some(target)) = (@accounts.get(by), @accounts.get(other)) else return
+      status = caller.client.delete("/operators/{target.id}").status()
+      expect status == if caller.rank > target.rank { 204 } else { 403 }
+      expect target.client.get("/peers").status() == if status == 204 { 401 } else { 200 }
+      if status == 204 { _ = @accounts.swap_remove(other) }
+    }
+  }
+}
+
+test "whatever was done before, a start with a new name can shut everyone else out" (deeds: Deeds) {
+  set_time_limit(5m)
+  with_server(() => {
+    var roster = Roster {}
+    for deed in [Deed.start_as(:admin)] + deeds { roster.act(deed) }
+
+    restart_as("owner")
+    (owner, id) = (logged_in("owner"), id_of("owner"))
+    expect owner.get("/operators").int_at("operators.size") == roster.accounts.size + 1
+    for _, account in roster.accounts {
+      expect account.client.delete("/operators/{id}").status() == 403
+      expect owner.delete("/operators/{account.id}").status() == 204
+      expect account.client.get("/peers").status() == 401
+    }
+  })
+}
+
+test "an admin can be replaced again and again" {
+  with_server(() => {
+    var earlier = id_of("admin")
+    for number in 0..30 {
+      restart_as("admin{number}")
+      expect logged_in("admin{number}").delete("/operators/{earlier}").status() == 204
+      earlier = id_of("admin{number}")
+    }
   })
 }
