@@ -21,6 +21,7 @@ None.
 15. Neither quiet nor gathering changes any peer's status, waits or misses.
 16. An alive peer that's checked isn't shown as alive again until it has echoed a challenge issued by that check or after it.
 17. A check isn't word from the peer, and is never an item of news.
+18. Whoever can set the board's settings and restart it can shut out any admin, and nobody who's merely signed in can prevent that. No admin can remove a later one, or themselves.
 
 ## Other rules
 - The board is an event stream, and has no page.
@@ -62,5 +63,7 @@ None.
 - The history keeps the last 100,000 changes of status or quiet, for all the peers together. A board that reconnects gets a snapshot if its last change is no longer among them.
 - Deadlines go by the machine's clock, so setting it forward ends the waits that it skips. If setting it back, or lowering a setting, leaves a deadline further off than a new one could be, it's brought in within about 10 seconds: to `SILENCE` for an alive peer, and for any other to its wait, up to `MAX_WAIT`. A peer whose message hasn't yet been tried gets five minutes more, but not one whose tried message a check has queued again.
 - While the disk is full or failing, no change can be saved, so the board goes on showing the last statuses that were, and raises no new mail.
+- The first admin's `role` is 1, and each later one's is one higher. Admins that an earlier build added all have 1, so removing one of them takes a new admin.
+- A start with an `ADMIN_NAME` that an operator has adds no admin, and logs a warning. It doesn't use the name up, so a start after that operator's removal adds one.
 - Any operator may remove a peer. A collector's key works until it's revoked, and may report on any peer.
 - `SILENCE`, `FIRST_WAIT`, `MAX_WAIT`, `COLLECTOR_WAIT` and `MAIL_EVERY` may each be from 1 ms to 365 days. A higher value of the first three applies from each peer's next deadline.

@@ -1,4 +1,4 @@
-// Operators' accounts. Nobody joins by themselves: the admin comes from the settings, and adds and
+// Operators' accounts. Nobody joins by themselves: an admin comes from the settings, and adds and
 // removes the other operators.
 import json { Json }
 import server/account
@@ -8,7 +8,13 @@ import server/verbs { Verbs }
 import ./audit
 import ./state { database }
 
-pub const admin_role = 1
+pub const admin_role = 1  // The first admin has this, and any higher role is an admin's too.
+
+// An admin can remove only those of a lower role, so each new one outranks everyone before them.
+pub fn add_admin_from_settings() {
+  highest = database.members().list().items.map(member => member.role).max() else 0
+  members.add_admin_from_env("ADMIN_NAME", "ADMIN_PASSWORD", database, highest + 1)
+}
 
 pub fn add_routes(edit router: http.Router<Text>) {
   router.write("POST /logout", log_out)

@@ -117,7 +117,7 @@ fn main() {
   // Check the settings first, since opening the data may upgrade it, and that can't be undone.
   http_config.validate(host)
   with saved_state.Store = database.open(), settings.Given = settings.give(given) {
-    members.add_admin_from_env("ADMIN_NAME", "ADMIN_PASSWORD", database, accounts.admin_role)
+    accounts.add_admin_from_settings()
     cores.each(config.core_count(port), _ => {
       with Http = client.new_pool() {
         http.serve(

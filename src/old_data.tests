@@ -61,3 +61,10 @@ test "a peer that was saved before there were checks can be checked" {
     expect becomes_true(1s, () => site.sent("oslo", "probe").size == probes + 1)
   })
 }
+
+test "the admin that an earlier build added can be removed by a new one" {
+  with_old_site(site => {
+    earlier = site.admin.get("/operators").text_at("operators.0.id")
+    expect site.admin.delete("/operators/{earlier}").status() == 204
+  })
+}
