@@ -10,19 +10,21 @@ pub const takes = "250 2.0.0 queued"
 pub const defers = "452 4.3.1 out of room"
 pub const rejects = "554 5.6.0 message content rejected"
 pub const hangs = ""
+pub const dawdles = "250-not yet"  // It says this every ten seconds, and never finishes.
 
 pub data Try { subject: Text, id: Text, text: Text, reply: Text, at: Moment }
 
 pub type Script {
   usual: Text = takes,
   delay: Duration = 0s,
+  ignored: Text? = none,  // A command that it never replies to.
   by_subject: Map<Text, Text> = Map(),
   given: List<Try> = [],
 }
 
 pub fn Script.new() -> Script { Script {} }
 
-pub shared port Relay = Script { answer_all, answer, set_delay, receive, tries }
+pub shared port Relay = Script { answer_all, answer, set_delay, ignore, ignores, receive, tries }
 
 pub fn Script.answer_all(edit self, reply: Str) {
   @usual = reply
@@ -32,6 +34,10 @@ pub fn Script.answer_all(edit self, reply: Str) {
 pub fn Script.answer(edit self, subject: Str, reply: Str) { @by_subject[subject] = reply }
 
 pub fn Script.set_delay(edit self, delay: Duration) { @delay = delay }
+
+pub fn Script.ignore(edit self, take command: Text?) { @ignored = command }
+
+pub fn Script.ignores(self, line: [u8]) -> Bool { @ignored is some(command) and line.starts_with(command) }
 
 pub fn Script.receive(edit self, text: Str, at: Moment) -> (Text, Duration) {
   subject = header(text, "Subject")
@@ -72,6 +78,11 @@ fn converse(client: net.Conn) {
   var lines = streams.LineReader.new(1_000)
   client.add("220 relay\r\n")
   while client.next_line(edit lines) {
+    if Relay.ignores(lines.line()) {
+      while client.next_line(edit lines) {}
+      return
+    }
+
     if not lines.line().starts_with("DATA") {
       client.add("250 ok\r\n")
       continue
@@ -88,5 +99,6 @@ fn converse(client: net.Conn) {
     (reply, delay) = Relay.receive(text, scenes.now())
     _ = tasks.sleep(delay)
     if reply != hangs { client.add("{reply}\r\n") }
+    while reply == dawdles and tasks.sleep(10s) is :woke { client.add("{reply}\r\n") }
   }
 }
