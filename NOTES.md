@@ -59,6 +59,7 @@ None.
 - Tries at the collector count in the order that they end, and one that a shutdown cancels doesn't count. The count outlasts a restart, and a time with nothing to post.
 - `COLLECTOR_WAIT` goes by the machine's clock. Setting that back to before the first failed try begins the count again.
 - Mail is tried until the relay takes it, even if the peer has since recovered or been removed, and there's no limit on how many may wait. A crash can make it arrive twice.
+- A try at a mail also fails if the relay takes 20 seconds over an earlier step, or two minutes in all, as it can by dragging out a reply of many lines.
 - An operator may have 100 boards open, and one more gets 429. An idle board is sent a comment line every 15 seconds.
 - The history keeps the last 100,000 changes of status or quiet, for all the peers together. A board that reconnects gets a snapshot if its last change is no longer among them.
 - Deadlines go by the machine's clock, so setting it forward ends the waits that it skips. If setting it back, or lowering a setting, leaves a deadline further off than a new one could be, it's brought in within about 10 seconds: to `SILENCE` for an alive peer, and for any other to its wait, up to `MAX_WAIT`. A peer whose message hasn't yet been tried gets five minutes more, but not one whose tried message a check has queued again.

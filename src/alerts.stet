@@ -198,6 +198,9 @@ fn CollectorOutage.letter(self) -> Letter {
   }
 }
 
+// Each line of an unfinished reply starts the final wait again, so the whole try has a limit too.
+const patience = mail.Options { command_timeout: 20s, final_reply_timeout: 1m, timeout: 2m }
+
 fn send(relay: mail.Relay, addresses: Addresses, key: Str, letter: Letter) {
   message = smtp.Mail {
     sender: smtp.Mailbox { name: "Liveness board", address: addresses.sender },
@@ -208,7 +211,7 @@ fn send(relay: mail.Relay, addresses: Addresses, key: Str, letter: Letter) {
 
   // A refusal isn't final here. It may be a sending limit that a wide outage has reached, or a
   // mistake in the settings, and the mail is still wanted once that's over.
-  verdict = mail.try_send_smtp(relay, key, message)
+  verdict = mail.try_send_smtp(relay, key, message, patience)
   if verdict is :give_up(refusal, _) { fail refusal }
   jobs.require_sent(verdict)
 }

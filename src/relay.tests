@@ -37,7 +37,9 @@ pub fn Script.set_delay(edit self, delay: Duration) { @delay = delay }
 
 pub fn Script.ignore(edit self, take command: Text?) { @ignored = command }
 
-pub fn Script.ignores(self, line: [u8]) -> Bool { @ignored is some(command) and line.starts_with(command) }
+pub fn Script.ignores(self, line: [u8]) -> Bool {
+  @ignored is some(command) and line.starts_with(command)
+}
 
 pub fn Script.receive(edit self, text: Str, at: Moment) -> (Text, Duration) {
   subject = header(text, "Subject")
