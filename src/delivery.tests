@@ -1,11 +1,12 @@
 // Tests of when the relay is given each mail.
-import server/scenarios { becomes_true, set_peer, start, wait }
-import ./relay { Relay, Script, dawdles, hangs, takes, with_relay }
-import ./scenes { Site, clock, wait_until }
+import server/scenarios { becomes_true, kill, set_peer, start, wait }
+import ./relay { Relay, Script, dawdles, defers, hangs, rejects, takes, with_relay }
+import ./scenes { Site, clock, wait_until, with_site }
 
 with scenarios, Relay = Script()
 
 const down = "Peer oslo is down"
+const back = "Peer oslo is back"
 
 test "a mail that the relay hasn't confirmed in a minute is failing, and is tried again" {
   with_relay(site => {
@@ -67,5 +68,93 @@ test "a relay that confirms within the minute gets no copy" {
     raise_each_kind(site)
     wait(3m)
     expect relay.given().size == 1 and site.admin.get("/mail").int_at("waiting") == 0
+  })
+}
+
+// Expects that many mails to be waiting, and just one about oslo's outage to be failing.
+fn expect_oslo_failing(site: Site, waiting: Int) {
+  unsent = site.admin.get("/mail")
+  expect unsent.int_at("waiting") == waiting and unsent.int_at("failing.size") == 1
+  expect unsent.text_at("failing.0.peer") == "oslo"
+}
+
+fn keep_alive_until(site: Site, peer: Str, time: Moment) {
+  while scenes.now() < time - 20s {
+    wait(20s)
+    site.keepalive(peer)
+  }
+
+  wait_until(time)
+}
+
+test "mails that have waited for the relay, and through a crash, reach it in order" {
+  with_site(site => {
+    set_peer("smtp", :down)
+    site.go_down_at("oslo", clock(0))
+    wait_until(clock(2))
+    site.bring_alive("oslo")
+    wait_until(clock(10))
+    kill()
+    start([])
+    expect site.admin.get("/mail").int_at("waiting") == 3
+
+    wait_until(clock(20, each(0, 15, 30, 45)))
+    set_peer("smtp", :ok)
+    wait_until(clock(23))
+    expect site.subjects() == [down, back, down] and site.admin.get("/mail").int_at("waiting") == 0
+    expect site.mail_times()[2] - site.mail_times()[0] < 1s
+  })
+}
+
+test "a mail that's deferred holds up the next" {
+  with_relay(site => {
+    Relay.answer(down, defers)
+    site.go_down_at("oslo", clock(0))
+    wait_until(clock(0, 30))
+    site.bring_alive("oslo")
+    keep_alive_until(site, "oslo", clock(4))
+    expect not relay.given().has(back)
+    expect_oslo_failing(site, waiting: 2)
+
+    keep_alive_until(site, "oslo", clock(5))
+    Relay.answer_all(takes)
+    keep_alive_until(site, "oslo", clock(8))
+    expect relay.taken() == [down, back]
+  })
+}
+
+test "a mail that's rejected holds up no other, and is still tried" {
+  with_relay(site => {
+    Relay.answer(down, each(rejects, "554 no", "550 5.7.1 spam"))
+    site.go_down_at("oslo", clock(0))
+    site.go_down_at("rome", clock(2))
+    wait_until(clock(2, 1))
+    expect relay.taken() == ["Peer rome is down"]
+    wait_until(clock(4))
+    expect_oslo_failing(site, waiting: 1)
+    expect site.admin.get("/mail").text_at("failing.0.error").starts_with("the mail was refused")
+
+    Relay.answer_all(takes)
+    wait(61s)
+    expect relay.taken() == ["Peer rome is down", down]
+    expect Set.of(Relay.tries().map(tried => tried.id)).size == 2
+    expect scenarios.stored_rows("news.items").is_empty()
+  })
+}
+
+test "a mail that isn't confirmed keeps its place" {
+  with_relay(site => {
+    Relay.answer_all(hangs)
+    site.go_down_at("oslo", clock(0))
+    wait_until(clock(0, 30))
+    site.bring_alive("oslo")
+    keep_alive_until(site, "oslo", clock(1, 30))
+    expect_oslo_failing(site, waiting: 2)
+
+    keep_alive_until(site, "oslo", clock(2))
+    Relay.answer_all(takes)
+    keep_alive_until(site, "oslo", clock(6))
+    expect relay.given() == [down, down, down, back] and relay.taken() == [down, back]
+    expect Set.of(Relay.tries()[..3].map(tried => tried.id)).size == 1
   })
 }

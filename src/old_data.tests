@@ -8,14 +8,7 @@ with scenarios
 const saved = embed "old_data/"
 const oslo_last_heard = "2027-01-07T14:50:19.768Z"
 
-fn with_old_site(scene: fn(Site)) {
-  paths = saved.map(((name, _)) => "data/{name}")
-  files = List.filled_by(saved.size, at => (paths[at][..], saved[at].1[..]))
-  scenes.with_server_on(files, () => scene(Site {
-    ..scenes.new_site(),
-    since: scenarios.Checkpoint {},
-  }))
-}
+fn with_old_site(scene: fn(Site)) { scenes.with_site_on(saved, scene) }
 
 test "an outage that was open is dated by when its peer was last heard" {
   with_old_site(site => {

@@ -49,6 +49,13 @@ pub data Site { admin: TestClient, collector: TestClient, since: Checkpoint }
 
 pub fn with_site(scene: fn(Site)) { with_server(() => scene(new_site())) }
 
+// Starts on the files of a data folder that an earlier build wrote.
+pub fn with_site_on(saved: [(Str, [u8])], scene: fn(Site)) {
+  paths = saved.map(((name, _)) => "data/{name}")
+  files = List.filled_by(saved.size, at => (paths[at][..], saved[at].1[..]))
+  with_server_on(files, () => scene(Site { ..new_site(), since: Checkpoint {} }))
+}
+
 pub fn new_site() -> Site {
   admin = logged_in("admin")
   Site { admin, collector: new_collector(admin), since: checkpoint() }

@@ -1,0 +1,2 @@
+
+1545127086 14820 29 3 5936
