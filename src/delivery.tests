@@ -1,5 +1,5 @@
 // Tests of when the relay is given each mail.
-import server/scenarios { becomes_true, kill, set_peer, start, wait }
+import server/scenarios { becomes_true, kill, move_clock, power_loss, set_peer, start, wait }
 import ./relay { Relay, Script, dawdles, defers, hangs, rejects, takes, with_relay }
 import ./scenes { Site, clock, wait_until, with_site }
 
@@ -156,5 +156,114 @@ test "a mail that isn't confirmed keeps its place" {
     keep_alive_until(site, "oslo", clock(6))
     expect relay.given() == [down, down, down, back] and relay.taken() == [down, back]
     expect Set.of(Relay.tries()[..3].map(tried => tried.id)).size == 1
+  })
+}
+
+// From now on, a new peer goes down a second after its keepalive, and has a mail of its own.
+fn hurry() { start(["FIRST_WAIT=1s", "MAX_MISSES=1", "MAIL_EVERY=1ms"]) }
+
+fn raise_mail(site: Site, number: Int) {
+  site.keepalive("p{number}")
+  wait(1.5s)
+}
+
+fn subject_of(number: Int) -> Text { "Peer p{number} is down" }
+
+table Answer | reply: Str {
+  take_it    | takes
+  defer_it   | defers
+  reject_it  | rejects
+  hang       | hangs
+  want_login | "530 5.7.0 log in first"
+}
+
+type Number = Int where 0 <= it < 4
+type Seconds = Int where 1 <= it <= 70
+
+type Turn =
+  | raise(Answer)
+  | answer(Number, Answer)
+  | pass(Seconds)
+  | restart
+  | lose_power
+  | set_clock_back
+
+type Turns = List<Turn> where it.size <= 12
+
+// No mail has been given to the relay before it had taken or rejected every earlier one.
+fn expect_order(raised: Int) {
+  subjects = List.filled_by(raised, number => subject_of(number))
+  var passed = Set<Text>()
+  for tried in Relay.tries() {
+    number = subjects.find(tried.subject) else panic("that mail wasn't raised")
+    expect subjects[..number].all(earlier => passed.has(earlier))
+    if tried.reply == takes or tried.reply == rejects { passed.add(tried.subject) }
+  }
+}
+
+test "whatever the relay says, no mail overtakes one that it hasn't rejected, and none is lost" (
+  turns: Turns,
+) {
+  set_time_limit(5m)
+  with_relay(site => {
+    hurry()
+    var raised = 0
+    for turn in turns {
+      match turn {
+        :raise(answer) => {
+          Relay.answer(subject_of(raised), answer.reply)
+          raise_mail(site, raised)
+          raised += 1
+        }
+        :answer(number, answer) => Relay.answer(subject_of(number), answer.reply)
+        :pass(seconds) => wait(seconds * 1s)
+        :restart => start([])
+        :lose_power => {
+          power_loss()
+          start([])
+        }
+        :set_clock_back => move_clock(-1h)
+      }
+
+      wait(500ms)
+      expect site.admin.get("/mail").int_at("waiting") == raised - relay.taken().size
+    }
+
+    Relay.answer_all(takes)
+    wait(130s)
+    expect_order(raised)
+    expect relay.taken().sorted() == List.filled_by(raised, number => subject_of(number)).sorted()
+    expect Set.of(Relay.tries().map(tried => tried.id)).size == raised
+  })
+}
+
+test "rejected mails hold up no other, however many there are and whatever their next tries meet" {
+  with_relay(site => {
+    hurry()
+    Relay.answer_all(rejects)
+    for number in 0..30 { raise_mail(site, number) }
+    Relay.answer_all(each(rejects, defers, hangs, "421 4.3.2 closing"))
+
+    for number in 30..35 {
+      wait(25s)
+      Relay.answer(subject_of(number), takes)
+      raise_mail(site, number)
+      expect relay.taken().last() == subject_of(number)
+    }
+
+    expect site.admin.get("/mail").int_at("failing.size") == 30
+  })
+}
+
+test "the mail about the collector neither waits for the peers' nor delays it" {
+  away = "The collector is not answering"
+  with_relay(site => {
+    set_peer("collector", :status(503))
+    is_peer_first = each(true, false)
+    start(if is_peer_first { ["MAX_MISSES=1"] } else { ["COLLECTOR_WAIT=1ms"] })
+    Relay.answer(if is_peer_first { down } else { away }, each(defers, hangs))
+    site.keepalive("oslo")
+    wait(81s)
+    expect relay.taken() == [if is_peer_first { away } else { down }]
   })
 }
