@@ -1,7 +1,5 @@
 // Mails the on-call operator when a peer goes down or comes back, or the collector goes away.
 import json { Json }
-import settings
-import smtp
 import tasks
 import server/http { Request, SignedIn }
 import server/jobs
@@ -11,6 +9,7 @@ import server/saved_state { Tx }
 import server/verbs { Verbs }
 import ./contact { Failure }
 import ./letters { Letter }
+import ./mailer { Addresses, send }
 import ./news { Item, News }
 import ./state { database }
 import ./tracking
@@ -130,17 +129,6 @@ pub fn is_waiting_for_collector(tx: Tx, first_failed_at: Moment) -> Bool {
   CollectorAlerts {}.count_for(tx, "{first_failed_at.ms()}") > 0
 }
 
-pub type Addresses { sender: smtp.Address, on_call: smtp.Address }
-
-pub fn Addresses.from_settings() -> Addresses {
-  sender = settings.parsed("MAIL_FROM", smtp.Address.parse, "an email address")
-  on_call = settings.parsed("ON_CALL", smtp.Address.parse, "an email address")
-  Addresses {
-    sender: sender else fail settings.invalid("MAIL_FROM", "it isn't set"),
-    on_call: on_call else fail settings.invalid("ON_CALL", "it isn't set"),
-  }
-}
-
 const retries = jobs.Options { waits: [1s, 5s, 15s, 1m], give_up: :not_ever }
 
 pub fn run(relay: mail.Relay, addresses: Addresses) {
@@ -196,24 +184,6 @@ fn CollectorOutage.letter(self) -> Letter {
       trying, and won't mail about the collector again until it has accepted a try.
       """,
   }
-}
-
-// Each line of an unfinished reply starts the final wait again, so the whole try has a limit too.
-const patience = mail.Options { command_timeout: 20s, final_reply_timeout: 1m, timeout: 2m }
-
-fn send(relay: mail.Relay, addresses: Addresses, key: Str, letter: Letter) {
-  message = smtp.Mail {
-    sender: smtp.Mailbox { name: "Liveness board", address: addresses.sender },
-    to: [smtp.Mailbox { name: "", address: addresses.on_call }],
-    subject: letter.subject,
-    text: letter.text,
-  }
-
-  // A refusal isn't final here. It may be a sending limit that a wide outage has reached, or a
-  // mistake in the settings, and the mail is still wanted once that's over.
-  verdict = mail.try_send_smtp(relay, key, message, patience)
-  if verdict is :give_up(refusal, _) { fail refusal }
-  jobs.require_sent(verdict)
 }
 
 pub fn add_routes(edit router: http.Router<Text>) { router.read("GET /mail", show_unsent) }

@@ -20,6 +20,7 @@ import ./collector
 import ./collector_keys
 import ./echoes { Echoes }
 import ./feed
+import ./mailer
 import ./news { News }
 import ./outbox
 import ./peers
@@ -50,7 +51,7 @@ claim never uses outbox.count_try except [outbox.run]
 const tls_only_port = 465
 
 // The services that the board calls.
-type Outside { collector: web.Client, relay: mail.Relay, addresses: alerts.Addresses }
+type Outside { collector: web.Client, relay: mail.Relay, addresses: mailer.Addresses }
 
 fn add_routes(edit router: http.Router<Text>, outside: Outside) {
   from outside
@@ -111,7 +112,7 @@ fn main() {
   outside = Outside {
     collector: web.from_env(url: "COLLECTOR_URL", bearer: "COLLECTOR_TOKEN"),
     relay: relay_from_settings(),
-    addresses: alerts.Addresses.from_settings(),
+    addresses: mailer.Addresses.from_settings(),
   }
 
   // Check the settings first, since opening the data may upgrade it, and that can't be undone.
