@@ -22,6 +22,7 @@ None.
 16. An alive peer that's checked isn't shown as alive again until it has echoed a challenge issued by that check or after it.
 17. A check isn't word from the peer, and is never an item of news.
 18. Whoever can set the board's settings and restart it can shut out any admin, and nobody who's merely signed in can prevent that. No admin can remove a later one, or themselves.
+19. The relay is never given a mail about peers while an earlier one is still waiting, unless it has rejected that one outright.
 
 ## Other rules
 - The board is an event stream, and has no page.
@@ -31,7 +32,7 @@ None.
 - An outage's beginning is an item of news. So is the peer's coming alive, if that beginning was an item. Removal never is, and withdraws nothing.
 - An item is mailed at once if no mail about peers was raised in the last `MAIL_EVERY`. Otherwise it's gathered until that time is up, and all that's gathered goes together, in order, 1,000 to a mail.
 - `MAIL_EVERY` runs from when a mail is raised, whether or not the relay takes it, and goes by the machine's clock and the present setting. If the clock is set back to before the last mail, the next doesn't wait. What's already gathered follows either change within about 10 seconds.
-- Mails that are waiting together may reach the relay in any order, so go by the times in them. An outage's length is given as 0 if the clock was set back to before it began.
+- An outage's length is given as 0 if the clock was set back to before it began.
 - An outage that begins while its peer is quiet is held back, and becomes an item if it's still going on when the quiet runs out or is ended. Quiet holds back nothing else. Removing the peer drops both.
 - The mail about an outage that was held back gives when it began, and the peer's last-heard time and misses as of the quiet's end.
 - A quiet runs out at its `until` by the machine's clock, so setting that back makes it last longer. Its event's `at` is when the board ended it, which is later if the board was stopped.
@@ -59,6 +60,9 @@ None.
 - Tries at the collector count in the order that they end, and one that a shutdown cancels doesn't count. The count outlasts a restart, and a time with nothing to post.
 - `COLLECTOR_WAIT` goes by the machine's clock. Setting that back to before the first failed try begins the count again.
 - Mail is tried until the relay takes it, even if the peer has since recovered or been removed, and there's no limit on how many may wait. A crash can make it arrive twice.
+- The relay rejects a mail outright by a 5xx reply to its sender, recipient or text. One to the connection or the login doesn't count, nor does a 503, a 530 or one whose detail says that a quota is spent. A mail that has once been rejected holds up no other, whatever its later tries meet.
+- Mails that wait their turn aren't `failing`. In `GET /mail`, the one that holds them up comes before the rejected ones.
+- Mail that an earlier build left waiting takes its place in the order when its next try is due, which can hold up the rest for a minute after the upgrade.
 - A try at a mail also fails if the relay takes 20 seconds over an earlier step, or two minutes in all, as it can by dragging out a reply of many lines.
 - An operator may have 100 boards open, and one more gets 429. An idle board is sent a comment line every 15 seconds.
 - The history keeps the last 100,000 changes of status or quiet, for all the peers together. A board that reconnects gets a snapshot if its last change is no longer among them.

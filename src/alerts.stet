@@ -1,4 +1,5 @@
 // Mails the on-call operator when a peer goes down or comes back, or the collector goes away.
+import error
 import json { Json }
 import tasks
 import server/http { Request, SignedIn }
@@ -9,40 +10,48 @@ import server/saved_state { Tx }
 import server/verbs { Verbs }
 import ./contact { Failure }
 import ./letters { Letter }
+import ./line { Line, Mail }
 import ./mailer { Addresses, send }
 import ./news { Item, News }
-import ./state { database }
+import ./old_mail
+import ./state { State, database }
 import ./tracking
 
 const max_items = 1_000  // in one mail
 
-// A mail of the items from `first` to `last`. `peer` and `down_at` are those of the first.
-data PeerMail { first: Int, last: Int, peer: Text, down_at: Moment }
-PeerMail is Json { is_saved = true }
+// While the line has mail, this has one job, which is to send the front one.
+data Turns {}
+Turns is jobs.Queue { name = "mail_turns" }
 
-data PeerMails {}
+const line_owner = "line"
 
-PeerMails is jobs.Queue {
-  name = "peer_mails"
-  Value = PeerMail
+data Rejection { mail: Mail, reason: Text }
+Rejection is Json { is_saved = true }
+
+// The mails that the relay has rejected. They're tried apart from the line, and never hold it up.
+data Rejections {}
+
+Rejections is jobs.Queue {
+  name = "rejected_mails"
+  Value = Rejection
 }
 
-// Raises all that's gathered, or sets the timer if the last mail was too recent. A job holds only
+// Raises all that's gathered, or sets the timer if the last mail was too recent. A mail holds only
 // its items' numbers, so this is a small change however many there are.
-pub fn raise_when_due(edit news: News, edit tx: Tx) {
+pub fn raise_when_due(edit news: News, edit line: Line, edit tx: Tx) {
   // Whatever it marks as raised has been queued, once.
   claim raise_gathered.calls.size == if news.raised == (old news).raised { 0 } else { 1 }
 
   if news.gathered() <= 0 { return }
   if news.paused_until(tx.now, tracking.get().mail_every) is some(due) { return news.set_due(due) }
-  raise_gathered(edit tx, news)
+  raise_gathered(edit line, edit tx, news)
   news.mark_raised(tx.now)
 }
 
-fn raise_gathered(edit tx: Tx, news: News) {
+fn raise_gathered(edit line: Line, edit tx: Tx, news: News) {
   // Each item is in one mail, in order, and every mail but the last has 1,000.
   claim news.latest <= news.raised + 1_000 * raise.calls.size
-  claim before raise(_, _, first, last) {
+  claim before raise(_, _, _, first, last) {
     first == news.raised + 1_000 * raise.calls.size + 1
       and first <= last
       and last == min(first + 999, news.latest)
@@ -50,21 +59,31 @@ fn raise_gathered(edit tx: Tx, news: News) {
 
   var first = news.raised + 1
   while first <= news.latest {
-    raise(edit tx, news, first, min(first + max_items - 1, news.latest))
+    raise(edit line, edit tx, news, first, min(first + max_items - 1, news.latest))
     first += max_items
   }
 }
 
-fn raise(edit tx: Tx, news: News, first: Int, last: Int) {
+fn raise(edit line: Line, edit tx: Tx, news: News, first: Int, last: Int) {
   Item { peer, down_at, .. } = news.item(first)
-  PeerMails {}.add(edit tx, "{first}", PeerMail { first, last, peer, down_at })
+  key = tx.new_id()
+  line_up(edit line, edit tx, Mail { key, peer, down_at, holds: :items(first, last) })
 }
+
+pub fn line_up(edit line: Line, edit tx: Tx, take mail: Mail) {
+  if line.size() == 0 { add_turn(edit tx) }
+  line.add(mail)
+}
+
+fn add_turn(edit tx: Tx) { Turns {}.add(edit tx, line_owner, "") }
+
+pub fn has_turn(tx: Tx) -> Bool { Turns {}.count_for(tx, line_owner) > 0 }
 
 pub fn run_timer() {
   jobs.when_due(
     database,
     state => state.news.timer.times(it => it.due),
-    (state, tx, _) => raise_when_due(edit state.news, edit tx),
+    (state, tx, _) => raise_when_due(edit state.news, edit state.line, edit tx),
   )
 }
 
@@ -72,7 +91,10 @@ pub fn run_timer() {
 pub fn recheck_timer() {
   while tasks.sleep(10s) is :woke {
     if is_timer_off(database.state().news, Clock.now()) {
-      database.change(rules.no_caller(), (state, tx) => raise_when_due(edit state.news, edit tx))
+      database.change(
+        rules.no_caller(),
+        (state, tx) => raise_when_due(edit state.news, edit state.line, edit tx),
+      )
     }
   }
 }
@@ -82,31 +104,15 @@ fn is_timer_off(news: News, now: Moment) -> Bool {
 }
 
 // Whether the items after number `earlier`, up to `latest`, are waiting in mails of at most 1,000.
-pub fn is_waiting_for(tx: Tx, earlier: Int, latest: Int) -> Bool {
+pub fn is_waiting_for(line: Line, earlier: Int, latest: Int) -> Bool {
   var covered = earlier
   while covered < latest {
-    job = PeerMails {}.first_for(tx, "{covered + 1}") catch _ { panic("a new job can be read") }
-    mail = job?.value else return false
-    if mail.first != covered + 1 or not 0 <= mail.last - mail.first < 1_000 { return false }
-    covered = mail.last
+    some(:items(first, last)) = line.beginning_with(covered + 1)?.holds else return false
+    if not 0 <= last - first < 1_000 { return false }
+    covered = last
   }
 
   covered == latest
-}
-
-data Outage { peer: Text, down_at: Moment, last_heard: Moment, misses: Int }
-Outage is Json { is_saved = true }
-
-// Nothing is added to this queue. It sends the mail that an earlier build left waiting.
-data Alerts {}
-
-Alerts is jobs.Queue {
-  name = "alerts"
-  Value = Outage
-}
-
-fn Outage.item(self) -> Item {
-  Item { peer: @peer, down_at: @down_at, kind: :down(@last_heard, @misses) }
 }
 
 data CollectorOutage { first_failed_at: Moment, away_at: Moment, latest: Failure }
@@ -132,22 +138,64 @@ pub fn is_waiting_for_collector(tx: Tx, first_failed_at: Moment) -> Bool {
 const retries = jobs.Options { waits: [1s, 5s, 15s, 1m], give_up: :not_ever }
 
 pub fn run(relay: mail.Relay, addresses: Addresses) {
-  PeerMails {}.run(
+  Turns {}.run(
     database,
     :one_peer,
-    job => send(relay, addresses, job.idempotency_key, job.value.letter(database.state().news)),
-    (state, _, sent, _) => state.news.forget(sent.first, sent.last),
+    _ => offer_front(relay, addresses),
+    (state, tx, _, ending) => end_turn(edit state, edit tx, ending),
     retries,
   )
 }
 
-pub fn run_for_earlier_build(relay: mail.Relay, addresses: Addresses) {
-  Alerts {}.run_calls(
+type Ending = taken(Mail) | rejected(Rejection)
+
+fn offer_front(relay: mail.Relay, addresses: Addresses) -> Ending {
+  // Any of that mail may belong at the front.
+  if old_mail.count(database.jobs()) > 0 { fail jobs.again_in(1s) }
+
+  front = database.state().line.front() else panic("the line has mail while it has a turn")
+  match mailer.offer(relay, addresses, front.key, letter_of(front)) {
+    :taken => :taken(front)
+    :rejected(refusal) => :rejected(Rejection { mail: front, reason: refusal.operator_message() })
+  }
+}
+
+fn end_turn(edit state: State, edit tx: Tx, ending: Ending) {
+  tx.allow_when_full()  // It adds the next turn, but the mail that's waiting still has to go.
+  match ending {
+    :taken(mail) => {
+      state.line.remove(mail)
+      forget_items(edit state.news, mail)
+    }
+    :rejected(rejection) => {
+      state.line.remove(rejection.mail)
+      Rejections {}.add(edit tx, rejection.mail.key, rejection)
+    }
+  }
+
+  if state.line.size() > 0 { add_turn(edit tx) }
+}
+
+pub fn run_for_rejected(relay: mail.Relay, addresses: Addresses) {
+  // allow(mass-assignment): only end_turn writes these jobs
+  Rejections {}.run(
     database,
     :one_peer,
-    job => send(relay, addresses, job.idempotency_key, letters.about_one(job.value.item())),
+    job => {
+      // The job's first failure stands for the try in the line, so it's listed and waits its time.
+      if job.earlier_tries == 0 {
+        fail error.other("the relay rejected it: {job.value.reason}")
+      }
+
+      send(relay, addresses, job.value.mail.key, letter_of(job.value.mail))
+    },
+    (state, _, sent, _) => forget_items(edit state.news, sent.mail),
     retries,
   )
+}
+
+fn forget_items(edit news: News, mail: Mail) {
+  if mail.holds is :items(first, last) { news.forget(first, last) }
 }
 
 pub fn run_for_collector(relay: mail.Relay, addresses: Addresses) {
@@ -159,9 +207,18 @@ pub fn run_for_collector(relay: mail.Relay, addresses: Addresses) {
   )
 }
 
-fn PeerMail.letter(self, news: News) -> Letter {
-  if @first == @last { return letters.about_one(news.item(@first)) }
-  letters.about_several(List.filled_by(@last - @first + 1, at => news.item(@first + at)))
+fn letter_of(mail: Mail) -> Letter {
+  news = database.state().news
+  match mail.holds {
+    :items(first, last) if first == last => letters.about_one(news.item(first))
+    :items(first, last) =>
+      letters.about_several(List.filled_by(last - first + 1, at => news.item(first + at)))
+    :outage(last_heard, misses) => letters.about_one(Item {
+      peer: mail.peer,
+      down_at: mail.down_at,
+      kind: :down(last_heard, misses),
+    })
+  }
 }
 
 fn CollectorOutage.letter(self) -> Letter {
@@ -189,8 +246,8 @@ fn CollectorOutage.letter(self) -> Letter {
 pub fn add_routes(edit router: http.Router<Text>) { router.read("GET /mail", show_unsent) }
 
 // Mail about the collector has no `peer`.
-data FailedMail { peer: Text?, down_at: Moment, error: Text }
-FailedMail is Json { writes_null = true }
+pub data FailedMail { peer: Text?, down_at: Moment, error: Text }
+pub FailedMail is Json { writes_null = true }
 
 data Unsent is Json { waiting: Int, failing: List<FailedMail>, gathered: Int }
 
@@ -198,24 +255,32 @@ const max_listed = 100
 
 // Mail can't report that mail isn't going out, so this gives a monitor something to ask.
 fn show_unsent(_: SignedIn<Text>, request: Request) -> Unsent {
-  // This is read first, so that items which are raised just now aren't missing from both counts.
-  gathered = database.state().news.gathered()
+  // This is read first, so that a mail which is rejected just now isn't missing from both counts.
+  state = database.state()
   queued = database.jobs()
   database.read(request, _ => {
     var failing = queued.stuck(CollectorAlerts {}, most: max_listed).map(job => {
       FailedMail { peer: none, down_at: job.value.away_at, error: job.last_error }
     })
 
-    failing += queued.stuck(Alerts {}, most: max_listed - failing.size).map(job => {
-      FailedMail { peer: job.value.peer, down_at: job.value.down_at, error: job.last_error }
+    if state.line.front() is some(front) {
+      failing += queued.stuck(Turns {}, most: max_listed - failing.size).map(job => {
+        FailedMail { peer: front.peer, down_at: front.down_at, error: job.last_error }
+      })
+    }
+
+    // allow(mass-assignment): only end_turn writes these jobs
+    failing += queued.stuck(Rejections {}, most: max_listed - failing.size).map(job => {
+      Rejection { mail, reason } = job.value
+      latest = if job.earlier_tries > 1 { job.last_error } else { reason }
+      FailedMail { peer: mail.peer, down_at: mail.down_at, error: latest }
     })
 
-    failing += queued.stuck(PeerMails {}, most: max_listed - failing.size).map(job => {
-      FailedMail { peer: job.value.peer, down_at: job.value.down_at, error: job.last_error }
-    })
-
-    waiting =
-      queued.count(CollectorAlerts {}) + queued.count(Alerts {}) + queued.count(PeerMails {})
-    Unsent { waiting, failing, gathered }
+    failing += old_mail.failing(queued, max_listed - failing.size)
+    waiting = queued.count(CollectorAlerts {})
+      + state.line.size()
+      + queued.count(Rejections {})
+      + old_mail.count(queued)
+    Unsent { waiting, failing, gathered: state.news.gathered() }
   })
 }

@@ -58,8 +58,7 @@ test "a second outage gets its own mail, though the first one's is still waiting
 
     set_peer("smtp", :ok)
     expect becomes_true(6m, () => site.mails().size == 3)
-    expect site.subjects().sorted()
-      == ["Peer oslo is back", "Peer oslo is down", "Peer oslo is down"]
+    expect site.subjects() == ["Peer oslo is down", "Peer oslo is back", "Peer oslo is down"]
     expect Set.of(site.mails().map(mail => mail.header("message-id"))).size == 3
     wait(1s)
     expect scenarios.stored_rows("news.items").is_empty()

@@ -85,6 +85,7 @@ fn keep_alive_until(site: Site, peer: Str, time: Moment) {
   }
 
   wait_until(time)
+  expect site.keepalive(peer).text_at("status") == "alive"
 }
 
 test "mails that have waited for the relay, and through a crash, reach it in order" {
@@ -127,12 +128,17 @@ test "a mail that's rejected holds up no other, and is still tried" {
   with_relay(site => {
     Relay.answer(down, each(rejects, "554 no", "550 5.7.1 spam"))
     site.go_down_at("oslo", clock(0))
+    wait_until(clock(0) + 500ms)
+    expect relay.given() == [down]
+    refusal = site.admin.get("/mail").text_at("failing.0.error")
+    expect refusal.starts_with("the mail was refused")
+
     site.go_down_at("rome", clock(2))
     wait_until(clock(2, 1))
     expect relay.taken() == ["Peer rome is down"]
     wait_until(clock(4))
     expect_oslo_failing(site, waiting: 1)
-    expect site.admin.get("/mail").text_at("failing.0.error").starts_with("the mail was refused")
+    expect site.admin.get("/mail").text_at("failing.0.error") == refusal
 
     Relay.answer_all(takes)
     wait(61s)
@@ -265,5 +271,30 @@ test "the mail about the collector neither waits for the peers' nor delays it" {
     site.keepalive("oslo")
     wait(81s)
     expect relay.taken() == [if is_peer_first { away } else { down }]
+  })
+}
+
+test "whatever fails, a waiting mail goes before the next, and no copy of it comes after that" {
+  set_time_limit(5m)
+  with_site(site => {
+    hurry()
+    set_peer("smtp", :down)
+    for number in 0..3 { raise_mail(site, number) }
+    start([scenes.relay_login])
+    wait(2m)
+
+    // The next try is due as the board starts.
+    kill()
+    wait(1m)
+    set_peer("smtp", :ok)
+    simulate(() => {
+      start([])
+      wait(1s)
+    })
+
+    expect becomes_true(20m, () => site.admin.get("/mail").int_at("waiting") == 0)
+    var subjects = site.subjects()
+    subjects.dedup()
+    expect subjects == List.filled_by(3, number => subject_of(number))
   })
 }

@@ -20,8 +20,10 @@ import ./collector
 import ./collector_keys
 import ./echoes { Echoes }
 import ./feed
+import ./line { Line }
 import ./mailer
 import ./news { News }
+import ./old_mail
 import ./outbox
 import ./peers
 import ./policy
@@ -40,8 +42,9 @@ claim never uses State.put_peer except [peers.apply]
 claim never uses outbox.add except [peers.apply]
 claim never uses outbox.cancel except [outbox.add, peers.remove]
 
-// An item of news is dropped only by the queue that has sent it.
-claim never uses News.forget except [alerts.run]
+// An item of news is dropped only by a queue that has sent it, and no other code moves the line on.
+claim never uses News.forget except [alerts.run, alerts.run_for_rejected]
+claim never uses Line.remove except [alerts.run]
 
 // Only the board's own tries say whether the collector is away, or raise the mail about it.
 claim never uses State.set_collector except [outbox.count_try]
@@ -69,8 +72,10 @@ fn add_routes(edit router: http.Router<Text>, outside: Outside) {
   router.background(() => alerts.recheck_timer())
   router.background(() => outbox.run(outside.collector))
   router.background(() => alerts.run(outside.relay, outside.addresses))
-  router.background(() => alerts.run_for_earlier_build(outside.relay, outside.addresses))
+  router.background(() => alerts.run_for_rejected(outside.relay, outside.addresses))
   router.background(() => alerts.run_for_collector(outside.relay, outside.addresses))
+  router.background(() => old_mail.move_alerts())
+  router.background(() => old_mail.move_peer_mails())
   router.health("/healthz", () => peers.are_timers_on_time())
 }
 

@@ -6,6 +6,7 @@ import ./callers
 import ./contact { Contact }
 import ./echoes { Echoes }
 import ./history { Change, History, What }
+import ./line { Line }
 import ./liveness { Peer }
 import ./news { News }
 import ./news_rules
@@ -44,6 +45,7 @@ pub type State {
 
   pub readonly collector: Contact = :answering,
   pub news: News = News(),
+  pub line: Line = Line(),
   pub quiets: store.Table<Text, Spell, store.InMemory, SpellIndexes> = store.Table(),
 }
 
@@ -73,12 +75,14 @@ pub State is saved_state.Stored {
 
   // News is mailed or gathered in the change that makes it.
   fn add_to_change(before: State, edit after: State, edit tx: saved_state.Tx) {
-    if after.news.latest != before.news.latest { alerts.raise_when_due(edit after.news, edit tx) }
+    if after.news.latest != before.news.latest {
+      alerts.raise_when_due(edit after.news, edit after.line, edit tx)
+    }
   }
 
   // These run after every change, whichever route or timer made it.
   fn rules(before: State, after: State, edit tx: saved_state.Tx) {
-    State { peers, history, echoes, challenges_issued, collector, news, quiets } = after
+    State { peers, history, echoes, challenges_issued, collector, news, line, quiets } = after
     given = tracking.get()
 
     revived_by_echo = peers.all_changes(before.peers, (name, was, is_now) => {
@@ -246,7 +250,7 @@ pub State is saved_state.Stored {
     kept_fits = tx.keeps_rule("the board never grows past 20,000 peers", fits)
     proved require kept_fits
 
-    // A proof can't see into the queues, so these three are only checked. The claims on
+    // A proof can't see into the queues, so these four are only checked. The claims on
     // `peers.apply`, `alerts.raise_when_due` and `outbox.count_try` prove that they add those jobs.
     sent = peers.all_changes(before.peers, (name, was, is_now) => {
       owed = peer_rules.message_owed(was, is_now else return true) else return true
@@ -255,8 +259,12 @@ pub State is saved_state.Stored {
 
     tx.guard_rule("the collector is sent what a peer has to answer", sent)
 
-    mailed = alerts.is_waiting_for(tx, before.news.raised, news.raised)
+    mailed = alerts.is_waiting_for(line, before.news.raised, news.raised)
     tx.guard_rule("an item that's raised has mail waiting", mailed)
+
+    if line.size() != before.line.size() and line.size() > 0 {
+      tx.guard_rule("the front mail has a job to send it", alerts.has_turn(tx))
+    }
 
     if collector is :away(since) and collector != before.collector {
       is_mailed = alerts.is_waiting_for_collector(tx, since)

@@ -1,5 +1,6 @@
 import error
 import settings
+import ./line { Mail }
 import ./liveness { Event, Policy }
 import ./news { Item }
 import ./peers
@@ -269,6 +270,13 @@ test "a peer can't go down without its probe and its mail" {
   })
 
   expect unqueued == "an item that's raised has mail waiting"
+}
+
+test "a mail can't wait with no job to send it" {
+  mail = Mail { key: "k", peer: "oslo", down_at: Moment.epoch(), holds: :items(1, 1) }
+  expect broken_by(State {}, state => state.line.add(mail)) == "the front mail has a job to send it"
+  expect broken_with_jobs(State {}, (state, tx) => alerts.line_up(edit state.line, edit tx, mail))
+    is none
 }
 
 test "the mail about an earlier outage doesn't do for a new one" {
