@@ -79,6 +79,10 @@ fn check_room_for(state: State, name: Str) {
 
 // Runs the state machine, or refuses the report.
 pub fn step_for(before: Peer?, event: Event, now: Moment, policy: Policy, fresh: Token) -> Step {
+  // State.rules asks these of every change, and their proof is much shorter here.
+  claim if succeeds { peer_rules.backs_off(before, result.peer, now, policy) }
+  claim if succeeds { peer_rules.counts_misses(before, result.peer, now, policy) }
+
   // No fair report is refused. That's only one about an unknown peer, or a wrong or late echo.
   claim succeeds == match (before, event) {
     (none, _) => event is :keepalive

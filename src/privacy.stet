@@ -52,6 +52,17 @@ pub fn no_reply_depends_on_a_token(
   proof_only(identical(first, second))
 }
 
-fn all_but_token(peer: Peer) -> (liveness.Status, Moment, Moment, Duration, Int, Moment?) {
-  (peer.status(), peer.last_heard, peer.due, peer.wait, peer.misses, peer.down_since)
+fn all_but_token(
+  peer: Peer,
+) -> (liveness.Status, Moment, Moment, Duration, Int, Moment?, Bool, Bool) {
+  (
+    peer.status(),
+    peer.last_heard,
+    peer.due,
+    peer.wait,
+    peer.misses,
+    peer.down_since,
+    peer.is_queued,
+    peer.is_repeated,
+  )
 }
