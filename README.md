@@ -36,13 +36,21 @@ No collector is listening here, so oslo never gets its challenge. It's suspect a
 | `COLLECTOR_URL`, `COLLECTOR_TOKEN` | required | Where probes and challenges are posted, and the bearer token that goes with them. It has to be https, unless it's on this machine |
 | `SMTP`, `SMTP_LOGIN` | required, none | The mail relay as HOST:PORT, or `log`. Its login is user:password@HOST. **The relay has to offer STARTTLS** with a valid certificate, or TLS on port 465. The exception is one on this machine with no login, which on any other port is sent mail without TLS |
 | `MAIL_FROM`, `ON_CALL` | required | The sender, and the on-call operator's address, such as a rota's alias |
-| `ADMIN_NAME`, `ADMIN_PASSWORD` | none | The admin, who is added the first time that name is given |
+| `ADMIN_NAME`, `ADMIN_PASSWORD` | none | An admin, who is added the first time that name is given, and can remove every earlier admin |
 | `SILENCE` | `30s` | How long an alive peer may go without a keepalive |
 | `FIRST_WAIT`, `MAX_WAIT` | `5s`, `5m` | The first wait between probes, and the cap. A challenge has `FIRST_WAIT` to be echoed, from when it's posted to the collector |
 | `MAX_MISSES` | `5` | How many unanswered probes and challenges make a peer down |
 | `COLLECTOR_WAIT` | `1m` | How long posts to the collector may go on failing before the on-call operator is mailed |
 | `MAIL_EVERY` | `1m` | How long news about peers is gathered after a mail about them |
 | `HOST`, `PORT`, `HOSTS`, `DATA` | `127.0.0.1`, `8080`, none, `data` | Where it listens, the names that it answers to, and its data folder |
+
+## Taking back an admin's account
+If an admin's password is stolen or lost:
+1. Restart the board with a new `ADMIN_PASSWORD`, and an `ADMIN_NAME` that has never been used. An earlier admin's name changes nothing, even if they were removed, and nor does a name that an operator has.
+2. Log in under the new name, find the old admin's `id` in `GET /operators`, and `DELETE /operators/:id`. Their sessions, open boards and password stop working.
+3. Go through `GET /keys` and `GET /operators`, and delete any that you don't trust. **The keys and operators that the old admin added work until they're removed,** and the log says who added each. Give the collector a new key before you delete the one that it uses.
+
+Do this as often as it's needed. An admin who tries to remove a later one, or themselves, gets 403.
 
 ## Routes
 Bodies are JSON, and a session's token or a key is sent as a bearer token.
@@ -138,6 +146,7 @@ A change that breaks one of these isn't saved:
 - What `GET /outages` and `GET /mail` show, the limits on a quiet, and that older data opens.
 - That each try at the collector is counted, against `COLLECTOR_WAIT`, even if it hangs. That its mail goes out within two minutes, ahead of the peers', and what it says.
 - What the log has and leaves out, and that no token gets into it or into mail when the collector's error repeats one.
+- That a start with a new name adds an admin who can remove every earlier one, that none can remove a later one or themselves, and what stops working when one is removed.
 - That the health check fails while the timers are stopped.
 - That queued probes, challenges and mail go out, through outages, crashes and a full disk, and when mail needs TLS.
 - What a snapshot and each event say, that they reach the client, and where a board that reconnects resumes.

@@ -83,6 +83,22 @@ test "a new admin takes the board back from a stolen account" {
   })
 }
 
+test "the new admin can go through the keys and operators that a removed one added" {
+  with_site(site => {
+    (stolen, ann) = (id_of("admin"), scenes.add_operator(site.admin, "ann"))
+    restart_as("admin2")
+    admin2 = logged_in("admin2")
+    expect admin2.delete("/operators/{stolen}").status() == 204
+
+    key = admin2.get("/keys").text_at("keys.0.id")
+    expect admin2.delete("/keys/{key}").status() == 204 and site.keepalive("oslo").status() == 401
+
+    expect admin2.get("/operators").text_at("operators.0.id") == ann
+    expect admin2.delete("/operators/{ann}").status() == 204
+    expect try_login("ann", "ann password").status() == 401
+  })
+}
+
 type Name = admin | ann | bo | cy
 type Deed = start_as(Name) | add_operator(by: Name, new: Name) | remove(by: Name, other: Name)
 type Deeds = List<Deed> where it.size <= 12
