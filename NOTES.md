@@ -60,7 +60,7 @@ None.
 - Tries at the collector count in the order that they end, and one that a shutdown cancels doesn't count. The count outlasts a restart, and a time with nothing to post.
 - `COLLECTOR_WAIT` goes by the machine's clock. Setting that back to before the first failed try begins the count again.
 - Mail is tried until the relay takes it, even if the peer has since recovered or been removed, and there's no limit on how many may wait. A crash can make it arrive twice.
-- The relay rejects a mail outright by a 5xx reply to its sender, recipient or text. One to the connection or the login doesn't count, nor does a 503, a 530 or one whose detail says that a quota is spent. A mail that has once been rejected holds up no other, whatever its later tries meet.
+- The relay rejects a mail outright by a 5xx reply to its sender, recipient or text. One to the connection or the login doesn't count, nor does a 503, a 530 or one whose detail is 5.4.5 or 5.5.3, which are sending limits. A mail that has once been rejected holds up no other, whatever its later tries meet.
 - Mails that wait their turn aren't `failing`. In `GET /mail`, the one that holds them up comes before the rejected ones.
 - Mail that an earlier build left waiting takes its place in the order when its next try is due, which can hold up the rest for a minute after the upgrade.
 - A try at a mail also fails if the relay takes 20 seconds over an earlier step, or two minutes in all, as it can by dragging out a reply of many lines.

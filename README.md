@@ -80,6 +80,14 @@ Bodies are JSON, and a session's token or a key is sent as a bearer token.
 
 **Mail** is tried until the relay takes it. `GET /mail` says how many are `waiting`, and lists up to 100 that are `failing`, each with its last `error`, and its first item's `peer` and the beginning of that outage as `down_at`. `gathered` is the number of items that aren't yet in a mail. For mail about the collector, `peer` is null and `down_at` is when it was declared away. Have a monitor ask it, since a relay that doesn't work can't be reported by mail.
 
+**Mails about peers reach the relay in the order that they were raised,** across restarts too. Each goes as soon as the one before is taken. That has two limits:
+- While the relay is away, or defers a mail as with 452, all the later ones wait. They count as `waiting`, and only the one that holds them up is `failing`.
+- A mail that the relay rejects outright, as with 554, holds up no other. It's still tried and listed as `failing`, so it may arrive late, after newer news of the same peer.
+
+Mail about the collector neither waits for these nor delays them.
+
+**The relay has one minute to confirm a mail** of either kind, from when it has been given all of it. Otherwise the mail is `failing`, keeps its place, and is tried again with the same `Message-ID`. So a slower relay gets copies, one at each try, and while that goes on for a mail about peers, the later ones wait. A relay that keeps sending the lines of an unfinished reply is cut off two minutes into the try.
+
 **Health.** `GET /healthz` gets 503 while any peer's deadline is over a minute overdue, as when the disk is full. The board is then out of date and can't say so by mail, so have the monitor ask this too.
 
 **The log** goes to standard error, and has no line for an accepted keepalive, probe answer or echo. Checking or removing a peer, setting or ending its quiet, adding or removing an operator or a key, and changing a password each leave one that begins with the id of whoever did it, as in `audit: m0668… removed peer oslo`. Callers with a bad token or key are logged too.
@@ -89,6 +97,8 @@ Bodies are JSON, and a session's token or a key is sent as a bearer token.
 **Data from before `down_since`** opens as it is, and its waiting mail is sent. An outage that was open counts as mailed, and its `down_since` is the peer's `last_heard` at the upgrade, since the time that it went down wasn't kept with it. The length in its recovery's mail runs from then. A `change` from before the upgrade is replayed with a `down_since` of null. An older build refuses the upgraded data, so going back takes a backup.
 
 **Data from before checks** opens as it is too. A peer's row now says whether its message is queued, and an older build refuses such rows.
+
+**Data from before mail went in order** also opens as it is, and an older build then refuses it. Its waiting mails are sent in order, each with the `Message-ID` that it had, and a new admin can remove its admins.
 
 ## What's proved
 **One peer's status.** These hold of the state machine, which is the function that decides a peer's status and what to send it, for any events at any times:

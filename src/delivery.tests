@@ -109,7 +109,7 @@ test "mails that have waited for the relay, and through a crash, reach it in ord
 
 test "a mail that's deferred holds up the next" {
   with_relay(site => {
-    Relay.answer(down, defers)
+    Relay.answer(down, each(defers, "550 5.4.5 daily quota spent"))
     site.go_down_at("oslo", clock(0))
     wait_until(clock(0, 30))
     site.bring_alive("oslo")
