@@ -104,6 +104,7 @@ Mail about the collector neither waits for these nor delays them.
 **One peer's status.** These hold of the state machine, which is the function that decides a peer's status and what to send it, for any events at any times:
 - A peer comes alive only by echoing the last challenge that it was sent, which was sent since it was last alive. That echo always revives it if it comes in time.
 - The wait doubles after each unanswered probe, never passes the cap, and resets when the peer answers. A check's probe doesn't count. A wait starts when its message is sent, or once that has queued for five minutes.
+- When a deadline is brought in, as after the clock is set back, a peer that isn't alive gets at most its wait, up to `MAX_WAIT`. It's allowed five minutes more just while its message hasn't been tried, and no check gives those back.
 - A check makes an alive peer half-open, with a new challenge. Any other peer keeps its status, token and deadline, and is sent its challenge again or a probe, unless one is still queued. No check changes `last_heard`, `misses` or `down_since`.
 - A peer that's new, or has just stopped being alive, starts with `FIRST_WAIT` and no misses. Only the right echo clears its misses.
 - A peer is down at `MAX_MISSES`. That begins an outage if it isn't in one, and `down_since` then stays the same until it's alive.
@@ -119,6 +120,7 @@ Mail about the collector neither waits for these nor delays them.
 - A peer becomes alive only from half-open, before its deadline, and only if its challenge's token was posted for it to `POST /echoes`.
 - Once a peer has been silent for too long, no keepalive gives it more time alive, even if the board hasn't yet marked it suspect.
 - Only a collector adds a peer or reports on one. Only an operator checks or removes one, sets its quiet, or ends that early.
+- The board never grows past 20,000 peers.
 - A deadline moves only as the rules on waits say, and no peer is timed out early. Each miss counts until the peer is alive or removed, and it's down at `MAX_MISSES`.
 - Each new token comes from one function, which is given the secret, the peer and a count that goes up with each challenge. That it uses all three, so that an old token won't do for a new challenge, is only tested.
 - Every change of status or quiet is added, in order, to the history that boards are sent. Nothing else is, except a peer's removal and a quiet that's set again as it was. The last 100,000 are always kept.
@@ -130,7 +132,7 @@ Mail about the collector neither waits for these nor delays them.
 **What's sent:**
 - Saving a peer also queues the probe or challenge that it has to answer, with its stored token.
 - Quiet and mail have no say in a peer's status, waits or misses.
-- Each gathered item goes into one mail, in order, with 1,000 in every mail but the last. Only the code that sends the mail drops an item.
+- Each gathered item goes into one mail, in order, with 1,000 in every mail but the last. Only the code that sends the mail drops an item, or takes a mail out of the order. That it sends them in that order is only tested.
 - An open board is next given the changes that follow its last one, in order, or else a snapshot. It's never a snapshot if the board is at most 100,000 changes behind.
 - The reply to a report or a check, and what `GET /peers/:name` shows, are the same whatever token the peer holds, unless the report echoes that token. This is proved of the functions that make those replies, and says nothing of how long they take.
 
@@ -145,14 +147,15 @@ A change that breaks one of these isn't saved:
 - When a peer starts a wait, or a check repeats its message, the one message that's waiting for it is its probe, or a challenge with its token.
 - When news is marked as mailed, mails with just those items are waiting, at most 1,000 to each.
 - When the collector goes away, mail about that outage is waiting.
-- There are at most 20,000 peers.
+- While mails about peers wait their turn, there's a job to send the first.
 
 ## What's only tested
 - That the routes give the state machine the right event, that a fair report is saved, and that the timers run. The whole server is compared with a plain model.
 - That a wait starts when its message is really sent, and not while it queues behind others.
 - That a check's message goes out under a new `idempotency-key`, at once unless other peers' messages are queued ahead of it, and that a stream of checks doesn't hold it up further.
-- That a dead peer is still reported soon after the clock is set back or the waits are lowered.
+- That a dead peer is still reported soon after the clock is set back or the waits are lowered, and that its deadline is brought in within about 10 seconds.
 - What the mail about peers says, that gathered news and a quiet's end come on time, and that no restart or crash loses an item or raises it again.
+- That mails about peers reach the relay in order, whatever it replies, through restarts and an upgrade. Which replies reject a mail outright, and the relay's minute to confirm one.
 - What `GET /outages` and `GET /mail` show, the limits on a quiet, and that older data opens.
 - That each try at the collector is counted, against `COLLECTOR_WAIT`, even if it hangs. That its mail goes out within two minutes, ahead of the peers', and what it says.
 - What the log has and leaves out, and that no token gets into it or into mail when the collector's error repeats one.
@@ -161,4 +164,4 @@ A change that breaks one of these isn't saved:
 - That queued probes, challenges and mail go out, through outages, crashes and a full disk, and when mail needs TLS.
 - What a snapshot and each event say, that they reach the client, and where a board that reconnects resumes.
 - Who may call each route, that the stored rules tell a key from a session, and that a token goes only to the collector and shows in no other reply. That each challenge's token differs from the last. That tokens can't be guessed rests on SipHash.
-- That the built server holds 20,000 peers, takes 120,000 keepalives that have idempotency keys, has every peer after a kill, and reports a collector that then hangs. That it holds back, lists and mails the outages of 20,000 quiet peers. That all 20,000 can be checked and come alive again, by slow/checked_board.stet, which is run by hand.
+- That the built server holds 20,000 peers, refuses 3,000 keepalives for one more with no line in the log, takes 120,000 keepalives that have idempotency keys, has every peer after a kill, and reports a collector that then hangs. That it holds back, lists and mails the outages of 20,000 quiet peers. That all 20,000 can be checked and come alive again, by slow/checked_board.stet, which is run by hand.
