@@ -60,8 +60,7 @@ test "a new admin takes the board back from a stolen account" {
 
     restart_as("admin2")
     (admin2, second) = (logged_in("admin2"), id_of("admin2"))
-    board = thief.stream("/board")
-    expect board.next(1s).header("event") == "snapshot"
+    board = scenes.open_board(thief)
     for admin in [thief, admin2] { expect admin.delete("/operators/{second}").status() == 403 }
 
     expect admin2.delete("/operators/{stolen}").status() == 204

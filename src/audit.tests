@@ -1,14 +1,8 @@
 import tasks
-import server/scenarios { Checkpoint, anonymous, checkpoint, set_disk_fault, wait }
-import ./scenes { Site, logged_in, with_site }
+import server/scenarios { anonymous, checkpoint, set_disk_fault, wait }
+import ./scenes { logged_in, with_site }
 
 with scenarios
-
-fn admin_id(site: Site) -> Text { site.admin.get("/operators").text_at("operators.0.id") }
-
-fn times_logged(since: Checkpoint, text: Str) -> Int {
-  since.log_lines().count(logged => logged.contains(text))
-}
 
 test "10,000 keepalives stay out of the log, and the removal after them doesn't" {
   set_time_limit(5m)
@@ -22,7 +16,7 @@ test "10,000 keepalives stay out of the log, and the removal after them doesn't"
 
     expect site.since.log_lines().size < 20
     expect site.admin.delete("/peers/oslo").status() == 204
-    expect site.since.was_logged("{admin_id(site)} removed peer oslo")
+    expect site.since.was_logged("{site.admin_id()} removed peer oslo")
   })
 }
 
@@ -39,7 +33,7 @@ test "no accepted report gets a line of its own" {
 
 test "each change by an operator leaves one line that says who did what, and to which" {
   with_site(site => {
-    admin = admin_id(site)
+    admin = site.admin_id()
     ann = scenes.add_operator(site.admin, "ann")
     key = site.admin.post("/keys", `{"label":"spare","password":"admin password"}`)
     expect site.admin.delete("/keys/{key.text_at("id")}").status() == 204
@@ -71,7 +65,7 @@ test "each change by an operator leaves one line that says who did what, and to 
       "{admin} removed operator {ann} named ann",
     ]
 
-    for deed in deeds { expect times_logged(site.since, "audit: {deed}") == 1 }
+    for deed in deeds { expect site.times_logged("audit: {deed}") == 1 }
     for secret in [key.text_at("key"), "ann password", "only hers now"] {
       expect not site.since.was_logged(secret)
     }
@@ -84,10 +78,10 @@ test "a change that isn't saved isn't logged as done" {
       expect site.admin.delete(path).status() == 404
     }
 
-    expect site.admin.delete("/operators/{admin_id(site)}").status() == 403
+    expect site.admin.delete("/operators/{site.admin_id()}").status() == 403
     set_disk_fault(:error)
     expect site.admin.post("/operators", `{"name":"bo","password":"bo password"}`).status() >= 500
-    expect times_logged(site.since, " removed ") + times_logged(site.since, " added ") == 0
+    expect site.times_logged(" removed ") + site.times_logged(" added ") == 0
   })
 }
 
@@ -119,7 +113,7 @@ test "a wrong echo or password is logged, without what was sent" {
       "POST /keys with 403",
       "PUT /password with 403",
     ] {
-      expect times_logged(site.since, "was refused {refusal}") == 1
+      expect site.times_logged("was refused {refusal}") == 1
     }
 
     expect not site.since.was_logged(token) and not site.since.was_logged("a wrong one")

@@ -1,21 +1,12 @@
 // Tests of POST /peers/:name/check.
 import tasks
-import server/scenarios {
-  OpenStream, Reply, anonymous, becomes_true, checkpoint, set_peer, start, wait,
-}
-import ./scenes { Site, clock, wait_until, with_site, words }
+import server/scenarios { Reply, anonymous, becomes_true, checkpoint, set_peer, start, wait }
+import ./scenes { Site, clock, open_board, wait_until, with_site, words }
 
 with scenarios
 
-fn open_board(site: Site) -> OpenStream {
-  board = site.admin.stream("/board")
-  expect board.next(1s).header("event") == "snapshot"
-  board
-}
-
 fn checks_logged(site: Site) -> Int {
-  admin = site.admin.get("/operators").text_at("operators.0.id")
-  site.since.log_lines().count(line => line.contains("audit: {admin} checked peer oslo"))
+  site.times_logged("audit: {site.admin_id()} checked peer oslo")
 }
 
 fn distinct_keys(sent: [Reply]) -> Int {
@@ -27,7 +18,7 @@ test "a healthy peer that's checked is half-open until it echoes a new challenge
     used = site.get_challenged("oslo")
     expect site.echo("oslo", used).text_at("status") == "alive"
     last_heard = site.admin.get("/peers/oslo").text_at("last_heard")
-    board = open_board(site)
+    board = open_board(site.admin)
     wait(10s)
 
     reply = site.check("oslo")
@@ -52,7 +43,7 @@ test "a healthy peer that's checked is half-open until it echoes a new challenge
 // oslo has to be alive, and is checked at 0:00. It goes on sending keepalives and answering probes,
 // but echoes nothing. Returns the check's reply.
 fn check_a_peer_that_drops_traffic(site: Site) -> Reply {
-  board = open_board(site)
+  board = open_board(site.admin)
   wait_until(clock(0))
   reply = site.check("oslo")
   for misses in 1..=5 {
@@ -85,10 +76,7 @@ test "a quiet peer is checked like any other, and stays quiet" {
     site.bring_alive("oslo")
     wait_until(clock(-1))
     quiet = site.make_quiet("oslo", 600).json_at("quiet")
-    for seconds in [20, 40] {
-      wait_until(clock(-1, seconds))
-      site.keepalive("oslo")
-    }
+    site.keep_alive_until("oslo", clock(-1, 40))
 
     expect check_a_peer_that_drops_traffic(site).json_at("quiet") == quiet
     wait_until(clock(10))
@@ -121,7 +109,7 @@ test "a down peer that has been mended is probed at once" {
 test "a challenge that was lost is sent again, under another key" {
   with_site(site => {
     token = site.get_challenged("oslo")
-    board = open_board(site)
+    board = open_board(site.admin)
     wait(2s)
     shown = site.admin.get("/peers/oslo")
     expect site.check("oslo").body == shown.body
@@ -138,7 +126,7 @@ test "a challenge that was lost is sent again, under another key" {
 test "a check that's refused does nothing" {
   with_site(site => {
     site.bring_alive("oslo")
-    board = open_board(site)
+    board = open_board(site.admin)
     (before, since) = (site.admin.get("/peers").body, checkpoint())
 
     expect site.check("lima").status() == 404

@@ -180,11 +180,7 @@ test "a board with nothing to post raises no mail" {
   with_site(site => {
     site.bring_alive("oslo")
     set_peer("collector", :down, optional: true)
-    for _ in 0..360 {
-      wait(10s)
-      site.keepalive("oslo")
-    }
-
+    site.keep_alive_until("oslo", scenes.now() + 1h)
     expect site.status("oslo") == "alive" and site.mails().is_empty()
   })
 }

@@ -1,7 +1,7 @@
 // Tests of when the relay is given each mail.
 import server/scenarios { becomes_true, kill, move_clock, power_loss, set_peer, start, wait }
 import ./relay { Relay, Script, dawdles, defers, hangs, rejects, takes, with_relay }
-import ./scenes { Site, clock, wait_until, with_site }
+import ./scenes { Site, clock, start_with_quick_outages, wait_until, with_site }
 
 with scenarios, Relay = Script()
 
@@ -78,16 +78,6 @@ fn expect_oslo_failing(site: Site, waiting: Int) {
   expect unsent.text_at("failing.0.peer") == "oslo"
 }
 
-fn keep_alive_until(site: Site, peer: Str, time: Moment) {
-  while scenes.now() < time - 20s {
-    wait(20s)
-    site.keepalive(peer)
-  }
-
-  wait_until(time)
-  expect site.keepalive(peer).text_at("status") == "alive"
-}
-
 test "mails that have waited for the relay, and through a crash, reach it in order" {
   with_site(site => {
     set_peer("smtp", :down)
@@ -113,13 +103,13 @@ test "a mail that's deferred holds up the next" {
     site.go_down_at("oslo", clock(0))
     wait_until(clock(0, 30))
     site.bring_alive("oslo")
-    keep_alive_until(site, "oslo", clock(4))
+    site.keep_alive_until("oslo", clock(4))
     expect not relay.given().has(back)
     expect_oslo_failing(site, waiting: 2)
 
-    keep_alive_until(site, "oslo", clock(5))
+    site.keep_alive_until("oslo", clock(5))
     Relay.answer_all(takes)
-    keep_alive_until(site, "oslo", clock(8))
+    site.keep_alive_until("oslo", clock(8))
     expect relay.taken() == [down, back]
   })
 }
@@ -154,19 +144,19 @@ test "a mail that isn't confirmed keeps its place" {
     site.go_down_at("oslo", clock(0))
     wait_until(clock(0, 30))
     site.bring_alive("oslo")
-    keep_alive_until(site, "oslo", clock(1, 30))
+    site.keep_alive_until("oslo", clock(1, 30))
     expect_oslo_failing(site, waiting: 2)
 
-    keep_alive_until(site, "oslo", clock(2))
+    site.keep_alive_until("oslo", clock(2))
     Relay.answer_all(takes)
-    keep_alive_until(site, "oslo", clock(6))
+    site.keep_alive_until("oslo", clock(6))
     expect relay.given() == [down, down, down, back] and relay.taken() == [down, back]
     expect Set.of(Relay.tries()[..3].map(tried => tried.id)).size == 1
   })
 }
 
-// From now on, a new peer goes down a second after its keepalive, and has a mail of its own.
-fn hurry() { start(["FIRST_WAIT=1s", "MAX_MISSES=1", "MAIL_EVERY=1ms"]) }
+// With this, each item of news has a mail of its own.
+const no_gathering = "MAIL_EVERY=1ms"
 
 fn raise_mail(site: Site, number: Int) {
   site.keepalive("p{number}")
@@ -212,7 +202,7 @@ test "whatever the relay says, no mail overtakes one that it hasn't rejected, an
 ) {
   set_time_limit(5m)
   with_relay(site => {
-    hurry()
+    start_with_quick_outages([no_gathering])
     var raised = 0
     for turn in turns {
       match turn {
@@ -245,7 +235,7 @@ test "whatever the relay says, no mail overtakes one that it hasn't rejected, an
 
 test "rejected mails hold up no other, however many there are and whatever their next tries meet" {
   with_relay(site => {
-    hurry()
+    start_with_quick_outages([no_gathering])
     Relay.answer_all(rejects)
     for number in 0..30 { raise_mail(site, number) }
     Relay.answer_all(each(rejects, defers, hangs, "421 4.3.2 closing"))
@@ -277,7 +267,7 @@ test "the mail about the collector neither waits for the peers' nor delays it" {
 test "whatever fails, a waiting mail goes before the next, and no copy of it comes after that" {
   set_time_limit(5m)
   with_site(site => {
-    hurry()
+    start_with_quick_outages([no_gathering])
     set_peer("smtp", :down)
     for number in 0..3 { raise_mail(site, number) }
     start([scenes.relay_login])

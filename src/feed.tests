@@ -1,10 +1,11 @@
 import tasks
-import server/scenarios { OpenStream, Reply, anonymous, kill, start, wait }
-import ./scenes { logged_in, with_site }
+import server/scenarios { OpenStream, anonymous, kill, start, wait }
+import ./scenes { logged_in, open_board, with_site }
 
-fn words(change: Reply) -> Text { "{change.text_at("peer")} {change.text_at("status")}" }
-
-fn changes_on(board: OpenStream) -> List<Text> { board.read_for(1s).map(change => words(change)) }
+// What the board is sent in the next second, as in "oslo down".
+fn changes_on(board: OpenStream) -> List<Text> {
+  board.read_for(1s).map(change => "{change.text_at("peer")} {change.text_at("status")}")
+}
 
 test "a board begins with every peer, and then gets each change" with scenarios {
   with_site(site => {
@@ -68,9 +69,7 @@ test "only an operator has a board, and it closes when they're removed" with sce
 
 test "every board sees the same order when peers change at the same time" with scenarios {
   with_site(site => {
-    boards = [site.admin.stream("/board"), site.admin.stream("/board")]
-    for board in boards { expect board.next(1s).header("event") == "snapshot" }
-
+    boards = [open_board(site.admin), open_board(site.admin)]
     simulate(only: [], () => { _ = tasks.map_index(3, at => site.bring_alive("p{at}")) })
     shown = changes_on(boards[0])
     expect changes_on(boards[1]) == shown
@@ -97,9 +96,7 @@ test "an open board gets a long backlog at once, and stays open while it's quiet
 
 test "an operator has at most 100 boards, and they don't hold up a shutdown" with scenarios {
   with_site(site => {
-    boards = List.filled_by(100, _ => site.admin.stream("/board"))
-    for board in boards { expect board.next(1s).header("event") == "snapshot" }
-
+    for _ in 0..100 { _ = open_board(site.admin) }
     expect site.admin.get("/board").status() == 429
     before = scenarios.checkpoint().at
     scenarios.send_sigterm()

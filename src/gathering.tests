@@ -1,7 +1,7 @@
 // Tests of how news about peers is gathered into mails.
 import tasks
 import server/scenarios { becomes_true, kill, move_clock, set_disk_fault, set_peer, start, wait }
-import ./scenes { Site, clock, wait_until, with_site }
+import ./scenes { Site, clock, start_with_quick_outages, wait_until, with_site }
 
 with scenarios
 
@@ -25,11 +25,7 @@ test "the first item is mailed at once, and those in the next minute go together
       start([])
     }
 
-    for round in 0..12 {
-      wait_until(clock(1, 20 * round))
-      site.keepalive("oslo")
-    }
-
+    site.keep_alive_until("oslo", clock(4, 40))
     wait_until(clock(5) + 200ms)
     site.bring_alive("bergen")
     wait(1m)
@@ -47,11 +43,6 @@ test "the first item is mailed at once, and those in the next minute go together
 
     expect site.mails()[2].contains("after 290 s")
   })
-}
-
-// From now on, a new peer goes down a second after its keepalive, and an alive one stays so.
-fn hurry(more: [Text] = []) {
-  start(["FIRST_WAIT=1s", "MAX_MISSES=1", "SILENCE=24h"] + more)
 }
 
 fn take_down(site: Site, peers: [Str]) {
@@ -86,7 +77,7 @@ test "2,500 outages in 20 seconds make four mails" {
 
 test "a gathered mail starts the time again, and a removal withdraws nothing" {
   with_site(site => {
-    hurry(["MAIL_EVERY=30s"])
+    start_with_quick_outages(["MAIL_EVERY=30s"])
     wait_until(clock(0, -1))
     take_down(site, ["oslo", "bergen"])
     expect site.admin.delete("/peers/bergen").status() == 204
@@ -103,7 +94,7 @@ test "a gathered mail starts the time again, and a removal withdraws nothing" {
 
 test "a failing mail is listed under its first item, and the time runs from when it was raised" {
   with_site(site => {
-    hurry()
+    start_with_quick_outages()
     set_peer("smtp", :status(550))
     take_down(site, ["oslo"])
     began = site.admin.get("/peers/oslo").text_at("down_since")
@@ -122,7 +113,7 @@ test "a failing mail is listed under its first item, and the time runs from when
 
 test "the mail about the collector isn't gathered, and delays nothing" {
   with_site(site => {
-    hurry(["COLLECTOR_WAIT=5s"])
+    start_with_quick_outages(["COLLECTOR_WAIT=5s"])
     set_peer("collector", :status(503))
     wait_until(clock(0, -1))
     take_down(site, ["oslo", "bergen"])
@@ -135,7 +126,7 @@ test "the mail about the collector isn't gathered, and delays nothing" {
 
 test "what's gathered isn't stranded by a clock that's set back, or a lower setting" {
   with_site(site => {
-    hurry(["MAIL_EVERY=1h"])
+    start_with_quick_outages(["MAIL_EVERY=1h"])
     take_down(site, ["oslo", "bergen"])
     wait(2m)
     expect site.items() == ["oslo down"]
@@ -147,7 +138,7 @@ test "what's gathered isn't stranded by a clock that's set back, or a lower sett
 
 test "a higher setting applies to what's already gathered" {
   with_site(site => {
-    hurry()
+    start_with_quick_outages()
     wait_until(clock(0, -1))
     take_down(site, ["oslo", "bergen"])
     start(["MAIL_EVERY=5m"])
@@ -158,7 +149,7 @@ test "a higher setting applies to what's already gathered" {
 
 test "what's gathered waits out a disk that's full or failing" {
   with_site(site => {
-    hurry()
+    start_with_quick_outages()
     take_down(site, ["oslo", "bergen", "alta"])
     fault: scenarios.DiskFault = each(:full, :error)
     set_disk_fault(fault)

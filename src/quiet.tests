@@ -1,5 +1,5 @@
 import server/scenarios { OpenStream, anonymous, kill, set_disk_fault, start, wait }
-import ./scenes { Site, clock, wait_until, with_site, words }
+import ./scenes { Site, clock, open_board, wait_until, with_site, words }
 
 with scenarios
 
@@ -35,8 +35,7 @@ test "a quiet is shown everywhere, replaced and ended" {
 test "a request about quiet that's refused, or has nothing to end, changes nothing" {
   with_site(site => {
     site.bring_alive("oslo")
-    board = site.admin.stream("/board")
-    expect board.next(1s).header("event") == "snapshot"
+    board = open_board(site.admin)
     before = site.admin.get("/peers").body
 
     for seconds in [0, 604_801, -1] { expect site.make_quiet("oslo", seconds).status() == 400 }
@@ -81,14 +80,10 @@ test "a quiet that has run out ends before the peer's next change, however late 
 fn fail_while_quiet(site: Site) -> OpenStream {
   wait_until(clock(0, -5))
   site.bring_alive("oslo")
-  board = site.admin.stream("/board")
-  expect board.next(1s).header("event") == "snapshot"
+  board = open_board(site.admin)
   wait_until(clock(0))
   site.make_quiet("oslo", 600)
-  for seconds in [20, 40, 55] {
-    wait_until(clock(0, seconds))
-    site.keepalive("oslo")
-  }
+  site.keep_alive_until("oslo", clock(0, 55))
 
   wait_until(clock(3, 59))
   expect site.outages().is_empty()
@@ -101,10 +96,7 @@ test "an outage that begins and ends in a quiet is shown, and never mailed" {
     board = fail_while_quiet(site)
     wait_until(clock(8))
     site.bring_alive("oslo")
-    for round in 1..=9 {
-      wait_until(clock(8, 20 * round))
-      site.keepalive("oslo")
-    }
+    site.keep_alive_until("oslo", clock(11))
 
     events = board.read_for(1s)
     expect events.map(event => words(event))
@@ -162,10 +154,7 @@ test "quiet holds back neither a gathered item nor the end of an outage that was
     for peer in ["oslo", "bergen"] { site.make_quiet(peer, 600) }
     wait_until(clock(3))
     site.bring_alive("oslo")
-    for _ in 0..30 {
-      wait(20s)
-      site.keepalive("oslo")
-    }
+    site.keep_alive_until("oslo", clock(13))
 
     site.expect_mails([
       ("Peer oslo is down", clock(0)),

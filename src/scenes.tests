@@ -1,8 +1,8 @@
 // Helpers for the tests that run the real server on a simulated network, disk and clock.
 import json
 import server/scenarios {
-  Reply, TestClient, Checkpoint, anonymous, as_user, becomes_true, checkpoint, last_as_reply,
-  mail_relay_address, peer_address,
+  OpenStream, Reply, TestClient, Checkpoint, anonymous, as_user, becomes_true, checkpoint,
+  last_as_reply, mail_relay_address, peer_address,
 }
 import ./main
 
@@ -27,6 +27,11 @@ pub fn with_server_on(files: [(Str, [u8])], scene: fn()) {
 
 // The fake relay is on this machine, so it takes a login to make the board use TLS with it.
 pub const relay_login = "SMTP_LOGIN=board:secret@127.0.0.1"
+
+// From now on, a new peer goes down a second after its keepalive, and an alive one stays so.
+pub fn start_with_quick_outages(more: [Text] = []) {
+  scenarios.start(["FIRST_WAIT=1s", "MAX_MISSES=1", "SILENCE=24h"] + more)
+}
 
 pub fn logged_in(name: Str) -> TestClient {
   as_user(name)
@@ -117,6 +122,19 @@ pub fn Site.mails(self) -> List<Reply> {
 
 pub fn Site.subjects(self) -> List<Text> { @mails().map(mail => mail.header("subject")) }
 
+pub fn Site.admin_id(self) -> Text { @admin.get("/operators").text_at("operators.0.id") }
+
+pub fn Site.times_logged(self, text: Str) -> Int {
+  @since.log_lines().count(logged => logged.contains(text))
+}
+
+// Returns a board that has been read as far as its snapshot.
+pub fn open_board(operator: TestClient) -> OpenStream {
+  board = operator.stream("/board")
+  expect board.next(1s).header("event") == "snapshot"
+  board
+}
+
 // What a new board begins with.
 pub fn Site.snapshot(self) -> Reply {
   board = @admin.stream("/board")
@@ -160,6 +178,17 @@ pub fn wait_until(time: Moment) {
 pub fn Site.go_down_at(self, peer: Str, time: Moment) {
   wait_until(time - 80s)
   @keepalive(peer)
+}
+
+// Sends a keepalive every 10 seconds, and a last one at `time`. The peer has to stay alive.
+pub fn Site.keep_alive_until(self, peer: Str, time: Moment) {
+  while now() < time - 10s {
+    scenarios.wait(10s)
+    expect @keepalive(peer).text_at("status") == "alive"
+  }
+
+  wait_until(time)
+  expect @keepalive(peer).text_at("status") == "alive"
 }
 
 // Expects just these mails so far, each within a second after its time.
