@@ -190,7 +190,7 @@ test "a stream of checks doesn't keep a peer's message at the back of a busy que
     start(["SILENCE=1h"])
     site.bring_alive("oslo")
     set_peer("collector", :stall)
-    _ = tasks.map_index(200, max_tasks: 32, number => site.keepalive("hung-{number}"))
+    site.add_crowd("hung", 200)
 
     // 64 calls are cut off every 5 seconds, so oslo's turn comes after 15.
     for _ in 0..17 {

@@ -2,8 +2,8 @@
 import json
 import tasks
 import server/scenarios {
-  FakeResponse, PeerRequest, Peers, becomes_true, last_as_reply, move_clock, power_loss,
-  send_sigterm, set_peer, start, wait,
+  FakeResponse, PeerRequest, Peers, becomes_true, move_clock, power_loss, send_sigterm, set_peer,
+  start, wait,
 }
 import ./scenes { Site, with_site }
 
@@ -13,21 +13,10 @@ const subject = "The collector is not answering"
 
 fn mails_about_collector(site: Site) -> Int { site.subjects().count(sent => sent == subject) }
 
-fn bring_many_alive(site: Site, count: Size) {
-  _ = tasks.map_index(count, max_tasks: 64, number => site.keepalive("peer-{number}"))
-  wait(2s)
-  _ = tasks.map(site.since.outgoing_calls("POST /send"), max_tasks: 64, call => {
-    sent = last_as_reply([call])
-    site.echo(sent.text_at("peer"), sent.text_at("token"))
-  })
-
-  expect site.admin.get("/peers").body.count(`"alive"`) == count
-}
-
 test "a collector that dies under 5,000 peers is reported within two minutes" {
   set_time_limit(5m)
   with_site(site => {
-    bring_many_alive(site, 5_000)
+    site.bring_crowd_alive("peer", 5_000, limit: 2s)
     set_peer("collector", :stall)
     wait(2m)
     expect site.subjects() == [subject]
@@ -44,7 +33,7 @@ test "however the collector dies, and under however many peers, it's reported in
 ) {
   set_time_limit(5m)
   with_site(site => {
-    bring_many_alive(site, crowd)
+    site.bring_crowd_alive("peer", crowd, limit: 2s)
     set_peer("collector", match death {
       :hangs => :stall
       :too_slow => :slow(6s)
@@ -58,13 +47,9 @@ test "however the collector dies, and under however many peers, it's reported in
   })
 }
 
-// They go down at different times, so with the least MAIL_EVERY each has a mail of its own.
-fn add_one_by_one(site: Site, count: Size) {
-  for number in 0..count {
-    site.keepalive("peer-{number}")
-    wait(50ms)
-  }
-}
+// A crowd that's added this far apart goes down one by one, so with the least MAIL_EVERY each of
+// its peers has a mail of its own.
+const stagger = 50ms
 
 test "the mail about the collector doesn't queue behind the mail about its peers" {
   set_time_limit(5m)
@@ -72,7 +57,7 @@ test "the mail about the collector doesn't queue behind the mail about its peers
     start(["MAX_MISSES=1", "MAIL_EVERY=1ms"])
     set_peer("smtp", :slow(10s))
     set_peer("collector", :status(503))
-    add_one_by_one(site, 200)
+    site.add_crowd("peer", 200, apart: stagger)
     wait(2m)
     expect mails_about_collector(site) == 1 and site.mails().size < 200
   })
@@ -239,7 +224,7 @@ test "the peers' failing mail doesn't crowd the collector's out of the list" {
     start(["MAIL_EVERY=1ms"])
     set_peer("collector", :status(503))
     set_peer("smtp", :status(550))
-    add_one_by_one(site, 110)
+    site.add_crowd("peer", 110, apart: stagger)
     expect becomes_true(10m, () => site.admin.get("/mail").int_at("failing.size") == 100)
     wait(2m)
 

@@ -1,5 +1,4 @@
 // Tests of how news about peers is gathered into mails.
-import tasks
 import server/scenarios { becomes_true, kill, move_clock, set_disk_fault, set_peer, start, wait }
 import ./scenes { Site, clock, start_with_quick_outages, wait_until, with_site }
 
@@ -57,21 +56,22 @@ test "2,500 outages in 20 seconds make four mails" {
   with_site(site => {
     start(["FIRST_WAIT=1m", "MAX_MISSES=1"])
     wait_until(clock(-1))
-    site.keepalive("peer-0")
+    site.keepalive("oslo")
     wait(1s)
-    _ = tasks.map_index(2_499, max_tasks: 64, number => site.keepalive("peer-{number + 1}"))
+    site.add_crowd("peer", 2_499)
     wait_until(clock(0, 21))
     expect site.admin.get("/mail").int_at("gathered") == 2_499
 
     wait_until(clock(1, 5))
     site.expect_mails([
-      ("Peer peer-0 is down", clock(0)),
+      ("Peer oslo is down", clock(0)),
       ("Peers: 1000 down, 0 back", clock(1)),
       ("Peers: 1000 down, 0 back", clock(1)),
       ("Peers: 499 down, 0 back", clock(1)),
     ])
 
-    expect site.items().sorted() == List.filled_by(2_500, number => "peer-{number} down").sorted()
+    expect site.items().sorted()
+      == ["oslo down"] + List.filled_by(2_499, number => "peer-{number} down").sorted()
   })
 }
 

@@ -1,6 +1,5 @@
-import tasks
-import server/scenarios { becomes_true, last_as_reply, set_peer, start, wait }
-import ./scenes { Site, with_site }
+import server/scenarios { becomes_true, set_peer, start, wait }
+import ./scenes { with_site }
 
 with scenarios
 
@@ -39,34 +38,12 @@ test "a collector that comes back gets only each peer's latest message" {
   })
 }
 
-// Adds that many peers at once, and has each echo any challenge within half a second of its
-// reaching the collector. Returns whether they all come alive within a minute.
-fn healthy_peers_come_alive(site: Site, count: Size) -> Bool {
-  _ = tasks.map_index(count, max_tasks: 32, number => site.keepalive("healthy-{number}"))
-
-  var handled = 0
-  for _ in 0..120 {
-    wait(500ms)
-    calls = site.since.outgoing_calls("POST /send")
-    _ = tasks.map(calls[handled..], max_tasks: 32, call => {
-      sent = last_as_reply([call])
-      if sent.text_at("peer").starts_with("healthy") and sent.text_at("kind") == "challenge" {
-        site.echo(sent.text_at("peer"), sent.text_at("token"))
-      }
-    })
-
-    handled = calls.size
-    if site.admin.get("/peers").body.count(`"alive"`) == count { return true }
-  }
-
-  false
-}
-
 test "healthy peers aren't reported for the time that their challenges queue for the collector" {
   with_site(site => {
     start(["MAX_MISSES=1"])
     set_peer("collector", :slow(2s))
-    expect healthy_peers_come_alive(site, 200) and site.mails().is_empty()
+    site.bring_crowd_alive("healthy", 200, limit: 1m)
+    expect site.mails().is_empty()
   })
 }
 
@@ -82,11 +59,11 @@ test "a peer that echoes in time misses nothing, whatever is ahead of its challe
   with_site(site => {
     start(["SILENCE=1h", "FIRST_WAIT=1s"])
     set_peer("collector", :stall, optional: true)
-    _ = tasks.map_index(hung, max_tasks: 32, number => site.keepalive("hung-{number}"))
+    site.add_crowd("hung", hung)
     wait(100ms)
 
     set_peer("collector", :slow(delay * 1s), optional: true)
-    expect healthy_peers_come_alive(site, healthy)
+    site.bring_crowd_alive("healthy", healthy, limit: 1m)
     for call in site.since.outgoing_calls("POST /send") {
       expect not (call.body.contains("healthy") and call.body.contains("probe"))
     }
@@ -96,7 +73,7 @@ test "a peer that echoes in time misses nothing, whatever is ahead of its challe
 test "every silent peer is reported, though the collector hangs" {
   with_site(site => {
     set_peer("collector", :stall)
-    _ = tasks.map_index(100, max_tasks: 32, number => site.keepalive("silent-{number}"))
+    site.add_crowd("silent", 100)
     wait(2m)
     expect site.outages().size == 100
     wait(1m)

@@ -1,4 +1,3 @@
-import tasks
 import server/scenarios { anonymous, kill, move_clock, set_disk_fault, set_peer, start, wait }
 import ./scenes { Site, with_site }
 
@@ -136,7 +135,7 @@ test "setting the clock back doesn't let a late echo count" {
 // Gives the collector so much to do that a message which is issued now queues for 45 seconds.
 fn fill_queue(site: Site) {
   set_peer("collector", :slow(4s))
-  _ = tasks.map_index(800, max_tasks: 64, number => site.keepalive("peer-{number}"))
+  site.add_crowd("peer", 800)
 }
 
 test "nor does a check that has queued the challenge again" {

@@ -1,5 +1,6 @@
 // Helpers for the tests that run the real server on a simulated network, disk and clock.
 import json
+import tasks
 import server/scenarios {
   OpenStream, Reply, TestClient, Checkpoint, anonymous, as_user, becomes_true, checkpoint,
   last_as_reply, mail_relay_address, peer_address,
@@ -113,6 +114,37 @@ pub fn Site.get_challenged(self, peer: Str) -> Text {
 
 pub fn Site.bring_alive(self, peer: Str) {
   expect @echo(peer, @get_challenged(peer)).text_at("status") == "alive"
+}
+
+// Adds the peers NAME-0, NAME-1 and so on, either all at once or a time `apart`.
+pub fn Site.add_crowd(self, name: Str, count: Size, apart: Duration? = none) {
+  _ = tasks.map_index(count, max_tasks: if apart is none { 64 } else { 1 }, number => {
+    @keepalive("{name}-{number}")
+    if apart is some(gap) { scenarios.wait(gap) }
+  })
+}
+
+// Adds a crowd whose peers each echo any challenge within half a second of its reaching the
+// collector. They all have to come alive within `limit`.
+pub fn Site.bring_crowd_alive(self, name: Str, count: Size, limit: Duration) {
+  @add_crowd(name, count)
+
+  var handled = 0
+  for _ in 0..limit.ms() / 500 {
+    scenarios.wait(500ms)
+    calls = @since.outgoing_calls("POST /send")
+    _ = tasks.map(calls[handled..], max_tasks: 64, call => {
+      sent = last_as_reply([call])
+      if sent.text_at("peer").starts_with(name) and sent.text_at("kind") == "challenge" {
+        @echo(sent.text_at("peer"), sent.text_at("token"))
+      }
+    })
+
+    handled = calls.size
+    if @admin.get("/peers").body.count(`"alive"`) == count { return }
+  }
+
+  panic("some of the crowd never came alive")
 }
 
 // The mail that the on-call operator has been sent, oldest first.
