@@ -2,31 +2,14 @@
 // next port up: it posts a keepalive for each peer, and echoes each challenge that it's sent.
 // At the end it hangs, as if its host had died.
 import client
-import exec
 import io
 import net
-import settings
 import tasks
 import web
 import server/auth
 import server/http { Anyone, NoLimit }
 import server/verbs { Verbs }
-import ./built { Peers, Unsent, echo_challenges, peer_count, read_snapshot, report, start }
-
-fn count_alive(listed: Peers) -> Int { listed.peers.count(peer => peer.status == "alive") }
-
-fn fill_board(admin: web.Client, collector: web.Client) {
-  _ = tasks.map_index(peer_count, max_tasks: 32, number => {
-    collector.post("/keepalives", :json(report(number))).status
-  })
-
-  for _ in 0..240 {
-    if count_alive(admin.get_json<Peers>("/peers")) == peer_count { return }
-    _ = tasks.sleep(500ms)
-  }
-
-  panic("some peers never came alive")
-}
+import ./built { Timings, Unsent, await_true, peer_count, read_snapshot, report, with_collector }
 
 // This leaves out the line that only a development build writes for every request.
 fn logged_lines() -> Int {
@@ -72,50 +55,33 @@ fn hang(port: net.Port) {
 
 // It takes over 20 minutes for a full board's probes to be tried once, so this can't wait for them.
 fn await_mail_about_collector(admin: web.Client) {
-  for _ in 0..240 {
-    unsent = admin.get_json<Unsent>("/mail")
-    if unsent.failing.any(mail => mail.peer is none) {
-      if unsent.waiting != 1 { panic("there's more mail than the one about the collector") }
-      return
-    }
+  await_true("the dead collector was reported", () => {
+    admin.get_json<Unsent>("/mail").failing.any(mail => mail.peer is none)
+  })
 
-    _ = tasks.sleep(500ms)
+  if admin.get_json<Unsent>("/mail").waiting != 1 {
+    panic("there's more mail than the one about the collector")
   }
-
-  panic("the dead collector wasn't reported")
 }
 
 fn main() {
-  url = settings.url("URL") else panic("URL isn't set")
-  port = settings.port("PORT") else panic("PORT isn't set")
-  collector_port = net.Port.of(port.number() + 1) else panic("PORT is the last port")
-  var server = start(collector_port)
   with Http = client.new_pool() {
-    (admin, collector) = built.log_in(url)
-    _ = tasks.race(
-      () => fill_board(admin, collector) catch e { panic("a call to the board failed: {e}") },
-      () => echo_challenges(collector_port, collector) catch e {
-        panic("the collector failed: {e}")
-      },
+    var board = built.start()
+    (admin, collector, port) = (copy board.admin, copy board.collector, board.collector_port)
+    with_collector(
+      () => built.echo_challenges(port, collector),
+      () => built.fill_board(admin, collector),
     )
-
     refuse_one_more(collector)
     keep_alive_with_keys(collector)
 
     // The peers are really on the disk, and a board gets them all.
-    _ = exec.stop(server, :kill, 0s)
-    server = start(collector_port)
-    if count_alive(read_snapshot(admin)) != peer_count { panic("the snapshot lacks some peers") }
+    board.kill_and_restart()
+    if read_snapshot(admin).count_alive() != peer_count { panic("the snapshot lacks some peers") }
 
-    _ = exec.stop(server, :kill, 0s)
-    server = start(collector_port, patience: "1s")
-    _ = tasks.race(
-      () => await_mail_about_collector(admin) catch e { panic("a call to the board failed: {e}") },
-      () => hang(collector_port) catch e { panic("the collector failed: {e}") },
-    )
-
+    board.kill_and_restart(Timings { silence: "1s", collector_wait: "1s" })
+    with_collector(() => hang(port), () => await_mail_about_collector(admin))
     replace_a_peer(admin, collector)
+    board.stop()
   }
-
-  if exec.stop(server, :term, 30s) is not :exited(0) { panic("the server didn't stop cleanly") }
 }

@@ -1,13 +1,10 @@
 // Runs the built server with as many peers as it allows. They all go down while they're quiet, and
 // then their news is gathered and raised.
 import client
-import exec
 import json { Json }
-import net
-import settings
 import tasks
 import web
-import ./built { Peer, Unsent, await_true, peer_count, read_snapshot, report, start }
+import ./built { Peer, Timings, Unsent, await_true, peer_count, read_snapshot, report }
 
 data Outages is Json { outages: List<Peer> }
 
@@ -41,16 +38,12 @@ fn expect_mail(admin: web.Client, waiting: Int, gathered: Int) {
 }
 
 fn main() {
-  url = settings.url("URL") else panic("URL isn't set")
-  port = settings.port("PORT") else panic("PORT isn't set")
-  unused_port = net.Port.of(port.number() + 1) else panic("PORT is the last port")
-  var server = start(unused_port, first_wait: "10s", max_misses: "1000")
   with Http = client.new_pool() {
-    (admin, collector) = built.log_in(url)
+    var board = built.start(Timings { first_wait: "10s", max_misses: "1000" })
+    (admin, collector) = (copy board.admin, copy board.collector)
     add_quiet_peers(admin, collector)
 
-    _ = exec.stop(server, :kill, 0s)
-    server = start(unused_port, max_misses: "1")
+    board.kill_and_restart(Timings { max_misses: "1" })
     await_true("every peer was down", () => list_outages(admin).size == peer_count)
     if read_snapshot(admin).peers.count(peer => peer.quiet?.reason == reason) != peer_count {
       panic("the snapshot lacks some quiets")
@@ -60,11 +53,9 @@ fn main() {
     end_quiets(admin)
     expect_mail(admin, waiting: 1, gathered: peer_count - 1)
 
-    _ = exec.stop(server, :kill, 0s)
-    server = start(unused_port, mail_every: "1s")
+    board.kill_and_restart(Timings { mail_every: "1s" })
     await_true("the news was raised", () => admin.get_json<Unsent>("/mail").gathered == 0)
     expect_mail(admin, waiting: 21, gathered: 0)
+    board.stop()
   }
-
-  if exec.stop(server, :term, 30s) is not :exited(0) { panic("the server didn't stop cleanly") }
 }
