@@ -1,5 +1,5 @@
 import json
-import server/scenarios { Reply, TestClient, anonymous, as_user, start }
+import server/scenarios { Reply, TestClient, anonymous, as_user, start, wait }
 import ./scenes { logged_in, with_server, with_site }
 
 with scenarios
@@ -38,6 +38,31 @@ test "an operator can replace the password that the admin gave them" {
     expect logged_in("ann").put("/password", change).status() == 200
     expect anonymous().post("/login", "name=ann&password=ann+password", :form).status() == 401
     expect anonymous().post("/login", "name=ann&password=only+hers+now", :form).status() == 200
+  })
+}
+
+test "an operator's 21st login ends their first session, and no other" {
+  with_site(site => {
+    _ = scenes.add_operator(site.admin, "ann")
+    sessions = List.filled_by(21, _ => logged_in("ann"))
+    expect sessions.map(ann => ann.get("/peers").status()) == [401] + List.filled(20, 200)
+    expect site.admin.get("/peers").status() == 200
+  })
+}
+
+test "a session ends 30 days after its login, however often it's used" {
+  with_server(() => {
+    _ = scenes.add_operator(logged_in("admin"), "ann")
+    monitor = logged_in("ann")
+    for _ in 0..29 {
+      wait(24h)
+      expect monitor.get("/mail").status() == 200
+    }
+
+    wait(24h - 1m)
+    expect monitor.get("/mail").status() == 200
+    wait(24h + 1m)
+    expect monitor.get("/mail").status() == 401 and logged_in("ann").get("/mail").status() == 200
   })
 }
 

@@ -1,5 +1,5 @@
 import server/scenarios { set_peer, wait }
-import ./scenes { with_site }
+import ./scenes { clock, wait_until, with_site }
 
 with scenarios
 
@@ -27,6 +27,21 @@ test "a peer that's removed and comes back has to answer a new challenge" {
     expect site.admin.delete("/peers/oslo").status() == 204
     expect site.get_challenged("oslo") != earlier
     expect site.echo("oslo", earlier).status() == 409
+  })
+}
+
+test "a peer that's removed while it's down is never mailed as back" {
+  with_site(site => {
+    site.go_down_at("oslo", clock(1, 20))
+    wait_until(clock(1, 30))
+    expect site.admin.delete("/peers/oslo").status() == 204
+    wait_until(clock(1, 40))
+    site.bring_alive("oslo")
+    site.keep_alive_until("oslo", clock(3, 20))
+
+    shown = site.admin.get("/peers/oslo")
+    expect shown.text_at("status") == "alive" and shown.json_at("down_since") == "null"
+    site.expect_mails([("Peer oslo is down", clock(1, 20))])
   })
 }
 

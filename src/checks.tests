@@ -123,6 +123,41 @@ test "a challenge that was lost is sent again, under another key" {
   })
 }
 
+test "a challenge that's sent again has only the rest of its time" {
+  with_site(site => {
+    wait_until(clock(0))
+    token = site.get_challenged("oslo")
+    wait_until(clock(0, 4))
+    site.check("oslo")
+    wait_until(clock(0, 6))
+    expect site.sent("oslo", "challenge").map(sent => sent.text_at("token")) == [token, token]
+    expect site.echo("oslo", token).status() == 409
+
+    shown = site.admin.get("/peers/oslo")
+    expect shown.text_at("status") == "suspect" and shown.int_at("misses") == 1
+  })
+}
+
+test "a check while the collector is away sends a healthy peer down" {
+  with_site(site => {
+    wait_until(clock(0, -5))
+    for peer in ["oslo", "rome"] { site.bring_alive(peer) }
+    board = open_board(site.admin)
+    wait_until(clock(0))
+    set_peer("collector", :status(503))
+    site.check("oslo")
+    for seconds in 8..90 by 10 {
+      wait_until(clock(0, seconds))
+      site.keepalive("oslo")
+      expect site.keepalive("rome").text_at("status") == "alive"
+    }
+
+    wait_until(clock(1, 30))
+    expect site.subjects() == ["Peer oslo is down", "The collector is not answering"]
+    expect board.read_for(1s).all(event => event.text_at("peer") == "oslo")
+  })
+}
+
 test "a check that's refused does nothing" {
   with_site(site => {
     site.bring_alive("oslo")

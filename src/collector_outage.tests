@@ -5,13 +5,49 @@ import server/scenarios {
   FakeResponse, PeerRequest, Peers, becomes_true, move_clock, power_loss, send_sigterm, set_peer,
   start, wait,
 }
-import ./scenes { Site, with_site }
+import ./scenes { Site, clock, wait_until, with_site }
 
 with scenarios
 
 const subject = "The collector is not answering"
 
 fn mails_about_collector(site: Site) -> Int { site.subjects().count(sent => sent == subject) }
+
+test "README.md's example, where no collector listens, ends in two mails" {
+  with_site(site => {
+    set_peer("collector", :down)
+    wait_until(clock(0))
+    site.keepalive("oslo")
+    for (seconds, status) in [(3, "half-open"), (7, "suspect"), (77, "suspect"), (83, "down")] {
+      wait_until(clock(0, seconds))
+      expect site.status("oslo") == status
+    }
+
+    expect site.subjects() == [subject, "Peer oslo is down"]
+  })
+}
+
+data RefusesOslo {}
+
+RefusesOslo is Peers {
+  fn respond(self, request: PeerRequest) -> FakeResponse {
+    FakeResponse { status: if request.body.contains("oslo") { 502 } else { 200 } }
+  }
+}
+
+test "a collector that refuses the only peer with messages is reported"
+    with Peers = RefusesOslo {} {
+  with_site(site => {
+    wait_until(clock(0, -5))
+    site.bring_alive("rome")
+    board = scenes.open_board(site.admin)
+    wait_until(clock(0))
+    site.keepalive("oslo")
+    site.keep_alive_until("rome", clock(1, 30))
+    expect site.subjects() == [subject, "Peer oslo is down"]
+    expect board.read_for(1s).all(event => event.text_at("peer") == "oslo")
+  })
+}
 
 test "a collector that dies under 5,000 peers is reported within two minutes" {
   set_time_limit(5m)
