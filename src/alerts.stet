@@ -2,12 +2,10 @@
 import error
 import json { Json }
 import tasks
-import server/http { Request, SignedIn }
 import server/jobs
 import server/mail
 import server/rules
 import server/saved_state { Tx }
-import server/verbs { Verbs }
 import ./contact { Failure }
 import ./letters { Letter }
 import ./line { Line, Mail }
@@ -16,6 +14,7 @@ import ./news { Item, News }
 import ./old_mail
 import ./state { State, database }
 import ./tracking
+import ./unsent { FailedMail, Unsent }
 
 const max_items = 1_000  // in one mail
 
@@ -243,44 +242,23 @@ fn CollectorOutage.letter(self) -> Letter {
   }
 }
 
-pub fn add_routes(edit router: http.Router<Text>) { router.read("GET /mail", show_unsent) }
+pub fn report_for_collector(edit unsent: Unsent, queued: jobs.Snapshot) {
+  unsent.add_queue(queued, CollectorAlerts {}, job => {
+    FailedMail { peer: none, down_at: job.value.away_at, error: job.last_error }
+  })
+}
 
-// Mail about the collector has no `peer`.
-pub data FailedMail { peer: Text?, down_at: Moment, error: Text }
-pub FailedMail is Json { writes_null = true }
+// All of the line's mails are waiting, but only the front one can be failing.
+pub fn report(edit unsent: Unsent, queued: jobs.Snapshot, line: Line) {
+  unsent.waiting += line.size()
+  front = line.front() else return
+  unsent.list_failing(queued, Turns {}, job => FailedMail.of(front, job.last_error))
+}
 
-data Unsent is Json { waiting: Int, failing: List<FailedMail>, gathered: Int }
-
-const max_listed = 100
-
-// Mail can't report that mail isn't going out, so this gives a monitor something to ask.
-fn show_unsent(_: SignedIn<Text>, request: Request) -> Unsent {
-  // This is read first, so that a mail which is rejected just now isn't missing from both counts.
-  state = database.state()
-  queued = database.jobs()
-  database.read(request, _ => {
-    var failing = queued.stuck(CollectorAlerts {}, most: max_listed).map(job => {
-      FailedMail { peer: none, down_at: job.value.away_at, error: job.last_error }
-    })
-
-    if state.line.front() is some(front) {
-      failing += queued.stuck(Turns {}, most: max_listed - failing.size).map(job => {
-        FailedMail { peer: front.peer, down_at: front.down_at, error: job.last_error }
-      })
-    }
-
-    // allow(mass-assignment): only end_turn writes these jobs
-    failing += queued.stuck(Rejections {}, most: max_listed - failing.size).map(job => {
-      Rejection { mail, reason } = job.value
-      latest = if job.earlier_tries > 1 { job.last_error } else { reason }
-      FailedMail { peer: mail.peer, down_at: mail.down_at, error: latest }
-    })
-
-    failing += old_mail.failing(queued, max_listed - failing.size)
-    waiting = queued.count(CollectorAlerts {})
-      + state.line.size()
-      + queued.count(Rejections {})
-      + old_mail.count(queued)
-    Unsent { waiting, failing, gathered: state.news.gathered() }
+pub fn report_rejected(edit unsent: Unsent, queued: jobs.Snapshot) {
+  // allow(mass-assignment): only end_turn writes these jobs
+  unsent.add_queue(queued, Rejections {}, job => {
+    Rejection { mail, reason } = job.value
+    FailedMail.of(mail, if job.earlier_tries > 1 { job.last_error } else { reason })
   })
 }

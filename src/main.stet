@@ -32,6 +32,7 @@ import ./quiet
 import ./state { State, database }
 import ./tokens
 import ./tracking { Tracking }
+import ./unsent
 
 // No other route or timer can say that a peer has echoed.
 claim never uses Echoes.note except [collector.echo]
@@ -64,7 +65,7 @@ fn add_routes(edit router: http.Router<Text>, outside: Outside) {
   collector.add_routes(edit router)
   board.add_routes(edit router)
   feed.add_routes(edit router)
-  alerts.add_routes(edit router)
+  unsent.add_routes(edit router)
   router.background(() => peers.run_timers())
   router.background(() => peers.recheck_deadlines())
   router.background(() => quiet.run_timers())
