@@ -1,4 +1,5 @@
-// The words of the mail about peers.
+// The words of every mail.
+import ./contact { Failure }
 import ./news { Item }
 
 pub data Letter { subject: Text, text: Text }
@@ -46,4 +47,26 @@ fn line(item: Item) -> Text {
 // An outage can end before the time that it began, if the clock was set back meanwhile.
 fn whole_seconds(down_at: Moment, back_at: Moment) -> Int {
   if back_at < down_at { 0 } else { (back_at - down_at).ms() / 1_000 }
+}
+
+pub fn about_collector(first_failed_at: Moment, away_at: Moment, latest: Failure) -> Letter {
+  how: Text = match latest {
+    :replied(status) => "the collector replied {status}"
+    :no_connection => "the board couldn't connect"
+    :cut_off => "the call was cut off with no reply"
+  }
+
+  Letter {
+    subject: "The collector is not answering",
+    text: """
+      The collector was declared away at {away_at}, since it isn't
+      accepting the board's probes and challenges.
+
+      The first try failed at: {first_failed_at}
+      How the latest try failed: {how}
+
+      Peers that are reported down meanwhile may be healthy. The board is still
+      trying, and won't mail about the collector again until it has accepted a try.
+      """,
+  }
 }

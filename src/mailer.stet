@@ -22,6 +22,9 @@ pub fn Addresses.from_settings() -> Addresses {
 // Each line of an unfinished reply starts the final wait again, so the whole try has a limit too.
 const patience = mail.Options { command_timeout: 20s, final_reply_timeout: 1m, timeout: 2m }
 
+// Every queue of mail keeps trying until the relay takes it.
+pub const retries = jobs.Options { waits: [1s, 5s, 15s, 1m], give_up: :not_ever }
+
 pub type Answer = taken | rejected(error.Error)
 
 // Fails unless the relay takes the mail or rejects it outright. `key` is the same at every try.

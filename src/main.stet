@@ -18,8 +18,10 @@ import ./alerts
 import ./board
 import ./collector
 import ./collector_keys
+import ./collector_mail
 import ./echoes { Echoes }
 import ./feed
+import ./gathering
 import ./line { Line }
 import ./mailer
 import ./news { News }
@@ -49,7 +51,7 @@ claim never uses Line.remove except [alerts.run]
 
 // Only the board's own tries say whether the collector is away, or raise the mail about it.
 claim never uses State.set_collector except [outbox.count_try]
-claim never uses alerts.add_for_collector except [outbox.count_try]
+claim never uses collector_mail.add except [outbox.count_try]
 claim never uses outbox.count_try except [outbox.run]
 
 const tls_only_port = 465
@@ -69,12 +71,12 @@ fn add_routes(edit router: http.Router<Text>, outside: Outside) {
   router.background(() => peers.run_timers())
   router.background(() => peers.recheck_deadlines())
   router.background(() => quiet.run_timers())
-  router.background(() => alerts.run_timer())
-  router.background(() => alerts.recheck_timer())
+  router.background(() => gathering.run_timer())
+  router.background(() => gathering.recheck_timer())
   router.background(() => outbox.run(outside.collector))
   router.background(() => alerts.run(outside.relay, outside.addresses))
   router.background(() => alerts.run_for_rejected(outside.relay, outside.addresses))
-  router.background(() => alerts.run_for_collector(outside.relay, outside.addresses))
+  router.background(() => collector_mail.send_queued(outside.relay, outside.addresses))
   router.background(() => old_mail.move_alerts())
   router.background(() => old_mail.move_peer_mails())
   router.health("/healthz", () => peers.are_timers_on_time())

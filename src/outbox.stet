@@ -4,7 +4,7 @@ import web
 import server/jobs
 import server/rules
 import server/saved_state { Tx }
-import ./alerts
+import ./collector_mail
 import ./contact { Contact, Failure }
 import ./liveness { Message }
 import ./peers
@@ -106,18 +106,16 @@ pub fn count_try(edit state: State, edit tx: Tx, failure: Failure?) {
 
   // It queues one mail as the collector goes away, and none at any other time.
   claim if state.collector is :away(since) and was is not :away(_) {
-    alerts.add_for_collector.calls.size == 1
-      and last alerts.add_for_collector(_, first, latest) returned _
+    collector_mail.add.calls.size == 1
+      and last collector_mail.add(_, first, latest) returned _
       and first == since
       and latest == failure
   } else {
-    alerts.add_for_collector never called
+    collector_mail.add never called
   }
 
   next = state.collector.after_try(failure is none, tx.now, tracking.get().collector_wait)
   if next == state.collector { return }
   state.set_collector(next)
-  if (next, failure) is (:away(since), some(latest)) {
-    alerts.add_for_collector(edit tx, since, latest)
-  }
+  if (next, failure) is (:away(since), some(latest)) { collector_mail.add(edit tx, since, latest) }
 }

@@ -3,8 +3,10 @@ import server/saved_state
 import server/store
 import ./alerts
 import ./callers
+import ./collector_mail
 import ./contact { Contact }
 import ./echoes { Echoes }
+import ./gathering
 import ./history { Change, History, What }
 import ./line { Line }
 import ./liveness { Peer }
@@ -76,7 +78,7 @@ pub State is saved_state.Stored {
   // News is mailed or gathered in the change that makes it.
   fn add_to_change(before: State, edit after: State, edit tx: saved_state.Tx) {
     if after.news.latest != before.news.latest {
-      alerts.raise_when_due(edit after.news, edit after.line, edit tx)
+      gathering.raise_when_due(edit after.news, edit after.line, edit tx)
     }
   }
 
@@ -251,7 +253,8 @@ pub State is saved_state.Stored {
     proved require kept_fits
 
     // A proof can't see into the queues, so these four are only checked. The claims on
-    // `peers.apply`, `alerts.raise_when_due` and `outbox.count_try` prove that they add those jobs.
+    // `peers.apply`, `gathering.raise_when_due` and `outbox.count_try` prove that they add those
+    // jobs.
     sent = peers.all_changes(before.peers, (name, was, is_now) => {
       owed = peer_rules.message_owed(was, is_now else return true) else return true
       outbox.waiting_for(tx, name) == owed
@@ -259,7 +262,7 @@ pub State is saved_state.Stored {
 
     tx.guard_rule("the collector is sent what a peer has to answer", sent)
 
-    mailed = alerts.is_waiting_for(line, before.news.raised, news.raised)
+    mailed = gathering.is_waiting_for(line, before.news.raised, news.raised)
     tx.guard_rule("an item that's raised has mail waiting", mailed)
 
     if line.size() != before.line.size() and line.size() > 0 {
@@ -267,7 +270,7 @@ pub State is saved_state.Stored {
     }
 
     if collector is :away(since) and collector != before.collector {
-      is_mailed = alerts.is_waiting_for_collector(tx, since)
+      is_mailed = collector_mail.is_waiting_for(tx, since)
       tx.guard_rule("a collector that goes away has mail waiting", is_mailed)
     }
   }

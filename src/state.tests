@@ -322,7 +322,7 @@ test "a peer can't come back from an outage unannounced" {
 fn broken_by_going_away(mailed: Moment?) -> Text? {
   broken_with_jobs(State {}, (state, tx) => {
     state.set_collector(:away(Moment.epoch() - 1m))
-    if mailed is some(since) { alerts.add_for_collector(edit tx, since, :cut_off) }
+    if mailed is some(since) { collector_mail.add(edit tx, since, :cut_off) }
   }, by: "")
 }
 

@@ -4,6 +4,7 @@ import server/http { Request, SignedIn }
 import server/jobs
 import server/verbs { Verbs }
 import ./alerts
+import ./collector_mail
 import ./line { Mail }
 import ./old_mail
 import ./state { database }
@@ -49,7 +50,7 @@ fn show(_: SignedIn<Text>, request: Request) -> Unsent {
   queued = database.jobs()
   database.read(request, _ => {
     var unsent = Unsent { waiting: 0, failing: [], gathered: state.news.gathered() }
-    alerts.report_for_collector(edit unsent, queued)
+    collector_mail.report(edit unsent, queued)
     alerts.report(edit unsent, queued, state.line)
     alerts.report_rejected(edit unsent, queued)
     old_mail.report(edit unsent, queued)
