@@ -3,11 +3,11 @@ import tasks
 import server/jobs
 import server/rules
 import server/saved_state { Tx }
-import ./alerts
 import ./line { Line, Mail }
 import ./news { Item, News }
 import ./state { database }
 import ./tracking
+import ./turns
 
 const max_items = 1_000  // in one mail
 
@@ -42,7 +42,7 @@ fn raise_gathered(edit line: Line, edit tx: Tx, news: News) {
 fn raise(edit line: Line, edit tx: Tx, news: News, first: Int, last: Int) {
   Item { peer, down_at, .. } = news.item(first)
   key = tx.new_id()
-  alerts.line_up(edit line, edit tx, Mail { key, peer, down_at, holds: :items(first, last) })
+  turns.line_up(edit line, edit tx, Mail { key, peer, down_at, holds: :items(first, last) })
 }
 
 pub fn run_timer() {

@@ -1,10 +1,21 @@
 // The words of every mail.
 import ./contact { Failure }
-import ./news { Item }
+import ./line { Mail }
+import ./news { Item, News }
 
 pub data Letter { subject: Text, text: Text }
 
-pub fn about_one(item: Item) -> Letter {
+pub fn about_peers(mail: Mail, news: News) -> Letter {
+  match mail.holds {
+    :items(first, last) if first == last => about_one(news.item(first))
+    :items(first, last) =>
+      about_several(List.filled_by(last - first + 1, at => news.item(first + at)))
+    :outage(last_heard, misses) =>
+      about_one(Item { peer: mail.peer, down_at: mail.down_at, kind: :down(last_heard, misses) })
+  }
+}
+
+fn about_one(item: Item) -> Letter {
   Item { peer, down_at, kind } = item
   match kind {
     :down(last_heard, misses) => Letter {
@@ -29,15 +40,15 @@ pub fn about_one(item: Item) -> Letter {
   }
 }
 
-pub fn about_several(items: [Item]) -> Letter {
+fn about_several(items: [Item]) -> Letter {
   down = items.count(item => item.kind is :down(_, _))
   Letter {
     subject: "Peers: {down} down, {items.size - down} back",
-    text: items.map(item => line(item)).join("\n"),
+    text: items.map(item => summary_of(item)).join("\n"),
   }
 }
 
-fn line(item: Item) -> Text {
+fn summary_of(item: Item) -> Text {
   match item.kind {
     :down(_, _) => "{item.peer} down at {item.down_at}"
     :back(at) => "{item.peer} back at {at} after {whole_seconds(item.down_at, at)} s"

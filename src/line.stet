@@ -2,6 +2,7 @@
 // front one is given to the relay, and it leaves once the relay has taken it or rejected it.
 import json { Json }
 import server/store
+import ./news { News }
 
 // `key` makes its Message-ID. `peer` and `down_at` are those of its first item.
 pub data Mail { key: Text, peer: Text, down_at: Moment, holds: Contents }
@@ -9,6 +10,11 @@ pub Mail is Json { is_saved = true }
 
 // A mail has the items of news from `first` to `last`, unless it's from before there were items.
 pub type Contents = items(first: Int, last: Int) | outage(last_heard: Moment, misses: Int)
+
+// This is for once the relay has taken the mail.
+pub fn Mail.forget_items(self, edit news: News) {
+  if @holds is :items(first, last) { news.forget(first, last) }
+}
 
 // Items are numbered from 1, so the mails that have none come first, in order of time.
 type Place = (Int, Moment, Text)

@@ -14,7 +14,6 @@ import server/mail
 import server/members
 import server/saved_state
 import ./accounts
-import ./alerts
 import ./board
 import ./collector
 import ./collector_keys
@@ -31,9 +30,11 @@ import ./peers
 import ./policy
 import ./privacy
 import ./quiet
+import ./rejected_mail
 import ./state { State, database }
 import ./tokens
 import ./tracking { Tracking }
+import ./turns
 import ./unsent
 
 // No other route or timer can say that a peer has echoed.
@@ -46,8 +47,8 @@ claim never uses outbox.add except [peers.apply]
 claim never uses outbox.cancel except [outbox.add, peers.remove]
 
 // An item of news is dropped only by a queue that has sent it, and no other code moves the line on.
-claim never uses News.forget except [alerts.run, alerts.run_for_rejected]
-claim never uses Line.remove except [alerts.run]
+claim never uses News.forget except [turns.send_in_order, rejected_mail.keep_trying]
+claim never uses Line.remove except [turns.send_in_order]
 
 // Only the board's own tries say whether the collector is away, or raise the mail about it.
 claim never uses State.set_collector except [outbox.count_try]
@@ -74,8 +75,8 @@ fn add_routes(edit router: http.Router<Text>, outside: Outside) {
   router.background(() => gathering.run_timer())
   router.background(() => gathering.recheck_timer())
   router.background(() => outbox.run(outside.collector))
-  router.background(() => alerts.run(outside.relay, outside.addresses))
-  router.background(() => alerts.run_for_rejected(outside.relay, outside.addresses))
+  router.background(() => turns.send_in_order(outside.relay, outside.addresses))
+  router.background(() => rejected_mail.keep_trying(outside.relay, outside.addresses))
   router.background(() => collector_mail.send_queued(outside.relay, outside.addresses))
   router.background(() => old_mail.move_alerts())
   router.background(() => old_mail.move_peer_mails())

@@ -2,9 +2,9 @@
 // each of their jobs comes due, its mail is moved to its place in the line.
 import json { Json }
 import server/jobs
-import ./alerts
 import ./line { Mail }
 import ./state { database }
+import ./turns
 import ./unsent { FailedMail, Unsent }
 
 data Outage { peer: Text, down_at: Moment, last_heard: Moment, misses: Int }
@@ -47,7 +47,7 @@ fn move_to_line<Q: jobs.Queue>(queue: Q, to_mail: pure fn(Q.Value, Str) -> Mail)
     database,
     :exact,
     job => job.idempotency_key,
-    (state, tx, saved, key) => alerts.line_up(edit state.line, edit tx, to_mail(saved, key)),
+    (state, tx, saved, key) => turns.line_up(edit state.line, edit tx, to_mail(saved, key)),
     jobs.Options { waits: [1s], give_up: :not_ever },
   )
 }

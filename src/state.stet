@@ -1,7 +1,6 @@
 // The stored data, and the rules that every change to it has to follow.
 import server/saved_state
 import server/store
-import ./alerts
 import ./callers
 import ./collector_mail
 import ./contact { Contact }
@@ -16,6 +15,7 @@ import ./outbox
 import ./peer_rules
 import ./quiet { Quiet, Spell, SpellIndexes }
 import ./tracking
+import ./turns
 
 // A name goes into paths, mail and the log, so it's kept to characters that are harmless there.
 pub type PeerName = Text
@@ -266,7 +266,7 @@ pub State is saved_state.Stored {
     tx.guard_rule("an item that's raised has mail waiting", mailed)
 
     if line.size() != before.line.size() and line.size() > 0 {
-      tx.guard_rule("the front mail has a job to send it", alerts.has_turn(tx))
+      tx.guard_rule("the front mail has a job to send it", turns.has_turn(tx))
     }
 
     if collector is :away(since) and collector != before.collector {

@@ -275,7 +275,7 @@ test "a peer can't go down without its probe and its mail" {
 test "a mail can't wait with no job to send it" {
   mail = Mail { key: "k", peer: "oslo", down_at: Moment.epoch(), holds: :items(1, 1) }
   expect broken_by(State {}, state => state.line.add(mail)) == "the front mail has a job to send it"
-  expect broken_with_jobs(State {}, (state, tx) => alerts.line_up(edit state.line, edit tx, mail))
+  expect broken_with_jobs(State {}, (state, tx) => turns.line_up(edit state.line, edit tx, mail))
     is none
 }
 

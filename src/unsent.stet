@@ -3,11 +3,12 @@ import json { Json }
 import server/http { Request, SignedIn }
 import server/jobs
 import server/verbs { Verbs }
-import ./alerts
 import ./collector_mail
 import ./line { Mail }
 import ./old_mail
+import ./rejected_mail
 import ./state { database }
+import ./turns
 
 // Mail about the collector has no `peer`.
 pub data FailedMail { peer: Text?, down_at: Moment, error: Text }
@@ -51,8 +52,8 @@ fn show(_: SignedIn<Text>, request: Request) -> Unsent {
   database.read(request, _ => {
     var unsent = Unsent { waiting: 0, failing: [], gathered: state.news.gathered() }
     collector_mail.report(edit unsent, queued)
-    alerts.report(edit unsent, queued, state.line)
-    alerts.report_rejected(edit unsent, queued)
+    turns.report(edit unsent, queued, state.line)
+    rejected_mail.report(edit unsent, queued)
     old_mail.report(edit unsent, queued)
     unsent
   })
