@@ -107,15 +107,15 @@ pub fn Peer.status(self) -> Status {
 pub type Event = keepalive | probe_answer | echo(Token) | check | timeout | sent | recheck
 pub type Message = probe | challenge(Token)
 
-// The peer after an event, what to send it, and whether to mail the on-call operator.
-pub data Step { peer: Peer, message: Message? = none, alerts: Bool = false }
+// The peer after an event, what to send it, and whether that event has begun an outage.
+pub data Step { peer: Peer, message: Message? = none, begins_outage: Bool = false }
 
 // A peer that the board hasn't heard of has to answer a challenge like any other.
 pub fn first_heard(now: Moment, policy: Policy, fresh: Token) -> Step {
   claim result.peer.phase == :half_open(fresh) and result.message == :challenge(fresh)
   claim result.peer.wait == policy.first_wait
   claim result.peer.due == now + max_queued + policy.first_wait
-  claim result.peer.misses == 0 and result.peer.down_since is none and not result.alerts
+  claim result.peer.misses == 0 and result.peer.down_since is none and not result.begins_outage
   claim result.peer.last_heard == now and result.peer.is_queued and not result.peer.is_repeated
 
   wait = policy.first_wait
@@ -205,11 +205,11 @@ pub fn step(peer: Peer, event: Event, now: Moment, policy: Policy, fresh: Token)
     }
   }
 
-  // The first time in an outage that the peer is down, and only then, there's an alert.
-  // The outage keeps that time until the peer is alive.
-  claim result.alerts == (next.phase is :down and not peer.is_in_outage())
+  // An outage begins when a peer that isn't in one goes down, and only then. It keeps that time
+  // until the peer is alive.
+  claim result.begins_outage == (next.phase is :down and not peer.is_in_outage())
   claim if next.phase is not :alive {
-    next.down_since == if result.alerts { some(now) } else { peer.down_since }
+    next.down_since == if result.begins_outage { some(now) } else { peer.down_since }
   }
 
   // No timeout, check or wrong echo counts as hearing from the peer.
@@ -300,8 +300,8 @@ fn miss(peer: Peer, now: Moment, policy: Policy, wait: Duration) -> Step {
   misses = peer.misses + 1
   is_down = peer.is_in_outage() or misses >= policy.max_misses
   phase: Phase = if is_down { :down } else { :suspect }
-  alerts = is_down and not peer.is_in_outage()
-  down_since = if alerts { some(now) } else { peer.down_since }
+  begins_outage = is_down and not peer.is_in_outage()
+  down_since = if begins_outage { some(now) } else { peer.down_since }
   due = due_if_unsent(now, wait)
   Step {
     peer: Peer {
@@ -315,7 +315,7 @@ fn miss(peer: Peer, now: Moment, policy: Policy, wait: Duration) -> Step {
       is_repeated: false,
     },
     message: :probe,
-    alerts,
+    begins_outage,
   }
 }
 
@@ -357,7 +357,7 @@ pub proof fn a_check_only_asks(peer: Peer, now: Moment, policy: Policy, fresh: T
     taken = step(peer, :check, now, policy, fresh)
     next = taken.peer
     (peer.is_queued or taken.message is not none)
-      and not taken.alerts
+      and not taken.begins_outage
       and (next.last_heard, next.misses, next.down_since)
         == (peer.last_heard, peer.misses, peer.down_since)
       and if peer.phase is :alive {
@@ -386,7 +386,7 @@ pub proof fn a_failing_peer_runs_out_of_chances(
       or (event is :timeout and peer.due <= now)
     left = chances(taken.peer, policy)
     taken.peer.phase is :alive
-      or taken.alerts
+      or taken.begins_outage
       or (not taken.peer.is_in_outage()
         and 0 < left <= chances(peer, policy) - if uses_one { 1 } else { 0 })
   }

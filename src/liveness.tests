@@ -1,11 +1,11 @@
 // One peer under the default policy, with a clock and a record of what it was sent. Each message
 // goes out at once.
-type Run { peer: Peer, now: Moment, tokens: Token = 1, sent: List<Message> = [], alerts: Int = 0 }
+type Run { peer: Peer, now: Moment, tokens: Token = 1, sent: List<Message> = [], outages: Int = 0 }
 
 fn Run.on(edit self, event: Event) {
   @tokens += 1
   taken = step(@peer, event, @now, Policy {}, @tokens)
-  if taken.alerts { @alerts += 1 }
+  if taken.begins_outage { @outages += 1 }
   @peer = taken.peer
   if taken.message is some(message) {
     @sent.push(message)
@@ -37,12 +37,12 @@ test "probes back off to the cap, and the fifth miss is down" {
   var run = alive_peer()
   for seconds in [30, 5, 10, 20, 40] {
     expect run.time_out() == seconds * 1s
-    expect run.peer.phase == :suspect and run.alerts == 0
+    expect run.peer.phase == :suspect and run.outages == 0
   }
 
   for seconds in [80, 160, 300, 300] {
     expect run.time_out() == seconds * 1s
-    expect run.peer.phase == :down and run.alerts == 1
+    expect run.peer.phase == :down and run.outages == 1
   }
 
   expect run.sent == List.filled(9, Message.probe)
@@ -97,7 +97,7 @@ test "a peer that answers every probe and no challenge is reported, once for eac
       expect run.peer.phase == if misses < 5 { :suspect } else { :down }
     }
 
-    expect run.alerts == outage
+    expect run.outages == outage
     run.on(:probe_answer)
     run.on(:echo(run.challenge()))
   }

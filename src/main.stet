@@ -40,8 +40,8 @@ import ./unsent
 // No other route or timer can say that a peer has echoed.
 claim never uses Echoes.note except [collector.echo]
 
-// Whatever a peer is saved as, its message and its mail are queued with it, and only removing the
-// peer takes that message back.
+// Whatever a peer is saved as, its probe or challenge is queued with it, and only removing the peer
+// takes that message back. Its mail may come later, since news can be held back or gathered.
 claim never uses State.put_peer except [peers.apply]
 claim never uses outbox.add except [peers.apply]
 claim never uses outbox.cancel except [outbox.add, peers.remove]

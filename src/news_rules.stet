@@ -53,15 +53,15 @@ fn turn_of(before: State, after: State, name: Str, now: Moment) -> Item? {
 
 // Whether the peer has been quiet from that outage's beginning until now.
 fn is_hushed(before: State, item: Item, now: Moment) -> Bool {
-  spell = before.quiets.get(item.peer) else return false
-  now < spell.quiet.until and (item.kind is :down(_, _) or spell.holds_outage)
+  row = before.quiets.get(item.peer) else return false
+  now < row.quiet.until and (item.kind is :down(_, _) or row.holds_outage)
 }
 
 // The beginning that was held back, if its quiet has run out or this change ends it.
 fn released(before: State, after: State, name: Str, now: Moment) -> Item? {
-  (spell, peer) = (try before.quiets.get(name), try before.peers.get(name))
-  is_over = spell.quiet.until <= now or (after.peers.has(name) and not after.quiets.has(name))
-  if not (spell.holds_outage and is_over) { return none }
+  (row, peer) = (try before.quiets.get(name), try before.peers.get(name))
+  is_over = row.quiet.until <= now or (after.peers.has(name) and not after.quiets.has(name))
+  if not (row.holds_outage and is_over) { return none }
   Item { peer: name, down_at: try peer.down_since, kind: :down(peer.last_heard, peer.misses) }
 }
 

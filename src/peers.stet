@@ -62,7 +62,7 @@ pub fn apply(edit state: State, edit tx: Tx, name: Str, event: Event) -> Peer {
 
   if step.message is some(:challenge(_)) { state.challenges_issued += 1 }
   if step.message is some(message) { outbox.add(edit tx, name, message) }
-  if step.alerts {
+  if step.begins_outage {
     quiet.tell_or_hold(edit state, Item.of_outage(name, step.peer))
   } else if before?.down_since is some(down_at) and step.peer.phase is :alive {
     quiet.tell_or_hold(edit state, Item { peer: name, down_at, kind: :back(tx.now) })

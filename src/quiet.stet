@@ -13,12 +13,12 @@ import ./state { State, database }
 pub data Quiet is Json { until: Moment, reason: Text }
 
 // A peer's row in `State.quiets`. `holds_outage` says that it's in an outage that isn't yet news.
-pub data Spell { quiet: Quiet, holds_outage: Bool = false }
+pub data QuietRow { quiet: Quiet, holds_outage: Bool = false }
 
-pub data SpellIndexes { ends: store.Due }
+pub data QuietRowIndexes { ends: store.Due }
 
-pub SpellIndexes is store.Indexes<Text, Spell> {
-  fn add_keys(edit self, _name: Text, spell: Spell) { @ends.add(spell.quiet.until) }
+pub QuietRowIndexes is store.Indexes<Text, QuietRow> {
+  fn add_keys(edit self, _name: Text, row: QuietRow) { @ends.add(row.quiet.until) }
 }
 
 // This replaces any quiet that the peer has, and goes on holding what that did.
@@ -28,7 +28,7 @@ pub fn set(edit state: State, edit tx: Tx, name: Str, quiet: Quiet) {
   peers.check_operator_and_peer(state, tx, name)
   end_if_run_out(edit state, name, tx.now)
   holds_outage = state.quiets.get(name)?.holds_outage == true
-  state.quiets.put(name, Spell { quiet, holds_outage })
+  state.quiets.put(name, QuietRow { quiet, holds_outage })
   state.history.add(Change { peer: name, what: :quiet(quiet), at: tx.now })
   audit.record(edit tx, "made peer {name} quiet until {quiet.until}")
 }
@@ -45,16 +45,14 @@ pub fn cancel(edit state: State, edit tx: Tx, name: Str) {
 pub fn end_if_run_out(edit state: State, name: Str, now: Moment) {
   claim identical(state.peers, (old state).peers)
 
-  if state.quiets.get(name) is some(spell) and spell.quiet.until <= now {
-    end(edit state, name, now)
-  }
+  if state.quiets.get(name) is some(row) and row.quiet.until <= now { end(edit state, name, now) }
 }
 
 fn end(edit state: State, name: Str, now: Moment) {
-  spell = state.quiets.get(name) else return
+  row = state.quiets.get(name) else return
   state.quiets.remove(name)
   state.history.add(Change { peer: name, what: :quiet(none), at: now })
-  if spell.holds_outage {
+  if row.holds_outage {
     peer = state.peers.get(name) else panic("a quiet goes with its peer")
     state.news.add(Item.of_outage(name, peer))
   }
@@ -63,8 +61,8 @@ fn end(edit state: State, name: Str, now: Moment) {
 // Makes news of an outage's beginning or end, unless the peer has been quiet for all of it so far.
 pub fn tell_or_hold(edit state: State, item: Item) {
   begins = item.kind is :down(_, _)
-  if state.quiets.get(item.peer) is some(spell) and (begins or spell.holds_outage) {
-    state.quiets.put(item.peer, Spell { ..spell, holds_outage: begins })
+  if state.quiets.get(item.peer) is some(row) and (begins or row.holds_outage) {
+    state.quiets.put(item.peer, QuietRow { ..row, holds_outage: begins })
   } else {
     state.news.add(item)
   }

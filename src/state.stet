@@ -13,7 +13,7 @@ import ./news { News }
 import ./news_rules
 import ./outbox
 import ./peer_rules
-import ./quiet { Quiet, Spell, SpellIndexes }
+import ./quiet { Quiet, QuietRow, QuietRowIndexes }
 import ./tracking
 import ./turns
 
@@ -48,14 +48,14 @@ pub type State {
   pub readonly collector: Contact = :answering,
   pub news: News = News(),
   pub line: Line = Line(),
-  pub quiets: store.Table<Text, Spell, store.InMemory, SpellIndexes> = store.Table(),
+  pub quiets: store.Table<Text, QuietRow, store.InMemory, QuietRowIndexes> = store.Table(),
 }
 
 pub State is store.Tables
 
 pub fn State.new() -> State { State {} }
 
-// main.stet proves that only `peers.apply` calls this, so no peer is saved without its messages.
+// main.stet proves that only `peers.apply` calls this, so no peer is saved without its message.
 pub fn State.put_peer(edit self, name: Str, peer: Peer) { @peers.put(name, peer) }
 
 pub fn State.remove_peer(edit self, name: Str) {
@@ -131,7 +131,7 @@ pub State is saved_state.Stored {
     quieted_by_operator = quiets.all_changes(before.quiets, (name, was, is_now) => {
       was?.quiet == is_now?.quiet
         or (callers.is_operator(tx) and (is_now is none or peers.has(name)))
-        or (is_now is none and was is some(spell) and spell.quiet.until <= tx.now)
+        or (is_now is none and was is some(row) and row.quiet.until <= tx.now)
     })
 
     kept_quieted_by_operator =
@@ -139,8 +139,8 @@ pub State is saved_state.Stored {
     proved require kept_quieted_by_operator
 
     quiet_is_dropped = peers.all_changes(before.peers, (name, _, is_now) => {
-      spell = quiets.get(name) else return true
-      is_now is not none and tx.now < spell.quiet.until
+      row = quiets.get(name) else return true
+      is_now is not none and tx.now < row.quiet.until
     })
 
     kept_quiet_is_dropped =

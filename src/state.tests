@@ -351,7 +351,7 @@ fn quiet_for(time: Duration) -> Quiet { Quiet { until: Moment.epoch() + time, re
 
 fn save_quiet(edit state: State, name: Str, wanted: Quiet?) {
   if wanted is some(quiet) {
-    state.quiets.put(name, Spell { quiet })
+    state.quiets.put(name, QuietRow { quiet })
   } else {
     state.quiets.remove(name)
   }
@@ -394,7 +394,7 @@ test "a quiet outlasts neither its time nor its peer" {
 const not_held = "an outage is held back for just as long as its peer is quiet"
 
 fn set_held(edit state: State, holds_outage: Bool) {
-  _ = state.quiets.update("oslo", spell => { spell.holds_outage = holds_outage })
+  _ = state.quiets.update("oslo", row => { row.holds_outage = holds_outage })
 }
 
 test "an outage is held back if it begins while its peer is quiet, and not otherwise" {

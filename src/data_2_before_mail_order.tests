@@ -5,7 +5,7 @@ import ./scenes
 
 with scenarios
 
-const saved = embed "unordered_data/"
+const saved = embed "data_2_before_mail_order/"
 
 test "the mail that was waiting goes in order, and each has the Message-ID that it had" {
   scenes.with_site_on(saved, site => {

@@ -5,7 +5,7 @@ import ./scenes { Site }
 
 with scenarios
 
-const saved = embed "old_data/"
+const saved = embed "data_1_before_down_since/"
 const oslo_last_heard = "2027-01-07T14:50:19.768Z"
 
 fn with_old_site(scene: fn(Site)) { scenes.with_site_on(saved, scene) }
