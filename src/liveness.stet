@@ -12,6 +12,8 @@
 // A wait runs from when its message is sent, which is later than when it's issued if other peers'
 // are ahead of it. An alive peer whose silence has run out is treated as suspect, even if the
 // timeout hasn't come yet.
+part old_peers
+
 import json { Json }
 import server/store
 
@@ -35,6 +37,12 @@ pub type Phase = alive | suspect | half_open(Token) | down
 pub type Status = alive | suspect | half_open | down
 pub Status is Json { half_open as "half-open" }
 
+// Whether a peer's latest probe or challenge is waiting to be posted to the collector.
+pub type Queueing =
+  | untried     // It's waiting for its first try, so the peer's wait hasn't begun.
+  | not_queued  // It has been tried, or the peer is alive.
+  | repeated    // It has been tried, and a check has queued it again. The wait is still running.
+
 // Other modules can't build or edit a Peer, so each one has come from `first_heard` or `step`.
 pub type Peer {
   pub readonly phase: Phase,
@@ -45,47 +53,16 @@ pub type Peer {
 
   // When its outage began, which is when it first went down since it was last alive.
   pub readonly down_since: Moment? = none,
-
-  // Whether its latest message is still waiting for its first try.
-  pub readonly is_queued: Bool = false,
-
-  // Whether that queued message is a check's repeat of one that has been tried.
-  pub readonly is_repeated: Bool = false,
+  pub readonly queueing: Queueing = :not_queued,
 }
   claim if @phase is :alive { @misses == 0 and @down_since is none }
   claim if @phase is :down { @down_since is not none }
   claim if @phase is :suspect { @down_since is none }
 
 pub Peer is store.Row {
-  version = 2
-
-  // The old row doesn't say when its outage began, and this is the only past time that it has.
-  fn upgrade(take old: PeerV1) -> Peer {
-    PeerV1 { phase, last_heard, due, wait, misses, was_down } = old
-    Peer {
-      phase,
-      last_heard,
-      due,
-      wait,
-      misses,
-      down_since: if was_down { last_heard } else { none },
-    }
-  }
+  version = 3
+  fn upgrade(take old: PeerV2) -> Peer { old.upgraded() }  // See old_peers.stet.
 }
-
-type PeerV1 {
-  phase: Phase,
-  last_heard: Moment,
-  due: Moment,
-  wait: Duration,
-  misses: Int = 0,
-  was_down: Bool = false,
-}
-  claim if @phase is :alive { @misses == 0 and not @was_down }
-  claim if @phase is :down { @was_down }
-  claim if @phase is :suspect { not @was_down }
-
-pub PeerV1 is store.Row
 
 pub fn Peer.is_in_outage(self) -> Bool { @down_since is not none }
 
@@ -116,11 +93,11 @@ pub fn first_heard(now: Moment, policy: Policy, fresh: Token) -> Step {
   claim result.peer.wait == policy.first_wait
   claim result.peer.due == now + max_queued + policy.first_wait
   claim result.peer.misses == 0 and result.peer.down_since is none and not result.begins_outage
-  claim result.peer.last_heard == now and result.peer.is_queued and not result.peer.is_repeated
+  claim result.peer.last_heard == now and result.peer.queueing is :untried
 
   wait = policy.first_wait
   due = due_if_unsent(now, wait)
-  peer = Peer { phase: :half_open(fresh), last_heard: now, due, wait, is_queued: true }
+  peer = Peer { phase: :half_open(fresh), last_heard: now, due, wait, queueing: :untried }
   Step { peer, message: :challenge(fresh) }
 }
 
@@ -132,7 +109,7 @@ pub fn step(peer: Peer, event: Event, now: Moment, policy: Policy, fresh: Token)
   spec answered =
     event is :keepalive | :probe_answer and (peer.phase is :suspect | :down or is_silent)
   spec challenged = answered or (event is :check and peer.phase is :alive)
-  spec repeated = event is :check and peer.phase is not :alive and not peer.is_queued
+  spec repeated = event is :check and peer.phase is not :alive and peer.queueing is :not_queued
   spec echoed = event is :echo(token) and peer.phase == :half_open(token) and now < peer.due
 
   // Only the echo of its open challenge revives a peer, and only silence makes it suspect.
@@ -148,7 +125,7 @@ pub fn step(peer: Peer, event: Event, now: Moment, policy: Policy, fresh: Token)
     latest = match (event, peer.phase) {
       (:sent, :suspect | :half_open(_) | :down) => now + peer.wait
       (:recheck, :alive) => now + policy.silence
-      (:recheck, _) if peer.is_queued and not peer.is_repeated =>
+      (:recheck, _) if peer.queueing is :untried =>
         now + max_queued + min(peer.wait, policy.max_wait)
       (:recheck, _) => now + min(peer.wait, policy.max_wait)
       else => peer.due
@@ -170,12 +147,15 @@ pub fn step(peer: Peer, event: Event, now: Moment, policy: Policy, fresh: Token)
 
   // A message counts as queued from when it's issued until its first try.
   claim if next.phase is not :alive {
-    next.is_queued == (result.message is not none or (peer.is_queued and event is not :sent))
-  }
-
-  claim if next.phase is not :alive {
-    next.is_repeated
-      == (repeated or (peer.is_repeated and result.message is none and event is not :sent))
+    if repeated {
+      next.queueing is :repeated
+    } else if result.message is not none {
+      next.queueing is :untried
+    } else if event is :sent {
+      next.queueing is :not_queued
+    } else {
+      next.queueing == peer.queueing
+    }
   }
 
   // The wait doubles after an unanswered probe, up to the cap, and resets at an answer.
@@ -225,12 +205,7 @@ pub fn step(peer: Peer, event: Event, now: Moment, policy: Policy, fresh: Token)
 
     (:sent, :alive) => Step { peer }
     (:sent, _) => Step {
-      peer: Peer {
-        ..peer,
-        due: min(peer.due, now + peer.wait),
-        is_queued: false,
-        is_repeated: false,
-      },
+      peer: Peer { ..peer, due: min(peer.due, now + peer.wait), queueing: :not_queued },
     }
     (:recheck, _) => Step {
       peer: Peer { ..peer, due: min(peer.due, peer.latest_due(now, policy)) },
@@ -239,7 +214,7 @@ pub fn step(peer: Peer, event: Event, now: Moment, policy: Policy, fresh: Token)
     // A failing peer keeps its deadline, or a stream of checks could put that off for ever. And a
     // message that's queued keeps its place, or they could keep it from being sent.
     (:check, :alive) => challenge(peer, now, policy, fresh)
-    (:check, _) if peer.is_queued => Step { peer }
+    (:check, _) if peer.queueing is :untried | :repeated => Step { peer }
     (:check, :half_open(token)) => repeat(peer, :challenge(token))
     (:check, :suspect | :down) => repeat(peer, :probe)
 
@@ -266,7 +241,7 @@ pub fn Peer.accepts(self, token: Token, now: Moment) -> Bool {
 pub fn Peer.latest_due(self, now: Moment, policy: Policy) -> Moment {
   if @phase is :alive { return now + policy.silence }
   wait = min(@wait, policy.max_wait)
-  if @is_queued and not @is_repeated { due_if_unsent(now, wait) } else { now + wait }
+  if @queueing is :untried { due_if_unsent(now, wait) } else { now + wait }
 }
 
 fn due_if_unsent(now: Moment, wait: Duration) -> Moment { now + max_queued + wait }
@@ -280,20 +255,23 @@ fn challenge(peer: Peer, now: Moment, policy: Policy, token: Token) -> Step {
   wait = policy.first_wait
   due = due_if_unsent(now, wait)
   Step {
-    peer: Peer { ..peer, phase: :half_open(token), due, wait, is_queued: true, is_repeated: false },
+    peer: Peer { ..peer, phase: :half_open(token), due, wait, queueing: :untried },
     message: :challenge(token),
   }
 }
 
 fn repeat(peer: Peer, message: Message) -> Step {
-  Step { peer: Peer { ..peer, is_queued: true, is_repeated: true }, message }
+  Step { peer: Peer { ..peer, queueing: :repeated }, message }
 }
 
 // Here and in `miss`, the wait runs from now and not from the last deadline, so that a board that
 // has been stopped doesn't count misses for probes that it never sent.
 fn suspect(last_heard: Moment, now: Moment, wait: Duration) -> Step {
   due = due_if_unsent(now, wait)
-  Step { peer: Peer { phase: :suspect, last_heard, due, wait, is_queued: true }, message: :probe }
+  Step {
+    peer: Peer { phase: :suspect, last_heard, due, wait, queueing: :untried },
+    message: :probe,
+  }
 }
 
 fn miss(peer: Peer, now: Moment, policy: Policy, wait: Duration) -> Step {
@@ -304,16 +282,7 @@ fn miss(peer: Peer, now: Moment, policy: Policy, wait: Duration) -> Step {
   down_since = if begins_outage { some(now) } else { peer.down_since }
   due = due_if_unsent(now, wait)
   Step {
-    peer: Peer {
-      ..peer,
-      phase,
-      due,
-      wait,
-      misses,
-      down_since,
-      is_queued: true,
-      is_repeated: false,
-    },
+    peer: Peer { ..peer, phase, due, wait, misses, down_since, queueing: :untried },
     message: :probe,
     begins_outage,
   }
@@ -356,7 +325,7 @@ pub proof fn a_check_only_asks(peer: Peer, now: Moment, policy: Policy, fresh: T
   claim {
     taken = step(peer, :check, now, policy, fresh)
     next = taken.peer
-    (peer.is_queued or taken.message is not none)
+    (peer.queueing is :untried | :repeated or taken.message is not none)
       and not taken.begins_outage
       and (next.last_heard, next.misses, next.down_since)
         == (peer.last_heard, peer.misses, peer.down_since)

@@ -117,9 +117,9 @@ test "a wait runs from the first try at sending its message, or from five minute
 test "each message is queued until its first try" {
   var peer = first_heard(Moment.epoch(), Policy {}, 1).peer
   for event in [Event.timeout, :probe_answer, :timeout, :timeout] {
-    expect peer.is_queued
+    expect peer.queueing is :untried
     peer = step(peer, :sent, Moment.epoch(), Policy {}, 2).peer
-    expect not peer.is_queued
+    expect peer.queueing is :not_queued
     peer = step(peer, event, peer.due, Policy {}, 2).peer
   }
 }
@@ -151,4 +151,17 @@ test "checking a failing peer repeats its message, and changes nothing else" {
 test "a check shares a message that's still queued" {
   peer = first_heard(Moment.epoch(), Policy {}, 1).peer
   expect step(peer, :check, Moment.epoch() + 1m, Policy {}, 2) == Step { peer }
+}
+
+test "a row that had two flags for its message keeps what they said, and all else" {
+  (is_queued, is_repeated, queueing) = each(
+    (false, false, Queueing.not_queued),
+    (true, false, Queueing.untried),
+    (true, true, Queueing.repeated),
+  )
+
+  (last_heard, down_since, due) = (Moment.epoch(), Moment.epoch() + 1m, Moment.epoch() + 2m)
+  (phase, wait, misses) = (Phase.half_open(7), 5s, 6)
+  saved = PeerV2 { phase, last_heard, due, wait, misses, down_since, is_queued, is_repeated }
+  expect saved.upgraded() == Peer { phase, last_heard, due, wait, misses, down_since, queueing }
 }

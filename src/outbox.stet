@@ -6,7 +6,7 @@ import server/rules
 import server/saved_state { Tx }
 import ./collector_mail
 import ./contact { Contact, Failure }
-import ./liveness { Message }
+import ./liveness { Message, Peer, Queueing }
 import ./peers
 import ./state { State, database }
 import ./tokens
@@ -44,10 +44,14 @@ pub fn waiting_for(tx: Tx, peer: Str) -> Message? {
   }
 }
 
-// Returns when the peer's waiting message was issued, unless a try at it has ended.
-pub fn untried_since(tx: Tx, peer: Str) -> Moment? {
-  job = try first_job(tx, peer)
-  if job.earlier_tries == 0 { job.added_at } else { none }
+// This is what the peer's row says, unless that's from before there were checks, when rows didn't
+// say. Such a row's message is untried if no try at it has ended, and the deadline is still the one
+// that it was issued with.
+pub fn queueing_of(tx: Tx, name: Str, peer: Peer) -> Queueing {
+  if peer.queueing is not :not_queued { return peer.queueing }
+  job = first_job(tx, name) else return :not_queued
+  has_all_its_time = peer.due == job.added_at + liveness.max_queued + peer.wait
+  if job.earlier_tries == 0 and has_all_its_time { :untried } else { :not_queued }
 }
 
 fn first_job(tx: Tx, peer: Str) -> jobs.Job<Text>? {

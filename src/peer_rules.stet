@@ -17,8 +17,8 @@ fn starts_wait(was: Peer?, peer: Peer) -> Bool {
 fn repeats_message(was: Peer?, peer: Peer) -> Bool {
   peer.phase is not :alive
     and is_same_wait(was, peer)
-    and was?.is_queued == false
-    and peer.is_queued
+    and was?.queueing == :not_queued
+    and peer.queueing is :untried | :repeated
 }
 
 // Whether the change challenges an alive peer without having heard from it.
@@ -40,7 +40,7 @@ pub fn backs_off(was: Peer?, peer: Peer, now: Moment, policy: Policy) -> Bool {
   // leaves the whole wait, or the cap if that has been lowered, and those five minutes until then.
   if is_same_wait(was, peer) {
     capped = min(peer.wait, policy.max_wait)
-    if peer.is_queued and not peer.is_repeated { return peer.due == now + 5m + capped }
+    if peer.queueing is :untried { return peer.due == now + 5m + capped }
     return peer.due == now + peer.wait or peer.due == now + capped
   }
 

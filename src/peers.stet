@@ -147,17 +147,13 @@ pub fn recheck_deadlines() {
   }
 }
 
+// The state machine goes by the row, so one that's wrong about its message is left as it is until
+// that has been tried. Otherwise it would lose its time to queue.
 pub fn recheck(edit state: State, edit tx: Tx, name: Str) {
   peer = state.peers.get(name) else return
-  if not is_queued_unmarked(tx, name, peer) { _ = apply(edit state, edit tx, name, :recheck) }
-}
-
-// A row from before there were checks doesn't say that its message is queued. But its deadline is
-// still the one that the message was issued with, and it mustn't lose its time to queue.
-fn is_queued_unmarked(tx: Tx, name: Str, peer: Peer) -> Bool {
-  not peer.is_queued
-    and outbox.untried_since(tx, name) is some(issued_at)
-    and peer.due == issued_at + liveness.max_queued + peer.wait
+  if peer.queueing == outbox.queueing_of(tx, name, peer) {
+    _ = apply(edit state, edit tx, name, :recheck)
+  }
 }
 
 fn due_too_late(state: State, now: Moment) -> List<Text> {

@@ -4,7 +4,7 @@ import error
 import server/http
 import ./board
 import ./collector
-import ./liveness { Event, Peer, Policy, Token }
+import ./liveness { Event, Peer, Policy, Queueing, Status, Token }
 import ./peers
 import ./quiet { Quiet }
 
@@ -52,17 +52,18 @@ pub fn no_reply_depends_on_a_token(
   proof_only(identical(first, second))
 }
 
-fn all_but_token(
-  peer: Peer,
-) -> (liveness.Status, Moment, Moment, Duration, Int, Moment?, Bool, Bool) {
-  (
-    peer.status(),
-    peer.last_heard,
-    peer.due,
-    peer.wait,
-    peer.misses,
-    peer.down_since,
-    peer.is_queued,
-    peer.is_repeated,
-  )
+// Every field of a Peer, with its status in place of its phase.
+data AllButToken {
+  status: Status,
+  last_heard: Moment,
+  due: Moment,
+  wait: Duration,
+  misses: Int,
+  down_since: Moment?,
+  queueing: Queueing,
+}
+
+fn all_but_token(peer: Peer) -> AllButToken {
+  Peer { last_heard, due, wait, misses, down_since, queueing, .. } = peer
+  AllButToken { status: peer.status(), last_heard, due, wait, misses, down_since, queueing }
 }
