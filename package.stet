@@ -10,5 +10,5 @@ limits src/main.stet
   // That would let a route out of the proofs of State.rules.
   nobody may use saved_state.Tx.skip_proof
   // No route can work out a peer's token, or run the state machine and ignore what it says to send.
-  only src/peers, src/state may use src/tokens.Secret.token
+  only src/peers, src/token_rules may use src/tokens.Secret.token
   only src/peers may use src/liveness.step, src/liveness.first_heard

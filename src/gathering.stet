@@ -68,15 +68,3 @@ pub fn recheck_timer() {
 fn is_timer_off(news: News, now: Moment) -> Bool {
   news.gathered() > 0 and news.due() != news.paused_until(now, tracking.get().mail_every)
 }
-
-// Whether the items after number `earlier`, up to `latest`, are waiting in mails of at most 1,000.
-pub fn is_waiting_for(line: Line, earlier: Int, latest: Int) -> Bool {
-  var covered = earlier
-  while covered < latest {
-    some(:items(first, last)) = line.beginning_with(covered + 1)?.holds else return false
-    if not 0 <= last - first < 1_000 { return false }
-    covered = last
-  }
-
-  covered == latest
-}

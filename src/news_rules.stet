@@ -1,17 +1,63 @@
-// What one change owes the on-call operator, and when that's mailed. State.rules applies these.
-// They don't call the code that makes the news, so that a slip there can't change them too.
+// The stored rules on what one change owes the on-call operator, and when that's mailed. They don't
+// call the code that makes the news, so that a slip there can't change them too.
+import server/saved_state { Tx }
 import ./news { Item, News }
 import ./state { State }
 
+pub fn enforce(before: State, after: State, edit tx: Tx, mail_every: Duration) {
+  kept_outages = tx.keeps_rule(
+    "an outage's beginning and its end are news",
+    outages_and_recoveries_are_news(before, after, tx.now),
+  )
+  proved require kept_outages
+
+  kept_holding_back = tx.keeps_rule(
+    "an outage is held back for just as long as its peer is quiet",
+    an_outage_is_held_just_while_quiet(before, after, tx.now),
+  )
+  proved require kept_holding_back
+
+  kept_items = tx.keeps_rule(
+    "an item is added once, and kept until it's in a mail",
+    each_item_is_owed_and_kept(before, after, tx.now),
+  )
+  proved require kept_items
+
+  kept_pace = tx.keeps_rule(
+    "news is gathered for MAIL_EVERY, and no longer",
+    is_paced_by(mail_every, before.news, after.news, tx.now),
+  )
+  proved require kept_pace
+}
+
+fn outages_and_recoveries_are_news(before: State, after: State, now: Moment) -> Bool {
+  after.peers.all_changes(before.peers, (name, _, _) => {
+    is_told_or_held(before, after, name, now)
+  })
+}
+
+fn an_outage_is_held_just_while_quiet(before: State, after: State, now: Moment) -> Bool {
+  after.quiets.all_changes(before.quiets, (name, _, _) => {
+    holds_back_fairly(before, after, name, now)
+  })
+}
+
+fn each_item_is_owed_and_kept(before: State, after: State, now: Moment) -> Bool {
+  after.news.items.all_changes(before.news.items, (number, was, is_now) => {
+    item = is_now else return number <= before.news.raised
+    was is none and is_owed(before, after, number, item, now)
+  })
+}
+
 // Whether an outage that this change begins or ends is the latest item, or else is rightly held.
-pub fn tells(before: State, after: State, name: Str, now: Moment) -> Bool {
+fn is_told_or_held(before: State, after: State, name: Str, now: Moment) -> Bool {
   item = turn_of(before, after, name, now) else return true
   if is_hushed(before, item, now) { return is_held(after, name) == (item.kind is :down(_, _)) }
   after.news.latest > before.news.latest and after.news.items.get(after.news.latest) == item
 }
 
 // A quiet takes hold of an outage only as it begins, and lets it go only as news or as it ends.
-pub fn holds_fairly(before: State, after: State, name: Str, now: Moment) -> Bool {
+pub fn holds_back_fairly(before: State, after: State, name: Str, now: Moment) -> Bool {
   if released(before, after, name, now) is some(item) {
     return not is_held(after, name)
       and after.news.latest > before.news.latest
@@ -28,7 +74,7 @@ pub fn holds_fairly(before: State, after: State, name: Str, now: Moment) -> Bool
 }
 
 // A change adds one item, or two if it first releases an outage that was held back.
-pub fn is_owed(before: State, after: State, number: Int, item: Item, now: Moment) -> Bool {
+fn is_owed(before: State, after: State, number: Int, item: Item, now: Moment) -> Bool {
   is_release = released(before, after, item.peer, now) is not none
   if is_release and number == before.news.latest + 1 {
     return released(before, after, item.peer, now) == item and not is_held(after, item.peer)

@@ -37,7 +37,7 @@ pub fn apply(edit state: State, edit tx: Tx, name: Str, event: Event) -> Peer {
   }
 
   // State.rules asks this of every change, and its proof is much shorter here.
-  claim if succeeds { news_rules.holds_fairly(old state, state, name, tx.now) }
+  claim if succeeds { news_rules.holds_back_fairly(old state, state, name, tx.now) }
 
   // This covers a check that shares a queued message too, which leaves State.rules nothing to see.
   claim if succeeds and event is :check { callers.is_operator(tx) }

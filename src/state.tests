@@ -1,12 +1,16 @@
 import error
 import settings
+import ./collector_mail
+import ./history { Change }
 import ./line { Mail }
 import ./liveness { Event, Policy }
 import ./news { Item }
+import ./outbox
 import ./peers
 import ./quiet
 import ./tokens
 import ./tracking { Tracking }
+import ./turns
 
 with settings.Given = settings.give(Tracking {
   policy: Policy {},
