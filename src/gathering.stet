@@ -12,8 +12,9 @@ import ./turns
 const max_items = 1_000  // in one mail
 
 // Raises all that's gathered, or sets the timer if the last mail was too recent. A mail holds only
-// its items' numbers, so this is a small change however many there are.
-pub fn raise_when_due(edit news: News, edit line: Line, edit tx: Tx) {
+// its items' numbers, so this is a small change however many there are. It's inline so that the
+// proof of the rule on MAIL_EVERY can see into it.
+pub inline fn raise_when_due(edit news: News, edit line: Line, edit tx: Tx) {
   // Whatever it marks as raised has been queued, once.
   claim raise_gathered.calls.size == if news.raised == (old news).raised { 0 } else { 1 }
 
