@@ -1,5 +1,5 @@
-// Runs generated reports on the server and on a plain model of SPEC.md and NOTES.md. The model
-// shares no code with the server, and counts time in whole minutes.
+// Runs generated reports on the server and on a plain model of SPEC.md, README.md and NOTES.md. The
+// model shares no code with the server, and counts time in whole minutes.
 import server/scenarios { kill, start, wait }
 import ./scenes { Site, with_site, words }
 
